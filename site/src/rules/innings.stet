@@ -1,0 +1,82 @@
+// One side's innings. Every figure is worked out from the list of balls, so none can drift.
+import ./balls { Ball, Call, Crease, Outcome }
+import ./house_rules { HouseRules }
+import ./players { Allowance, Player, Side }
+
+// `players` has everyone, on both sides.
+pub data Innings {
+  rules: HouseRules,
+  side: Side,
+  players: List<Player>,
+  turn_count: Int,
+  balls: List<Ball> = [],
+}
+
+pub fn Innings.total(self) -> Int { @balls.sum(ball => ball.worth()) }
+
+pub fn Innings.balls_used(self) -> Int { @balls.count(ball => ball.counts()) }
+
+// The over that the next ball belongs to.
+pub fn Innings.over(self) -> Int { @balls_used() / @rules.balls_per_over }
+
+pub fn Innings.balls_used_in(self, turn: Int) -> Int {
+  @balls.count(ball => ball.turn == turn and ball.counts())
+}
+
+pub fn Innings.balls_faced_by(self, name: Str) -> Int {
+  @balls.count(ball => ball.was_faced_by(name))
+}
+
+pub fn Innings.balls_bowled_by(self, name: Str) -> Int {
+  @balls.count(ball => ball.crease.bowler == name and ball.counts())
+}
+
+pub fn Innings.allowance_of(self, name: Str) -> Allowance {
+  @players.first_where(player => player.name == name)?.allowance else Allowance {}
+}
+
+// How many of a child's guaranteed balls are still to come.
+pub fn Innings.balls_owed_to(self, name: Str) -> Int {
+  max(0, @allowance_of(name).guaranteed_balls - @balls_faced_by(name))
+}
+
+pub fn Innings.free_misses_left(self, name: Str) -> Int {
+  used = @balls.count(ball => ball.outcome is :free_miss and ball.batter == name)
+  max(0, @allowance_of(name).free_misses - used)
+}
+
+// Applies the house rules, and this batter's allowance, to what the scorer tapped.
+pub fn Innings.judge(self, call: Call, batter: Str) -> Outcome {
+  spec is_dismissal = call is :out | :partner_run_out
+  claim (result is :free_miss) == (is_dismissal and @free_misses_left(batter) > 0)
+  claim (result is :out(_)) == (is_dismissal and @free_misses_left(batter) == 0)
+
+  allowance = @allowance_of(batter)
+  match call {
+    :runs(runs) => :hit(runs, allowance.doubles_runs)
+    :wide => :wide(u8(@rules.wide_runs), @rules.rebowls_every_wide or allowance.is_for_child())
+    :out | :partner_run_out if @free_misses_left(batter) > 0 => :free_miss
+    :out | :partner_run_out => :out(u8(@rules.out_penalty) * allowance.out_cost.times)
+  }
+}
+
+// Writes down one more ball, and returns it.
+pub fn Innings.add_ball(edit self, turn: Int, crease: Crease, call: Call) -> ignorable Ball {
+  claim identical(self, Innings { ..old self, balls: @balls })
+  claim @balls == old @balls + [result] and result.crease == crease
+
+  // A wide never uses up anyone's guaranteed balls.
+  claim if call is :wide {
+    every name: Text { @balls_owed_to(name) == (old self).balls_owed_to(name) }
+  }
+
+  batter = if call is :partner_run_out {
+    crease.partner else crease.striker
+  } else {
+    crease.striker
+  }
+
+  ball = Ball { turn, over: @over(), crease, batter, outcome: @judge(call, batter) }
+  @balls.push(ball)
+  ball
+}

@@ -1,0 +1,59 @@
+// Who is playing, for which side, and with what help.
+import json { Json }
+
+pub type Side = red | blue
+pub Side is Json
+
+pub fn Side.other(self) -> Side {
+  if self == :red { :blue } else { :red }
+}
+
+// With an odd number of people, one of them often plays for both sides.
+pub type Team = red | blue | both
+pub Team is Json
+
+pub table Team.includes(self, side: Side) -> Bool {
+  :red  | :red  => true
+  :blue | :blue => true
+  :both | _     => true
+  _     | _     => false
+}
+
+pub type GuaranteedBalls = Int where 0 <= it <= 12
+pub type FreeMisses = Int where 0 <= it <= 3
+
+// How many times the house penalty a player pays for being out.
+pub table OutCost | times: u8 {
+  nothing         | 0
+  usual           | 1
+  double          | 2
+}
+
+pub OutCost is Json
+
+pub data Allowance {
+  guaranteed_balls: GuaranteedBalls = 0,
+  free_misses: FreeMisses = 0,
+  doubles_runs: Bool = false,
+  out_cost: OutCost = :usual,
+}
+
+pub Allowance is Json
+
+// To the rules, a child is anyone who has guaranteed balls.
+pub fn Allowance.is_for_child(self) -> Bool { @guaranteed_balls > 0 }
+
+// No two players have the same name, so the rest of the rules know a player by it.
+pub data Player {
+  key name: Text,
+  team: Team,
+  allowance: Allowance = Allowance {},
+  bowls: Bool = true,
+  is_here: Bool = true,
+}
+
+pub Player is Json
+
+pub fn Player.can_bat_for(self, side: Side) -> Bool { @is_here and @team.includes(side) }
+
+pub fn Player.can_bowl(self) -> Bool { @is_here and @bowls }
