@@ -21,6 +21,8 @@ pub fn Crease.pair(self) -> List<Text> {
   if @partner is some(partner) { [@striker, partner] } else { [@striker] }
 }
 
+pub fn Crease.has_batter(self, name: Str) -> Bool { @striker == name or @partner == name }
+
 pub type Runs = Int where 0 <= it <= 6
 
 // What the scorer taps.

@@ -1,0 +1,140 @@
+// Who bats, who faces and who bowls. `arrange` decides all three, after every ball and after every
+// change of players.
+import ./balls { Crease }
+import ./innings { Innings }
+
+// Where people are standing, which may have gaps, or name someone who has just left. The striker
+// comes first in `pair`.
+pub data Positions { turn: Int = 0, pair: List<Text> = [], bowler: Text? = none }
+
+// Play is held up while there's nobody to bat, or nobody to bowl to them.
+pub type Stage = playing(turn: Int, crease: Crease) | held_up(Positions) | closed
+
+pub fn batters(innings: Innings) -> List<Text> {
+  innings.players.filter(player => player.can_bat_for(innings.side)).map(player => player.name)
+}
+
+// Those who may bowl to this pair. If the fielding side has nobody, the batting side lends someone.
+pub fn bowlers(innings: Innings, pair: [Text]) -> List<Text> {
+  claim every name in result { not pair.has(name) and is_free_to_bowl(innings, name) }
+
+  free = innings.players.filter(player => player.can_bowl() and not pair.has(player.name))
+  fielders = free.filter(player => player.team.includes(innings.side.other()))
+  (if fielders.is_empty() { free } else { fielders }).map(player => player.name)
+}
+
+// The balls left in a turn, before any that are added for a child. A turn that comes after the
+// side's usual ones is only there for a child to catch up, so it has none.
+pub fn usual_balls_left(innings: Innings, turn: Int) -> Int {
+  length = if turn < innings.turn_count { innings.rules.balls_per_turn } else { 0 }
+  max(0, length - innings.balls_used_in(turn))
+}
+
+// A turn runs on past its usual length if its children are still owed balls.
+pub fn balls_left(innings: Innings, turn: Int, pair: [Text]) -> Int {
+  max(usual_balls_left(innings, turn), pair.sum(name => innings.balls_owed_to(name)))
+}
+
+// Whether `child` needs every ball that's left in the turn, so that `other` mustn't face.
+pub fn must_face(innings: Innings, turn: Int, child: Str, other: Str) -> Bool {
+  owed = innings.balls_owed_to(child)
+  owed > 0 and owed >= usual_balls_left(innings, turn) and innings.balls_owed_to(other) == 0
+}
+
+// Leaves people where they are as far as the rules allow, and fills the gaps.
+pub fn arrange(innings: Innings, positions: Positions) -> Stage {
+  claim is_in_order(result, innings)
+  claim if result is :closed { every_child_is_paid(innings) }
+
+  var turn = positions.turn
+  var staying = positions.pair.filter(name => batters(innings).has(name))
+  if balls_left(innings, turn, staying) == 0 {
+    if innings.balls_used_in(turn) > 0 { turn += 1 }
+    staying = []
+  }
+
+  is_anyone_owed = batters(innings).any(name => innings.balls_owed_to(name) > 0)
+  if turn >= innings.turn_count and not is_anyone_owed { return :closed }
+
+  pair = fill_pair(innings, turn, staying)
+  bowler = choose_bowler(innings, pair, positions.bowler)
+  crease = take_guard(innings, turn, pair, bowler) else return :held_up(Positions { turn, pair })
+  :playing(turn, crease)
+}
+
+fn fill_pair(innings: Innings, turn: Int, take pair: List<Text>) -> List<Text> {
+  proved require every name in pair { is_free_to_bat(innings, name) }
+  claim every name in result { is_free_to_bat(innings, name) }
+
+  while pair.size < 2 { pair.push(next_batter(innings, turn, pair) else break) }
+
+  pair
+}
+
+// The next in is whoever has had the least time in the middle. Ties go by the batting order.
+fn next_batter(innings: Innings, turn: Int, pair: [Text]) -> Text? {
+  claim if result is some(name) { is_free_to_bat(innings, name) }
+
+  waiting = batters(innings).filter(name => not pair.has(name))
+  waiting.min_by(name => (not suits_turn(innings, turn, pair, name), time_in_middle(innings, name)))
+}
+
+// A catch-up turn is for those who are owed balls. A turn that's under way only suits a child if
+// their balls will fit in it, or the side would get more balls than its opponents.
+fn suits_turn(innings: Innings, turn: Int, pair: [Text], name: Str) -> Bool {
+  owed = innings.balls_owed_to(name)
+  if turn >= innings.turn_count { return owed > 0 }
+  if owed == 0 or innings.balls_used_in(turn) == 0 { return true }
+  owed + pair.sum(other => innings.balls_owed_to(other)) <= usual_balls_left(innings, turn)
+}
+
+fn time_in_middle(innings: Innings, name: Str) -> Int {
+  innings.balls.count(ball => ball.counts() and ball.crease.has_batter(name))
+}
+
+// A new bowler is whoever has bowled the least, but not for two overs running if there's a choice.
+fn choose_bowler(innings: Innings, pair: [Text], current: Text?) -> Text? {
+  claim if result is some(name) { not pair.has(name) and is_free_to_bowl(innings, name) }
+
+  choices = bowlers(innings, pair)
+  if current is some(name) and choices.has(name) { return name }
+  over = innings.over()
+  resting = innings.balls.last_where(ball => ball.over < over)?.crease.bowler
+  choices.min_by(name => (resting == name, innings.balls_bowled_by(name)))
+}
+
+// Puts the pair at their ends, or returns none if there aren't enough people for a ball.
+fn take_guard(innings: Innings, turn: Int, pair: [Text], chosen_bowler: Text?) -> Crease? {
+  proved require if chosen_bowler is some(name) { not pair.has(name) }
+
+  (first, bowler) = (try pair.first(), try chosen_bowler)
+  second = pair.first_where(name => name != first) else return Crease(first, none, bowler)
+  if must_face(innings, turn, second, first) { return Crease(second, first, bowler) }
+  Crease(first, second, bowler)
+}
+
+spec fn is_free_to_bat(innings: Innings, name: Str) -> Bool {
+  innings.players.any(p => p.name == name and p.is_here and p.team.includes(innings.side))
+}
+
+spec fn is_free_to_bowl(innings: Innings, name: Str) -> Bool {
+  innings.players.any(p => p.name == name and p.is_here and p.bowls)
+}
+
+// Everyone in the middle is still here, and the batters belong to the side that's in.
+pub spec fn is_in_order(stage: Stage, innings: Innings) -> Bool {
+  :playing(_, crease) = stage else return true
+  is_free_to_bat(innings, crease.striker)
+    and is_free_to_bat(innings, crease.partner else crease.striker)
+    and is_free_to_bowl(innings, crease.bowler)
+}
+
+// Each child who is here, on the batting side, has faced their guaranteed balls without the wides.
+pub spec fn every_child_is_paid(innings: Innings) -> Bool {
+  every player in innings.players {
+    if player.can_bat_for(innings.side) {
+      innings.balls.count(b => b.crease.striker == player.name and b.outcome is not :wide(_, _))
+        >= innings.allowance_of(player.name).guaranteed_balls
+    }
+  }
+}
