@@ -31,6 +31,10 @@ pub fn Innings.balls_bowled_by(self, name: Str) -> Int {
   @balls.count(ball => ball.crease.bowler == name and ball.counts())
 }
 
+pub fn Innings.has_batted(self, name: Str) -> Bool {
+  @balls.any(ball => ball.crease.has_batter(name))
+}
+
 pub fn Innings.allowance_of(self, name: Str) -> Allowance {
   @players.first_where(player => player.name == name)?.allowance else Allowance {}
 }

@@ -1,0 +1,127 @@
+// A game of two innings, from its first ball to its result.
+import ./balls { Ball, Call }
+import ./innings { Innings }
+import ./players { Side }
+import ./rotation { Positions, Stage }
+import ./setup { Setup }
+
+pub type Game {
+  pub readonly setup: Setup,
+  // The innings that's being played, or else the last one that was.
+  pub readonly innings: Innings,
+  // The first innings moves here when the second starts.
+  pub readonly chased: Innings?,
+  pub readonly stage: Stage,
+}
+  claim rotation.is_in_order(@stage, @innings)
+
+pub type Verdict = won(side: Side, margin: Int) | tied
+
+pub fn Game.new(setup: Setup) -> Game {
+  var innings = Innings {
+    rules: setup.rules,
+    side: setup.bats_first,
+    players: setup.batting_order(),
+    turn_count: 0,
+  }
+
+  innings.turn_count = turns_needed(innings)
+  Game { setup, stage: rotation.arrange(innings, Positions {}), innings, chased: none }
+}
+
+// Both sides get as many turns as the larger one needs, so the smaller one's players bat again.
+fn turns_needed(first: Innings) -> Int {
+  batting = first.players.count(it => it.can_bat_for(first.side) or first.has_batted(it.name))
+  fielding = first.players.count(it => it.can_bat_for(first.side.other()))
+  max(1, max(batting, fielding).ceil_div(2)) * first.rules.rounds
+}
+
+// Scores a ball, and moves everyone on for the next. Returns false if it can't be bowled now.
+pub fn Game.score(edit self, call: Call) -> ignorable Bool {
+  claim if not result { identical(self, old self) }
+  claim if old @stage is :playing(_, _) and call is not :partner_run_out { result }
+
+  // One ball is added, and those before it stay as they were.
+  claim if result { @innings.balls.size == old @innings.balls.size + 1 }
+  claim @innings.balls[..old @innings.balls.size] == old @innings.balls
+  claim identical(@chased, old @chased)
+
+  // After a wide to a child, the same child faces again, with as many balls to come as before.
+  claim if call is :wide and old @stage is :playing(turn, crease) {
+    if @innings.allowance_of(crease.striker).guaranteed_balls > 0 {
+      @stage == old @stage
+        and @innings.balls_used_in(turn) == (old @innings).balls_used_in(turn)
+        and @innings.balls_owed_to(crease.striker) == (old @innings).balls_owed_to(crease.striker)
+    }
+  }
+
+  // An innings never runs out on a child.
+  claim if result and @stage is :closed { rotation.every_child_is_paid(@innings) }
+
+  :playing(turn, crease) = @stage else return false
+  if call is :partner_run_out and crease.partner is none { return false }
+  ball = @innings.add_ball(turn, crease, call)
+  if ball.counts() {
+    @stage = rotation.arrange(@innings, positions_after(ball, @innings.over() > ball.over))
+  }
+
+  true
+}
+
+// The batters change ends for an odd number of runs, and again when the over ends. Whoever has just
+// been out doesn't face the next ball.
+fn positions_after(ball: Ball, ends_over: Bool) -> Positions {
+  changes_ends = match ball.outcome {
+    :hit(runs, _) => (runs % 2 == 1) != ends_over
+    :out(_) => ball.batter == ball.crease.striker
+    :wide(_, _) | :free_miss => ends_over
+  }
+
+  Positions {
+    turn: ball.turn,
+    pair: if changes_ends { ball.crease.pair().reversed() } else { ball.crease.pair() },
+    bowler: if ends_over { none } else { ball.crease.bowler },
+  }
+}
+
+// Gives up the rest of the innings, as when it gets dark.
+pub fn Game.close_innings(edit self) -> ignorable Bool {
+  if @stage is :closed { return false }
+  @stage = :closed
+  true
+}
+
+pub fn Game.start_chase(edit self) -> ignorable Bool {
+  claim if result { @chased == old @innings } else { identical(self, old self) }
+  claim @innings.turn_count == old @innings.turn_count
+
+  if not @is_at_break() { return false }
+  @chased = @innings
+  @innings = Innings { ..@innings, side: @innings.side.other(), balls: [] }
+  @stage = rotation.arrange(@innings, Positions {})
+  true
+}
+
+pub fn Game.is_at_break(self) -> Bool { @stage is :closed and @chased is none }
+
+pub fn Game.is_over(self) -> Bool { @stage is :closed and @chased is not none }
+
+// The innings that have begun, in order.
+pub fn Game.all_innings(self) -> List<Innings> {
+  if @chased is some(first) { [first, @innings] } else { [@innings] }
+}
+
+// What the second side has to finish on to win. It's known once the first innings is over.
+pub fn Game.target(self) -> Int? {
+  if @is_at_break() { return @innings.total() + 1 }
+  (try @chased).total() + 1
+}
+
+// Passing the target doesn't end the game, since an out can take the runs back.
+pub fn Game.verdict(self) -> Verdict? {
+  if @stage is not :closed { return none }
+  first = try @chased
+  lead = @innings.total() - first.total()
+  if lead == 0 { return Verdict.tied }
+  if lead > 0 { Verdict.won(@innings.side, lead) } else { Verdict.won(first.side, -lead) }
+}

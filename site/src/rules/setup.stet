@@ -1,0 +1,26 @@
+// All that's settled before a game: the sides, the batting order and the house rules.
+import json { Json }
+import ./house_rules { HouseRules }
+import ./players { Player, Side }
+
+pub data Setup {
+  red_name: Text = "",
+  blue_name: Text = "",
+  bats_first: Side = :red,
+  players: List<Player> = [],
+  rules: HouseRules = HouseRules {},
+}
+
+pub Setup is Json
+
+pub fn Setup.name_of(self, side: Side) -> Text {
+  match side {
+    :red => if @red_name.is_blank() { "Reds" } else { @red_name.trim() }
+    :blue => if @blue_name.is_blank() { "Blues" } else { @blue_name.trim() }
+  }
+}
+
+// Those who play for both sides come last for each.
+pub fn Setup.batting_order(self) -> List<Player> {
+  @players.sorted_by(player => player.team == :both)
+}
