@@ -1,9 +1,13 @@
 // A game of two innings, from its first ball to its result.
 import ./balls { Ball, Call }
+import ./changes { Change }
 import ./innings { Innings }
 import ./players { Side }
 import ./rotation { Positions, Stage }
 import ./setup { Setup }
+
+// A change, and how many balls of which side's innings came before it.
+pub data Note { side: Side, after_balls: Int, change: Change }
 
 pub type Game {
   pub readonly setup: Setup,
@@ -12,6 +16,7 @@ pub type Game {
   // The first innings moves here when the second starts.
   pub readonly chased: Innings?,
   pub readonly stage: Stage,
+  pub readonly notes: List<Note> = [],
 }
   claim rotation.is_in_order(@stage, @innings)
 
@@ -81,6 +86,59 @@ fn positions_after(ball: Ball, ends_over: Bool) -> Positions {
     turn: ball.turn,
     pair: if changes_ends { ball.crease.pair().reversed() } else { ball.crease.pair() },
     bowler: if ends_over { none } else { ball.crease.bowler },
+  }
+}
+
+// Makes a change between balls, and refills the middle. Returns false if it can't be made.
+pub fn Game.rearrange(edit self, change: Change) -> ignorable Bool {
+  claim if not result { identical(self, old self) }
+
+  // Completed play is untouched, so nobody's total moves.
+  claim identical(@innings.balls, old @innings.balls) and identical(@chased, old @chased)
+  claim @innings.side == old @innings.side and @innings.total() == (old @innings).total()
+
+  // Anyone who is here can leave, and that never cuts short a child who stays.
+  claim if change is :leave(name) and not (old self).is_over() {
+    result == (old @innings).players.any(player => player.name == name and player.is_here)
+  }
+
+  claim if @stage is :closed and old @stage is not :closed {
+    rotation.every_child_is_paid(@innings)
+  }
+
+  if @is_over() { return false }
+  players = change.applied_to(@innings.players) else return false
+  var innings = Innings { ..@innings, players }
+  var stage = Stage.closed
+  if @stage.positions() is some(positions) {
+    // Once the first side has finished, it's too late to give both sides another turn.
+    if @chased is none {
+      innings.turn_count = max(innings.turn_count, turns_needed(innings))
+    }
+
+    stage = rotation.arrange(innings, positions_wanted(positions, change))
+  }
+
+  if not is_carried_out(change, @stage, stage) { return false }
+  @notes.push(Note { side: innings.side, after_balls: innings.balls.size, change })
+  (@innings, @stage) = (innings, stage)
+  true
+}
+
+fn positions_wanted(now: Positions, change: Change) -> Positions {
+  match change {
+    :give_ball(name) => Positions { ..now, bowler: name }
+    :swap_ends => Positions { ..now, pair: now.pair.reversed() }
+    else => now
+  }
+}
+
+// The rotation overrules a wish that would have a batter bowl, or take a child's balls away.
+fn is_carried_out(change: Change, before: Stage, after: Stage) -> Bool {
+  match change {
+    :give_ball(name) => after != before and after.positions()?.bowler == name
+    :swap_ends => after != before
+    else => true
   }
 }
 

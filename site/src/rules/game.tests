@@ -66,3 +66,61 @@ test "a turn runs on for two children whose balls don't fit in it" {
   expect game.is_at_break()
   expect (game.innings.balls_faced_by("Kit"), game.innings.balls_faced_by("Lu")) == (4, 4)
 }
+
+test "a batter who leaves is replaced for the rest of the turn, and keeps their runs" {
+  var game = game_of(adults(:red, "Ann Bob Cy Di") + adults(:blue, "Xan"), balls_per_turn: 4)
+  game.score(:runs(4))
+  expect game.rearrange(:leave("Ann")) and not game.rearrange(:leave("Ann"))
+  expect next_ball(game) == "Xan to Bob, with Cy" and game.innings.total() == 4
+  bowl_dots(edit game, 3)
+  expect next_ball(game) == "Xan to Di, with Cy"
+}
+
+test "a bowler who leaves has the over finished by someone who then rests" {
+  var game = game_of(adults(:red, "Ann Bob") + adults(:blue, "Xan Yas Zed"))
+  bowl_dots(edit game, 5)
+  game.rearrange(:leave("Xan"))
+  expect next_ball(game) == "Yas to Ann, with Bob"
+  bowl_dots(edit game, 1)
+  expect next_ball(game) == "Zed to Bob, with Ann"
+}
+
+test "a bowler who changes sides to partner a lone batter stops bowling" {
+  var game = game_of(adults(:red, "Ann") + adults(:blue, "Xan Yas"))
+  expect not game.score(:partner_run_out)
+  game.rearrange(:amend(Player { name: "Xan", team: :red }))
+  expect next_ball(game) == "Yas to Ann, with Xan"
+}
+
+test "play is held up with nobody to bowl, and goes on from the same ends" {
+  var game = game_of(adults(:red, "Ann Bob") + adults(:blue, "Xan"))
+  game.score(:runs(1))
+  game.rearrange(:leave("Xan"))
+  expect next_ball(game) == "held up" and not game.score(:wide)
+  game.rearrange(:come_back("Xan"))
+  expect next_ball(game) == "Xan to Bob, with Ann"
+}
+
+test "the ball can't be given to a batter, or the strike taken from a child who needs it" {
+  players = adults(:red, "Ann") + child(:both, "Kit", 6) + adults(:blue, "Xan Yas")
+  var game = game_of(players, balls_per_turn: 6)
+  expect game.rearrange(:give_ball("Yas"))
+  expect not game.rearrange(:give_ball("Kit")) and not game.rearrange(:swap_ends)
+  expect next_ball(game) == "Yas to Kit, with Ann"
+}
+
+test "a latecomer in the first innings earns both sides another turn" {
+  var game = game_of(adults(:red, "Ann Bob") + adults(:blue, "Xan Yas"))
+  expect not game.rearrange(:join(Player { name: "ann", team: :blue }))
+  game.rearrange(:join(Player { name: "Zed", team: :blue }))
+  expect game.innings.turn_count == 2
+}
+
+test "a child who comes during the chase gets a turn to catch up" {
+  var game = game_of(adults(:red, "Ann Bob") + adults(:blue, "Xan Yas"), balls_per_turn: 2)
+  bowl_dots(edit game, 2)
+  game.start_chase()
+  game.rearrange(:join(child(:blue, "Kit", 3)[0]))
+  bowl_dots(edit game, 5)
+  expect game.is_over() and game.innings.balls_faced_by("Kit") == 3
+}

@@ -1,5 +1,9 @@
 // Who is playing, for which side, and with what help.
 import json { Json }
+import unicode
+
+pub const max_players = 22
+pub const max_name_length = 14
 
 pub type Side = red | blue
 pub Side is Json
@@ -57,3 +61,19 @@ pub Player is Json
 pub fn Player.can_bat_for(self, side: Side) -> Bool { @is_here and @team.includes(side) }
 
 pub fn Player.can_bowl(self) -> Bool { @is_here and @bowls }
+
+pub table Objection | message: Str {
+  blank             | "Give this player a name."
+  too_long          | "That's too long for the scoreboard. Try a nickname."
+  taken             | "Someone already has that name. Add an initial."
+  full              | "Eleven a side is all that the yard will hold."
+}
+
+// Why someone who has this name can't join the others, if they can't.
+pub fn objection_to(name: Str, others: [Player]) -> Objection? {
+  if name.is_blank() { return :blank }
+  if name.char_count() > max_name_length { return :too_long }
+  if others.any(other => unicode.lower(other.name) == unicode.lower(name)) { return :taken }
+  if others.size >= max_players { return :full }
+  none
+}

@@ -10,6 +10,14 @@ pub data Positions { turn: Int = 0, pair: List<Text> = [], bowler: Text? = none 
 // Play is held up while there's nobody to bat, or nobody to bowl to them.
 pub type Stage = playing(turn: Int, crease: Crease) | held_up(Positions) | closed
 
+pub fn Stage.positions(self) -> Positions? {
+  match self {
+    :playing(turn, crease) => Positions { turn, pair: crease.pair(), bowler: crease.bowler }
+    :held_up(positions) => positions
+    :closed => none
+  }
+}
+
 pub fn batters(innings: Innings) -> List<Text> {
   innings.players.filter(player => player.can_bat_for(innings.side)).map(player => player.name)
 }

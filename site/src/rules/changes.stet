@@ -1,0 +1,36 @@
+// What can happen between two balls.
+import json { Json }
+import ./players { Player }
+
+pub type Change =
+  | leave(name: Text)
+  | come_back(name: Text)
+  | join(Player)
+  // Gives the player who has this name a new side or allowance, from the next ball on.
+  | amend(Player)
+  | give_ball(name: Text)
+  | swap_ends
+
+pub Change is Json
+
+// The players after a change, or none if it makes no sense, as when someone leaves twice.
+pub fn Change.applied_to(self, take everyone: List<Player>) -> List<Player>? {
+  match self {
+    :leave(name) | :come_back(name) => {
+      is_here = self is :come_back(_)
+      edit player = try everyone.first_where(it => it.name == name and it.is_here != is_here)
+      player.is_here = is_here
+    }
+    :join(player) => {
+      if players.objection_to(player.name, everyone) is not none { return none }
+      everyone.push(player)
+    }
+    :amend(amended) => {
+      edit player = try everyone.first_where(it => it.name == amended.name and it != amended)
+      player = Player { ..amended, is_here: player.is_here }
+    }
+    :give_ball(_) | :swap_ends => {}
+  }
+
+  everyone
+}
