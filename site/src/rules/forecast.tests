@@ -1,0 +1,56 @@
+import ./balls { Call }
+import ./house_rules { HouseRules }
+import ./people { adults, child }
+import ./players { GuaranteedBalls }
+import ./setup { Setup }
+
+fn three_against_five() -> Game {
+  players = adults(:red, "Ann Bob Cy") + adults(:blue, "Vi Wes Xan Yas Zed")
+  Game(Setup { players, rules: HouseRules { balls_per_turn: 6 } })
+}
+
+test "the smaller side shares out its second turns" {
+  pairs = Forecast(three_against_five()).turns.map(turn => turn.batters.join(" "))
+  expect pairs == ["Ann Bob", "Cy Ann", "Bob Cy"]
+}
+
+test "the plan changes when someone leaves, but a finished turn doesn't" {
+  var game = three_against_five()
+  for _ in 0..7 { game.score(:runs(2)) }
+  game.rearrange(:leave("Ann"))
+  expect Forecast(game).turns.map(it => (it.batters.join(" "), it.progress, it.score)) == [
+    ("Ann Bob", Progress.done, 12),
+    ("Cy Ann Bob", Progress.under_way, 2),
+    ("Cy Bob", Progress.to_come, 0),
+  ]
+}
+
+test "someone who only finished off an over is still owed a bowl" {
+  var game = three_against_five()
+  for _ in 0..5 { game.score(:runs(0)) }
+  game.rearrange(:give_ball("Zed"))
+  game.score(:runs(0))
+  queue = Forecast(game).bowlers
+  expect queue.map(it => it.name) == ["Wes", "Xan", "Yas", "Zed", "Vi"]
+  expect queue.filter(it => it.is_owed).map(it => it.name) == ["Xan", "Yas", "Zed"]
+  expect queue.filter_map(it => it.next_over) == [2, 3]
+}
+
+test "the plan comes true, whatever is scored" (
+  rules: HouseRules,
+  calls: List<Call>,
+  kit: GuaranteedBalls,
+  lu: GuaranteedBalls,
+) {
+  reds = adults(:red, "Ann") + child(:red, "Kit", kit) + child(:red, "Lu", lu)
+  players = reds + adults(:red, "Bob") + adults(:both, "Jo") + adults(:blue, "Xan Yas")
+  var game = Game(Setup { players, rules })
+  planned = Forecast(game)
+  for call in calls { game.score(call) }
+  while game.score(:runs(1)) {}
+
+  actual = Forecast(game)
+  expect game.innings.balls_used() == planned.balls_left
+  expect actual.turns.map(it => (it.batters, it.length))
+    == planned.turns.map(it => (it.batters, it.length))
+}
