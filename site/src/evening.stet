@@ -1,0 +1,29 @@
+// The page's state, which is saved in the browser at every change.
+import json { Json }
+import storage
+import ./example
+import ./rules/scorebook { Entry, Scorebook }
+import ./rules/setup { Setup }
+
+// `draft` is the setup for the next game, and `book` is the game that's being played.
+data Saved { draft: Setup, book: Scorebook? = none }
+Saved is Json
+
+// A phone may kill the browser in the middle of an over, and `:unsent` outlasts that.
+live store = storage.slot("backyard-cricket", Saved { draft: example.family() }, area: :unsent)
+
+pub live draft = @store.value.draft
+pub live game = @store.value.book?.replay()
+pub live can_undo = @store.value.book is some(book) and not book.entries.is_empty()
+
+pub fn start_game() {
+  @store.change(saved => if saved.book is none { saved.book = Scorebook { setup: saved.draft } })
+}
+
+pub fn write(entry: Entry) {
+  @store.change(saved => if edit saved.book is some(book) { book.write(entry) })
+}
+
+pub fn undo() {
+  @store.change(saved => if edit saved.book is some(book) { book.entries.pop() })
+}

@@ -1,0 +1,84 @@
+// What the page says about a game, in the umpire's words.
+import ./rules/balls { Ball }
+import ./rules/changes { Change }
+import ./rules/game { Game }
+import ./rules/rotation
+
+// Uses a real minus sign, which is easier to see than a hyphen.
+pub fn number(value: Int) -> Text {
+  if value < 0 { "−{-value}" } else { "{value}" }
+}
+
+pub fn balls(count: Int) -> Text { count.with_noun("ball", "balls") }
+
+pub fn runs(count: Int) -> Text { count.with_noun("run", "runs") }
+
+pub fn names(people: [Text]) -> Text {
+  if people.size < 2 { return people.join("") }
+  "{people[..people.size - 1].join(", ")} & {people[people.size - 1]}"
+}
+
+pub fn about_ball(ball: Ball) -> Text {
+  batter = ball.batter
+  how_out = if batter == ball.crease.striker { "out" } else { "run out" }
+  match ball.outcome {
+    :hit(0, _) => "No run for {batter}."
+    :hit(ran, true) => "{batter} scores {ran}, doubled to {ball.runs()}."
+    :hit(ran, false) => "{batter} scores {ran}."
+    :wide(_, true) => "Wide to {batter}. It's bowled again."
+    :wide(_, false) => "Wide to {batter}."
+    :out(0) => "{batter} is {how_out}, at no cost."
+    :out(penalty) => "{batter} is {how_out}, and loses {runs(penalty)}."
+    :free_miss => "Not out! {batter} uses a free miss."
+  }
+}
+
+pub fn about_change(change: Change) -> Text {
+  match change {
+    :leave(name) => "{name} has left."
+    :come_back(name) => "{name} is back."
+    :join(player) => "{player.name} has joined in."
+    :amend(player) => "{player.name}'s side or allowances were changed."
+    :give_ball(name) => "{name} was given the ball."
+    :swap_ends => "The batters swapped ends."
+  }
+}
+
+// The last thing that happened in this innings.
+pub fn latest(game: Game) -> Text {
+  innings = game.innings
+  note =
+    game.notes.last_where(it => it.side == innings.side and it.after_balls == innings.balls.size)
+  if note is some(found) { return about_change(found.change) }
+  about_ball(innings.balls.last() else return "Tap what happens to each ball.")
+}
+
+// Whatever is unusual about the next ball, which may be nothing.
+pub fn heads_up(game: Game) -> Text {
+  :playing(turn, crease) = game.stage else return ""
+  innings = game.innings
+  last = innings.balls.last() else return ""
+  var parts = List<Text>()
+  if last.turn != turn { parts.push("Next in: {names(crease.pair())}.") }
+  if last.over != innings.over() { parts.push("New over: {crease.bowler} bowls.") }
+  if crease.partner is some(partner)
+      and rotation.must_face(innings, turn, crease.striker, partner) {
+    parts.push("{crease.striker} faces the rest of this turn.")
+  }
+
+  parts.join(" ")
+}
+
+// How the game stands, for the foot of the scoreboard.
+pub fn situation(game: Game) -> Text {
+  if game.verdict() is some(verdict) {
+    :won(side, margin) = verdict else return "It's a tie"
+    return "{game.setup.name_of(side)} win by {runs(margin)}"
+  }
+
+  fielding = game.setup.name_of(game.innings.side.other())
+  target = game.target() else return "{fielding} bat next"
+  if game.is_at_break() { return "{fielding} need {number(target)} to win" }
+  needed = target - game.innings.total()
+  if needed > 0 { "{runs(needed)} to win" } else { "Ahead by {1 - needed}. Now stay in!" }
+}
