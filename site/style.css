@@ -12,7 +12,7 @@
   --gold: #f5c95c;
 }
 
-body { background: var(--paper) }
+html, body { background: var(--paper) }
 
 /* --side is for fills under white text, and --side-ink is for text and lines on a card. */
 .side-red { --side: #bb3a2a; --side-ink: light-dark(#b03424, #ff9482) }

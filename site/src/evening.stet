@@ -16,14 +16,19 @@ pub live draft = @store.value.draft
 pub live game = @store.value.book?.replay()
 pub live can_undo = @store.value.book is some(book) and not book.entries.is_empty()
 
+// Whether the last ball is fresh, and not one that a reload or Undo has brought back.
+pub var has_just_scored = false
+
 pub fn start_game() {
   @store.change(saved => if saved.book is none { saved.book = Scorebook { setup: saved.draft } })
 }
 
 pub fn write(entry: Entry) {
   @store.change(saved => if edit saved.book is some(book) { book.write(entry) })
+  @has_just_scored = entry is :ball(_)
 }
 
 pub fn undo() {
   @store.change(saved => if edit saved.book is some(book) { book.entries.pop() })
+  @has_just_scored = false
 }

@@ -2,6 +2,7 @@
 import ./rules/balls { Ball }
 import ./rules/changes { Change }
 import ./rules/game { Game }
+import ./rules/innings { Innings }
 import ./rules/rotation
 
 // Uses a real minus sign, which is easier to see than a hyphen.
@@ -12,6 +13,8 @@ pub fn number(value: Int) -> Text {
 pub fn balls(count: Int) -> Text { count.with_noun("ball", "balls") }
 
 pub fn runs(count: Int) -> Text { count.with_noun("run", "runs") }
+
+fn free_misses(count: Int) -> Text { count.with_noun("free miss", "free misses") }
 
 pub fn names(people: [Text]) -> Text {
   if people.size < 2 { return people.join("") }
@@ -31,6 +34,28 @@ pub fn about_ball(ball: Ball) -> Text {
     :out(penalty) => "{batter} is {how_out}, and loses {runs(penalty)}."
     :free_miss => "Not out! {batter} uses a free miss."
   }
+}
+
+pub fn shout(ball: Ball) -> Text {
+  match ball.outcome {
+    :hit(0, _) => "No run"
+    :hit(ran, true) => "{ran} × 2"
+    :hit(4, _) => "Four!"
+    :hit(6, _) => "Six!"
+    :hit(ran, _) => runs(ran)
+    :wide(_, _) => "Wide"
+    :out(_) => "Howzat!"
+    :free_miss => "Not out!"
+  }
+}
+
+// What's left of a batter's allowance, if anything is.
+pub fn help_left(innings: Innings, name: Str) -> Text? {
+  (owed, misses) = (innings.balls_owed_to(name), innings.free_misses_left(name))
+  var parts = List<Text>()
+  if owed > 0 { parts.push("{balls(owed)} owed") }
+  if misses > 0 { parts.push(free_misses(misses)) }
+  if parts.is_empty() { none } else { "{name}: {parts.join(", ")}" }
 }
 
 pub fn about_change(change: Change) -> Text {

@@ -3,6 +3,7 @@ import ../rules/forecast { Forecast }
 import ../rules/game { Game }
 import ../words
 import ./keypad { Keypad, UndoButton }
+import ./middle { Middle }
 import ./scoreboard { Scoreboard }
 
 pub view GameScreen(game: Game) {
@@ -12,6 +13,7 @@ pub view GameScreen(game: Game) {
     <section class="scoring" aria-label="Scoring" tabindex="-1">
       <div class="ground">
         <Scoreboard game={game} forecast={@forecast}/>
+        <Middle game={game} forecast={@forecast}/>
       </div>
       <p class="umpire" role="status">
         <span>{words.latest(game)}</span>

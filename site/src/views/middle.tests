@@ -1,0 +1,41 @@
+import test_tabs { css }
+import ../scorer { start_game, tap, text_of }
+
+with test_tabs
+
+test "the middle shows who bowls and who faces, with each batter's own score" {
+  tab = start_game()
+  tap(tab, "4 w 1 w x 2 r")
+  expect text_of(tab, ".people strong") == "Priya | Mum | Ivy"
+  expect text_of(tab, ".people span") == "Over 2, ball 1 | 0 off 2 balls | 2 off 3 balls"
+  expect tab.attribute(css(".scenery"), "aria-label") == "Priya bowls to Ivy"
+  expect text_of(tab, ".umpire") == "Mum is run out, and loses 5 runs. New over: Priya bowls."
+}
+
+test "a wide takes nothing from a child's balls, or from the turn's" {
+  tab = start_game()
+  tap(tab, "1 w w w")
+  expect text_of(tab, ".owed") == "Ivy: 6 balls owed, 1 free miss"
+  expect tab.count(css(".marks .to-come")) == 11
+  tap(tab, "x 0 x")
+  expect text_of(tab, ".owed") == "Ivy: 3 balls owed"
+  expect text_of(tab, ".marks .mark:not(.to-come)") == "1 | wd | wd | wd | ★ | • | X"
+}
+
+test "the next pair comes in after twelve balls, and a little one's runs are doubled" {
+  tab = start_game()
+  tap(tab, "0 ".repeat(12))
+  expect text_of(tab, ".umpire strong") == "Next in: Grandpa & Ollie. New over: Dad bowls."
+  tap(tab, "1 3")
+  expect text_of(tab, ".which") == "Turn 2 of 3"
+  expect text_of(tab, ".marks .mark:not(.to-come)") == "1 | 6"
+  expect text_of(tab, ".striker strong") == "Grandpa"
+}
+
+test "a ball is cheered when it's scored, and not again after Undo" {
+  tab = start_game()
+  tap(tab, "4 6")
+  expect tab.count(css(".lofted")) == 1
+  tab.click("Undo")
+  expect tab.count(css(".shout")) == 0
+}
