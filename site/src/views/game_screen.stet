@@ -5,6 +5,7 @@ import ../words
 import ./keypad { Keypad, UndoButton }
 import ./middle { Middle }
 import ./scoreboard { Scoreboard }
+import ./turns { Turns }
 
 pub view GameScreen(game: Game) {
   live forecast = Forecast(game)
@@ -26,6 +27,7 @@ pub view GameScreen(game: Game) {
         :closed => <Closed game={game}/>
       }
     </section>
+    <div class="panel"><Turns game={game} forecast={@forecast}/></div>
   </main>
 }
 

@@ -1,0 +1,65 @@
+// The innings' batting turns, and the queue for the ball.
+import ../rules/forecast { Bowler, Forecast, Turn }
+import ../rules/game { Game }
+import ../words
+
+pub view Turns(game: Game, forecast: Forecast) {
+  side = game.innings.side
+
+  <section>
+    <h2>"{game.setup.name_of(side)} batting"</h2>
+    <ol class="list turns side-{side.name}">
+      for turn in forecast.turns { <TurnRow turn={turn}/> }
+    </ol>
+    if not forecast.is_complete {
+      <p class="muted">"There aren't enough people to finish this innings."</p>
+    } else if forecast.turns.is_empty() {
+      <p class="muted">"Nobody batted."</p>
+    }
+  </section>
+  <section>
+    <h2>"Who's owed a bowl"</h2>
+    <ol class="list bowlers side-{side.other().name}">
+      for bowler in forecast.bowlers { <BowlerRow bowler={bowler}/> }
+    </ol>
+    if forecast.bowlers.is_empty() {
+      <p class="muted">"No fielder can bowl, so the batting side lends anyone who isn't in."</p>
+    }
+  </section>
+}
+
+view TurnRow(turn: Turn) {
+  <li class.now={turn.progress == :under_way}>
+    <span class="order">"{turn.number}"</span>
+    <div>
+      <strong>{words.names(turn.batters)}</strong>
+      <small>
+        match turn.progress {
+          :done => "Had {words.balls(turn.length)}"
+          :under_way => "In now, {words.balls(turn.length - turn.balls_used)} left"
+          :to_come => "{words.balls(turn.length)} to come"
+        }
+      </small>
+    </div>
+    if turn.progress != :to_come { <b class="score">{words.number(turn.score)}</b> }
+  </li>
+}
+
+view BowlerRow(bowler: Bowler) {
+  <li class.now={bowler.is_bowling}>
+    <div>
+      <strong>{bowler.name}</strong>
+      <small>
+        if bowler.balls == 0 { "No balls yet" } else { "{words.balls(bowler.balls)} bowled" }
+      </small>
+    </div>
+    if bowler.is_owed and not bowler.is_bowling { <span class="badge warning">"Owed a bowl"</span> }
+    <span class="when">
+      match bowler.next_over {
+        _ if bowler.is_bowling => "Bowling"
+        some(over) => "Over {over}"
+        none => "No over left"
+      }
+    </span>
+  </li>
+}

@@ -1,0 +1,29 @@
+import test_tabs
+import ../scorer { start_game, tap, text_of }
+
+with test_tabs
+
+test "each pair is listed with its balls and its score" {
+  tab = start_game()
+  tap(tab, "4 w x " + "0 ".repeat(9) + "6 2")
+  expect text_of(tab, ".turns strong") == "Mum & Ivy | Grandpa & Ollie | Nana & Mum"
+  expect text_of(tab, ".turns small") == "Had 12 balls | In now, 10 balls left | 12 balls to come"
+  expect text_of(tab, ".turns .score") == "0 | 8"
+}
+
+test "the queue shows who is owed a bowl, and when they'll get it" {
+  tab = start_game()
+  tap(tab, "0 ".repeat(8))
+  expect text_of(tab, ".bowlers strong") == "Priya | Dad | Uncle Raj"
+  expect text_of(tab, ".bowlers small") == "2 balls bowled | No balls yet | 6 balls bowled"
+  expect text_of(tab, ".bowlers .when") == "Bowling | Over 3 | Over 4"
+  expect text_of(tab, ".bowlers li:has(.badge) strong") == "Dad"
+}
+
+test "in the chase the smaller side bats twice each, and Ollie isn't asked to bowl" {
+  tab = start_game()
+  tap(tab, "0 ".repeat(36))
+  tab.click("Start the chase")
+  expect text_of(tab, ".turns strong") == "Uncle Raj & Priya | Dad & Uncle Raj | Priya & Dad"
+  expect text_of(tab, ".bowlers strong") == "Mum | Ivy | Grandpa | Nana"
+}
