@@ -55,3 +55,5 @@ html, body { background: var(--paper) }
 
   h2 { margin: 0; font-size: 1.1rem }
 }
+
+.sections { display: grid; grid-template-columns: minmax(0, 1fr); gap: 1.5rem }

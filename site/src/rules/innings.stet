@@ -14,6 +14,11 @@ pub data Innings {
 
 pub fn Innings.total(self) -> Int { @balls.sum(ball => ball.worth()) }
 
+// The total before the first ball, and then after each.
+pub fn Innings.running_totals(self) -> List<Int> {
+  List.filled_by(@balls.size + 1, count => @balls[..count].sum(ball => ball.worth()))
+}
+
 pub fn Innings.balls_used(self) -> Int { @balls.count(ball => ball.counts()) }
 
 // The over that the next ball belongs to.

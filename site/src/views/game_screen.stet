@@ -2,10 +2,10 @@ import ../evening
 import ../rules/forecast { Forecast }
 import ../rules/game { Game }
 import ../words
+import ./book_tabs { BookTabs }
 import ./keypad { Keypad, UndoButton }
 import ./middle { Middle }
 import ./scoreboard { Scoreboard }
-import ./turns { Turns }
 
 pub view GameScreen(game: Game) {
   live forecast = Forecast(game)
@@ -27,7 +27,7 @@ pub view GameScreen(game: Game) {
         :closed => <Closed game={game}/>
       }
     </section>
-    <div class="panel"><Turns game={game} forecast={@forecast}/></div>
+    <BookTabs game={game} forecast={@forecast}/>
   </main>
 }
 

@@ -1,0 +1,21 @@
+import test_tabs
+import ../scorer { start_game, tap, text_of }
+
+with test_tabs
+
+test "balls and changes are listed with the newest first, beside the total at the time" {
+  tab = start_game()
+  tap(tab, "4")
+  tab.click("Swap ends")
+  tap(tab, "w r")
+  tab.click("Balls")
+  expect text_of(tab, ".commentary .what, .commentary .note")
+    == [
+      "Mum is run out, and loses 5 runs.",
+      "Wide to Ivy. It's bowled again.",
+      "The batters swapped ends.",
+      "Mum scores 4.",
+    ].join(" | ")
+  expect text_of(tab, ".commentary b") == "Total 0 | Total 5 | Total 4"
+  expect text_of(tab, ".commentary li:first-child small") == "Over 1, Uncle Raj to Ivy"
+}
