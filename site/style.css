@@ -57,3 +57,4 @@ html, body { background: var(--paper) }
 }
 
 .sections { display: grid; grid-template-columns: minmax(0, 1fr); gap: 1.5rem }
+.fields { display: grid; grid-template-columns: repeat(2, minmax(0, 1fr)); gap: 0.9rem; align-items: start }

@@ -3,7 +3,9 @@ import ./rules/balls { Ball }
 import ./rules/changes { Change }
 import ./rules/game { Game }
 import ./rules/innings { Innings }
+import ./rules/players { Player, Team }
 import ./rules/rotation
+import ./rules/setup { Setup }
 
 // Uses a real minus sign, which is easier to see than a hyphen.
 pub fn number(value: Int) -> Text {
@@ -19,6 +21,26 @@ fn free_misses(count: Int) -> Text { count.with_noun("free miss", "free misses")
 pub fn names(people: [Text]) -> Text {
   if people.size < 2 { return people.join("") }
   "{people[..people.size - 1].join(", ")} & {people[people.size - 1]}"
+}
+
+pub fn team_name(setup: Setup, team: Team) -> Text {
+  match team {
+    :red => setup.name_of(:red)
+    :blue => setup.name_of(:blue)
+    :both => "Both sides"
+  }
+}
+
+pub fn about_player(player: Player) -> Text {
+  allowance = player.allowance
+  var parts = List<Text>()
+  if allowance.is_for_child() { parts.push("{balls(allowance.guaranteed_balls)} guaranteed") }
+  if allowance.free_misses > 0 { parts.push(free_misses(allowance.free_misses)) }
+  if allowance.doubles_runs { parts.push("Double runs") }
+  if allowance.out_cost == :nothing { parts.push("Outs cost nothing") }
+  if allowance.out_cost == :double { parts.push("Outs cost double") }
+  if not player.bowls { parts.push("Doesn't bowl") }
+  parts.join(" · ")
 }
 
 pub fn about_ball(ball: Ball) -> Text {

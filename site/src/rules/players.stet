@@ -77,3 +77,13 @@ pub fn objection_to(name: Str, others: [Player]) -> Objection? {
   if others.size >= max_players { return :full }
   none
 }
+
+// A page shows any run of spaces as one, so names mustn't differ only by those.
+pub fn tidy_name(typed: Str) -> Text { unicode.trim(typed).words().list().join(" ") }
+
+// Someone who has no name yet, on the side that needs them more.
+pub fn newcomer(others: [Player]) -> Player {
+  is_red_short =
+    others.count(it => it.can_bat_for(:red)) <= others.count(it => it.can_bat_for(:blue))
+  Player { name: "", team: if is_red_short { :red } else { :blue } }
+}

@@ -3,6 +3,7 @@ import widgets/tabs
 import ../rules/forecast { Forecast }
 import ../rules/game { Game }
 import ./commentary { Commentary }
+import ./roster { Roster }
 import ./scorecards { Scorecards }
 import ./turns { Turns }
 
@@ -10,6 +11,7 @@ table Tab | label: Str {
   turns   | "Turns"
   scores  | "Scores"
   balls   | "Balls"
+  players | "Players"
 }
 
 pub view BookTabs(game: Game, forecast: Forecast) {
@@ -30,6 +32,7 @@ pub view BookTabs(game: Game, forecast: Forecast) {
         :turns => <Turns game={game} forecast={forecast}/>
         :scores => <Scorecards game={game}/>
         :balls => <Commentary game={game}/>
+        :players => <Roster game={game}/>
       }
     </tabs.Panel>
   </div>
