@@ -1,5 +1,7 @@
+import widgets/dialog
 import ./evening
 import ./views/game_screen { GameScreen }
+import ./views/setup_screen { SetupScreen }
 
 view Page() {
   <div class="page">
@@ -10,7 +12,8 @@ view Page() {
     if evening.game is some(game) {
       <GameScreen game={game}/>
     } else {
-      <button class="primary" on.click={evening.start_game()}>"Start the game"</button>
+      <SetupScreen setup={evening.draft}/>
     }
+    <dialog.ConfirmDialog/>
   </div>
 }

@@ -1,7 +1,9 @@
 // The page's state, which is saved in the browser at every change.
 import json { Json }
 import storage
+import extra/sortable
 import ./example
+import ./rules/players { Player, Side, Team }
 import ./rules/scorebook { Entry, Scorebook }
 import ./rules/setup { Setup }
 
@@ -18,6 +20,34 @@ pub live can_undo = @store.value.book is some(book) and not book.entries.is_empt
 
 // Whether the last ball is fresh, and not one that a reload or Undo has brought back.
 pub var has_just_scored = false
+
+pub fn save_player(old_name: Str, player: Player) {
+  @store.change(saved => saved.draft.put(old_name, player))
+}
+
+pub fn remove_player(name: Str) {
+  @store.change(saved => saved.draft.players = saved.draft.everyone_but(name))
+}
+
+pub fn remove_everyone() { @store.change(saved => saved.draft.players.clear()) }
+
+pub fn move_player(move: sortable.Move<Text>) {
+  @store.change(saved => {
+    move.apply(edit saved.draft.players, player => player.name)
+    if edit saved.draft.players.first_where(player => player.name == move.id) is some(moved) {
+      moved.team = Team.all[move.to.list]
+    }
+  })
+}
+
+pub fn name_side(side: Side, name: Str) {
+  @store.change(saved => match side {
+    :red => saved.draft.red_name = name
+    :blue => saved.draft.blue_name = name
+  })
+}
+
+pub fn send_in_first(side: Side) { @store.change(saved => saved.draft.bats_first = side) }
 
 pub fn start_game() {
   @store.change(saved => if saved.book is none { saved.book = Scorebook { setup: saved.draft } })

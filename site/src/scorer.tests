@@ -25,3 +25,9 @@ pub fn tap(tab: BrowserTab, calls: Str) {
 pub fn board(tab: BrowserTab) -> Text { tab.texts(css(".scoreboard dd")).join(" | ") }
 
 pub fn text_of(tab: BrowserTab, selector: Str) -> Text { tab.texts(css(selector)).join(" | ") }
+
+pub fn add_player(tab: BrowserTab, name: Str) {
+  tab.click("Add a player")
+  tab.type("Name", name)
+  tab.press("enter")
+}

@@ -24,3 +24,17 @@ pub fn Setup.name_of(self, side: Side) -> Text {
 pub fn Setup.batting_order(self) -> List<Player> {
   @players.sorted_by(player => player.team == :both)
 }
+
+pub fn Setup.everyone_but(self, name: Str) -> List<Player> {
+  @players.filter(player => player.name != name)
+}
+
+// Puts a player in place of the one called `old_name`, or else at the end of the order. It does
+// nothing if the new name can't be used.
+pub fn Setup.put(edit self, old_name: Str, player: Player) {
+  if players.objection_to(player.name, @everyone_but(old_name)) is not none { return }
+  match @players.find_where(other => other.name == old_name) {
+    some(at) => @players[at] = player
+    none => @players.push(player)
+  }
+}

@@ -3,7 +3,13 @@ import ../rules/players { Player }
 
 // The sun goes down as `lateness` goes from 0 to 1.
 pub view Scenery(lateness: F64, label: Str, children: view()) {
-  <svg class="scenery" viewBox="0 0 600 210" role="img" aria-label={label}>
+  <svg
+    class="scenery"
+    viewBox="0 0 600 210"
+    preserveAspectRatio="xMidYMid slice"
+    role="img"
+    aria-label={label}
+  >
     <defs>
       <linearGradient id="afternoon" x2="0" y2="1">
         <stop stop-color="#8fcbe8"/>
@@ -66,6 +72,15 @@ view Dog() {
     <ellipse cx="10" cy="-20" rx="3" ry="6" fill="#573619"/>
     <circle cx="17" cy="-22" r="1" fill="#222"/>
   </g>
+}
+
+pub view Lineup(players: [Player]) {
+  spacing = min(56, 440 / max(1, players.size))
+
+  for at, player in players {
+    x = 280 + (2 * at + 1 - players.size) * spacing / 2
+    <Figure player={player} pose={if at % 4 == 0 { :backing_up } else { :cheering }} x={x} y={196}/>
+  }
 }
 
 pub type Pose = bowling | backing_up | facing | cheering
