@@ -13,6 +13,7 @@
 }
 
 html, body { background: var(--paper) }
+h2 { font-family: var(--font-heading) }
 
 /* --side is for fills under white text, and --side-ink is for text and lines on a card. */
 .side-red { --side: #bb3a2a; --side-ink: light-dark(#b03424, #ff9482) }
@@ -44,6 +45,7 @@ html, body { background: var(--paper) }
 }
 
 .panel {
+  --background: var(--card);
   display: grid;
   grid-template-columns: minmax(0, 1fr);
   align-content: start;

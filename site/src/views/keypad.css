@@ -22,6 +22,12 @@
 .keypad .wide-key { border-color: #0000; background: var(--gold); color: #3d2c00; font-size: 1.2rem }
 .keypad .out-key { border-color: #0000; background: #bb3a2a; color: white; font-size: 1.2rem }
 
+/* One row keeps the keys in sight on a laptop's short screen. */
+@media (min-width: 66rem) {
+  .keypad { grid-template-columns: repeat(7, minmax(0, 1fr)) repeat(2, minmax(0, 1.9fr)); gap: 0.35rem }
+  .keypad button { height: 4rem }
+}
+
 @media (hover: hover) {
   .keypad button:hover { filter: brightness(0.94) }
 }

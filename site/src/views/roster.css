@@ -1,3 +1,3 @@
 h2 { color: var(--side-ink) }
 .list { margin: 0.25rem 0 0 }
-li { gap: 0.4rem; padding-block: 0.5rem }
+li { align-items: center; gap: 0.4rem; padding-block: 0.5rem }

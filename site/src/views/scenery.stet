@@ -26,9 +26,9 @@ pub view Scenery(lateness: F64, label: Str, children: view()) {
     <circle cx="345" cy={28.0 + 54.0 * lateness} r="19" fill="#ffe58f"/>
     <path d="M210 38a9 9 0 0 1 12-10 14 14 0 0 1 26-2 9 9 0 0 1 14 12z" fill="#fff" opacity="0.7"/>
     <Neighbours/>
-    <rect y="84" width="600" height="40" fill="#9a7348"/>
+    <rect y="84" width="600" height="40" fill="#4f7f4c"/>
     for paling in 0..34 {
-      <path d="M{paling * 18} 124V81l8-5 8 5v43z" fill="#d3ab77"/>
+      <path d="M{paling * 18} 124V81l8-5 8 5v43z" fill="#f6f0df"/>
     }
     <rect y="122" width="600" height="88" fill="#74b055"/>
     for stripe in 0..6 {
@@ -64,7 +64,7 @@ view Bin() {
 }
 
 view Dog() {
-  <g transform="translate(290 142)" fill="#8a5a32">
+  <g transform="translate(566 146) scale(-1 1)" fill="#8a5a32">
     <path d="M-11-9V0M9-9V0M-13-13l-7-8" stroke="#8a5a32" stroke-width="4" stroke-linecap="round"/>
     <rect x="-15" y="-17" width="29" height="11" rx="5"/>
     <circle cx="14" cy="-20" r="7"/>

@@ -21,4 +21,4 @@ p { margin: 0 }
 .heading { display: flex; align-items: center; gap: 0.9rem }
 .heading label { flex: none }
 .team-name { flex: 1; min-width: 0; color: var(--side-ink); font: 700 1.1rem var(--font-heading) }
-.member { display: flex; flex: 1; align-items: center; min-width: 0 }
+.member { display: flex; flex: 1; align-items: center; min-width: 0; min-height: 2.5rem }

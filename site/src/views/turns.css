@@ -1,5 +1,5 @@
 .list { margin: 0.5rem 0 0 }
-li { margin: 0; padding-inline: 0.75rem }
+li { align-items: center; margin: 0; padding-inline: 0.75rem }
 li.now { border-color: #0000; border-radius: 10px; background: color-mix(in oklab, var(--side) 12%, var(--card)) }
 li.now + li { border-top-color: #0000 }
 
