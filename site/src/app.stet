@@ -5,7 +5,7 @@ import ./views/setup_screen { SetupScreen }
 
 view Page() {
   <div class="page">
-    <header class="masthead">
+    <header id="top" class="masthead">
       <img src="/ball.svg" alt="" width="26" height="26"/>
       <h1>"Backyard Cricket Scorer"</h1>
     </header>

@@ -3,6 +3,7 @@ import json { Json }
 import storage
 import extra/sortable
 import ./example
+import ./rules/house_rules { HouseRules }
 import ./rules/players { Player, Side, Team }
 import ./rules/scorebook { Entry, Scorebook }
 import ./rules/setup { Setup }
@@ -48,6 +49,8 @@ pub fn name_side(side: Side, name: Str) {
 }
 
 pub fn send_in_first(side: Side) { @store.change(saved => saved.draft.bats_first = side) }
+
+pub fn set_rules(rules: HouseRules) { @store.change(saved => saved.draft.rules = rules) }
 
 pub fn start_game() {
   @store.change(saved => if saved.book is none { saved.book = Scorebook { setup: saved.draft } })

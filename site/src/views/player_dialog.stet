@@ -68,14 +68,14 @@ view AllowanceFields(edit allowance: Allowance) {
   <div class="fields">
     <label>
       "Guaranteed balls"
-      <select value={edit @allowance.guaranteed_balls}>
+      <select aria-label="Guaranteed balls" value={edit @allowance.guaranteed_balls}>
         for count in 0..=12 { <option value="{count}">"{count}"</option> }
       </select>
       <small>"Wides don't count."</small>
     </label>
     <label>
       "Free misses"
-      <select value={edit @allowance.free_misses}>
+      <select aria-label="Free misses" value={edit @allowance.free_misses}>
         for count in 0..=3 { <option value="{count}">"{count}"</option> }
       </select>
       <small>"Outs that are let off."</small>

@@ -18,3 +18,7 @@
 
 .start { height: 3rem; padding-inline: 1.5rem; font-size: 1.05rem; font-weight: 700 }
 .welcome .start { background: var(--gold); color: #2b2000 }
+
+.halves { align-items: stretch }
+.plan h3 { margin: 0 0 0.4rem; color: var(--side-ink); font-size: 1rem; overflow-wrap: anywhere }
+.plan ol { margin: 0; padding-inline-start: 1.4rem }

@@ -1,9 +1,14 @@
 import ../evening
+import ../rules/preview { Preview, Snag }
 import ../rules/setup { Setup }
+import ../words
+import ./rules_form { RulesForm }
 import ./scenery { Lineup, Scenery }
 import ./sides { Sides }
 
 pub view SetupScreen(setup: Setup) {
+  live planned = Preview(setup)
+
   <main class="sections">
     <section class="welcome">
       <div>
@@ -12,12 +17,59 @@ pub view SetupScreen(setup: Setup) {
           "Pairs bat for a set number of balls. Getting out costs you runs, but never your turn, "
           "and the small ones always get their share of the strike."
         </p>
-        <button class="start" on.click={evening.start_game()}>"Start the game"</button>
+        <Start setup={setup} planned={@planned} label="Start the game"/>
       </div>
       <Scenery lateness={0.0} label="The players, lined up on the lawn">
         <Lineup players={setup.players.sorted_by(player => Int(player.team))}/>
       </Scenery>
     </section>
     <Sides setup={setup}/>
+    <div class="halves">
+      <RulesForm rules={setup.rules}/>
+      <OrderOfPlay setup={setup} planned={@planned}/>
+    </div>
   </main>
+}
+
+view OrderOfPlay(setup: Setup, planned: Preview) {
+  <section class="panel">
+    <h2>"Order of play"</h2>
+    if planned.can_start() {
+      <div class="fields">
+        for plan in planned.plans {
+          <div class="plan side-{plan.side.name}">
+            <h3>"{setup.name_of(plan.side)}: {words.balls(plan.forecast.balls_left)}"</h3>
+            <ol>
+              for turn in plan.forecast.turns { <li>{words.names(turn.batters)}</li> }
+            </ol>
+          </div>
+        }
+      </div>
+    }
+    <Start setup={setup} planned={planned} label="Play in this order"/>
+  </section>
+}
+
+view Start(setup: Setup, planned: Preview, label: Str) {
+  fn start() {
+    evening.start_game()
+    Window.scroll_to("top")
+  }
+
+  if planned.snag is some(snag) {
+    <div class="alert warning snag">{explain(snag, setup)}</div>
+  }
+  <button class="primary start" disabled={not planned.can_start()} on.click={start()}>
+    {label}
+  </button>
+}
+
+fn explain(snag: Snag, setup: Setup) -> Text {
+  match snag {
+    :no_batter(side) => "{setup.name_of(side)} need at least one player."
+    :no_bowler_to(side) => "{setup.name_of(side)} need someone to bowl to every pair."
+    :unequal_balls => "One side gets more balls, since its children's don't fit in their turns."
+    :takes_whole_turn(name) =>
+      "{name}'s guaranteed balls fill a whole turn, so a partner won't face."
+  }
 }
