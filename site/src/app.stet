@@ -1,5 +1,7 @@
 import widgets/dialog
+import widgets/toasts
 import ./evening
+import ./views/game_menu { GameMenu }
 import ./views/game_screen { GameScreen }
 import ./views/setup_screen { SetupScreen }
 
@@ -8,6 +10,7 @@ view Page() {
     <header id="top" class="masthead">
       <img src="/ball.svg" alt="" width="26" height="26"/>
       <h1>"Backyard Cricket Scorer"</h1>
+      if evening.game is some(game) { <GameMenu game={game}/> }
     </header>
     if evening.game is some(game) {
       <GameScreen game={game}/>
@@ -15,5 +18,6 @@ view Page() {
       <SetupScreen setup={evening.draft}/>
     }
     <dialog.ConfirmDialog/>
+    <toasts.ToastList/>
   </div>
 }

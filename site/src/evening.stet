@@ -65,3 +65,13 @@ pub fn undo() {
   @store.change(saved => if edit saved.book is some(book) { book.entries.pop() })
   @has_just_scored = false
 }
+
+// Goes back to the setup. It keeps any latecomers and new allowances, and if the game was finished,
+// the other side will bat first.
+pub fn end_game() {
+  @store.change(saved => {
+    ended = saved.book.take()?.replay() else return
+    saved.draft.players = ended.innings.players.map(player => Player { ..player, is_here: true })
+    if ended.is_over() { saved.draft.bats_first = ended.innings.side }
+  })
+}

@@ -31,3 +31,18 @@ pub fn add_player(tab: BrowserTab, name: Str) {
   tab.type("Name", name)
   tab.press("enter")
 }
+
+pub fn end_innings(tab: BrowserTab) {
+  tab.click("Game menu")
+  tab.click("End this innings")
+  tab.click("End it")
+}
+
+// Each innings is ended early, after these taps.
+pub fn play_short_game(tab: BrowserTab, first: Str, second: Str) {
+  tap(tab, first)
+  end_innings(tab)
+  tab.click("Start the chase")
+  tap(tab, second)
+  end_innings(tab)
+}

@@ -68,6 +68,9 @@ pub fn Ball.is_wide(self) -> Bool { @outcome is :wide(_, _) }
 
 pub fn Ball.is_out(self) -> Bool { @outcome is :out(_) }
 
+// A run out isn't the bowler's doing.
+pub fn Ball.is_wicket(self) -> Bool { @is_out() and @batter == @crease.striker }
+
 // Whether it used up one of the pair's balls, and one of the over's.
 pub fn Ball.counts(self) -> Bool { @outcome is not :wide(_, true) }
 

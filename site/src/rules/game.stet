@@ -2,7 +2,7 @@
 import ./balls { Ball, Call }
 import ./changes { Change }
 import ./innings { Innings }
-import ./players { Side }
+import ./players { Side, Team }
 import ./rotation { Positions, Stage }
 import ./setup { Setup }
 
@@ -21,6 +21,11 @@ pub type Game {
   claim rotation.is_in_order(@stage, @innings)
 
 pub type Verdict = won(side: Side, margin: Int) | tied
+
+// After a tie, everyone celebrates.
+pub fn Verdict.is_shared_by(self, team: Team) -> Bool {
+  if self is :won(side, _) { team.includes(side) } else { true }
+}
 
 pub fn Game.new(setup: Setup) -> Game {
   var innings = Innings {

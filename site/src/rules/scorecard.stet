@@ -69,7 +69,7 @@ pub fn bowling(innings: Innings) -> List<BowlingLine> {
     line.runs += ball.runs() + ball.extras()
     if ball.counts() { line.balls += 1 }
     if ball.is_wide() { line.wides += 1 }
-    if ball.is_out() and ball.batter == ball.crease.striker { line.wickets += 1 }
+    if ball.is_wicket() { line.wickets += 1 }
   }
 
   lines.values()

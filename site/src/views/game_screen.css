@@ -10,7 +10,3 @@
 /* There's always room for two lines, so that the keypad stays still under the scorer's thumb. */
 .umpire { min-height: 3em; margin: 0; align-content: center; line-height: 1.3; text-align: center }
 .umpire strong { color: var(--primary-text) }
-
-.pause { justify-items: center; padding-block: 1.75rem; text-align: center }
-.pause h2 { font-size: 1.4rem }
-.pause .row { justify-content: center }

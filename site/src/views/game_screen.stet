@@ -3,8 +3,9 @@ import ../rules/forecast { Forecast }
 import ../rules/game { Game }
 import ../words
 import ./book_tabs { BookTabs }
-import ./keypad { Keypad, UndoButton }
+import ./keypad { Keypad }
 import ./middle { Middle }
+import ./pauses { DrinksBreak, HeldUp, Result }
 import ./scoreboard { Scoreboard }
 
 pub view GameScreen(game: Game) {
@@ -24,33 +25,10 @@ pub view GameScreen(game: Game) {
       match game.stage {
         :playing(_, crease) => <Keypad game={game} crease={crease}/>
         :held_up(positions) => <HeldUp has_batter={not positions.pair.is_empty()}/>
-        :closed => <Closed game={game}/>
+        :closed if game.is_over() => <Result game={game}/>
+        :closed => <DrinksBreak game={game}/>
       }
     </section>
     <BookTabs game={game} forecast={@forecast}/>
   </main>
-}
-
-view HeldUp(has_batter: Bool) {
-  <div class="panel pause">
-    <h2>
-      if has_batter { "There's nobody to bowl" } else { "There's nobody to bat" }
-    </h2>
-    <p>"Under Players, bring someone back, add someone, or move someone to the other side."</p>
-    <div class="row"><UndoButton/></div>
-  </div>
-}
-
-view Closed(game: Game) {
-  <div class="panel pause">
-    <h2>
-      if game.is_over() { "That's stumps" } else { "Drinks break" }
-    </h2>
-    <div class="row">
-      <UndoButton/>
-      if game.is_at_break() {
-        <button class="primary" on.click={evening.write(:start_chase)}>"Start the chase"</button>
-      }
-    </div>
-  </div>
 }

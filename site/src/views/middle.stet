@@ -7,7 +7,7 @@ import ../rules/innings { Innings }
 import ../rules/scorecard
 import ../words
 import ./ball_mark { BallMark, BallToCome }
-import ./scenery { Figure, Pose, Scenery }
+import ./scenery { Figure, Lineup, Pose, Scenery }
 
 pub view Middle(game: Game, forecast: Forecast) {
   innings = game.innings
@@ -32,6 +32,10 @@ pub view Middle(game: Game, forecast: Forecast) {
         turn_count={max(innings.turn_count, forecast.turns.size)}
       />
     }
+  } else if game.verdict() is some(verdict) {
+    <Scenery lateness={1.0} label="The winners celebrate at sunset">
+      <Lineup players={innings.players.filter(player => verdict.is_shared_by(player.team))}/>
+    </Scenery>
   } else {
     <Scenery lateness={lateness(game, forecast)} label="The dog has the lawn to itself"/>
   }

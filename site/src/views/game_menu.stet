@@ -1,0 +1,43 @@
+// The things that a scorer seldom does, kept away from the keypad.
+import icons { Icon }
+import widgets/dialog
+import widgets/menus
+import ../evening
+import ../rules/game { Game }
+
+pub view GameMenu(game: Game) {
+  <menus.Menu aria-label="Game menu" class="icon ghost">
+    view label() { <Icon name={icons.ellipsis}/> }
+    <menus.MenuItem disabled={game.stage is :closed} on.click={ask_to_end_innings()}>
+      "End this innings"
+    </menus.MenuItem>
+    <menus.MenuItem on.click={ask_for_new_game()}>"New game"</menus.MenuItem>
+  </menus.Menu>
+}
+
+action ask_to_end_innings() {
+  skip if running
+
+  detail =
+    "The side gives up all the balls that it has left, even a child's. Undo brings them back."
+  if await dialog.confirm("End this innings now?", detail: detail, accept: "End it") {
+    evening.write(:close_innings)
+  }
+}
+
+pub action ask_for_new_game() {
+  skip if running
+
+  is_over = evening.game?.is_over() else return
+  is_sure = await dialog.confirm(
+    if is_over { "Put this game away?" } else { "Abandon this game?" },
+    detail: "Its scorecards will be cleared for good. The players and the house rules are kept.",
+    accept: if is_over { "Put it away" } else { "Abandon it" },
+    is_destructive: not is_over,
+  )
+
+  if is_sure {
+    evening.end_game()
+    Window.scroll_to("top")
+  }
+}

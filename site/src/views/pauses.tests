@@ -1,0 +1,52 @@
+import test_tabs { css }
+import ../scorer { board, play_short_game, start_game, tap, text_of }
+
+with test_tabs
+
+test "the result names the winners and the best players, and can be copied" {
+  tab = start_game()
+  play_short_game(tab, "6 4 x 2", "4 4 x x r 5")
+  expect text_of(tab, ".pause h2") == "Galahs win by 14 runs"
+  expect text_of(tab, ".awards dd") == "Mum & Priya (5) | Uncle Raj & Mum (1) | Mum & Uncle Raj (2)"
+  expect (tab.count(css(".figure.side-red")), tab.count(css(".figure.side-blue"))) == (5, 0)
+  tab.click("Copy the result")
+  expect tab.copied() == """
+    Galahs win by 14 runs
+    Galahs 7, Blue Wrens −7
+    Top score: Mum & Priya (5)
+    Most wickets: Uncle Raj & Mum (1)
+    Most boundaries: Mum & Uncle Raj (2)
+    """
+}
+
+test "a game in which nothing happens is a tie with no awards, and can be reopened" {
+  tab = start_game()
+  play_short_game(tab, "", "")
+  expect text_of(tab, ".pause h2") == "It's a tie" and text_of(tab, ".awards dd") == ""
+  for _ in 0..3 { tab.click("Undo") }
+  expect board(tab) == "0 | 0 | 36"
+}
+
+test "the other side bats first in a rematch, and those who left are back" {
+  tab = start_game()
+  tab.click("Players")
+  tab.click("Mum leaves")
+  play_short_game(tab, "4", "6")
+  tab.click("Play again")
+  tab.click("Put it away")
+  tab.click("Start the game")
+  expect board(tab) == "0 | 0 | 36" and text_of(tab, ".people strong") == "Mum | Priya | Uncle Raj"
+}
+
+test "a game is only abandoned if the scorer is sure" {
+  tab = start_game()
+  tap(tab, "4")
+  for answer in ["Cancel", "Abandon it"] {
+    expect board(tab) == "4 | 0 | 35"
+    tab.click("Game menu")
+    tab.click("New game")
+    tab.click(answer)
+  }
+
+  expect tab.is_visible("Start the game")
+}
