@@ -7,6 +7,7 @@ import ./keypad { Keypad }
 import ./middle { Middle }
 import ./pauses { DrinksBreak, HeldUp, Result }
 import ./scoreboard { Scoreboard }
+import ./worm { Worm }
 
 pub view GameScreen(game: Game) {
   live forecast = Forecast(game)
@@ -29,6 +30,9 @@ pub view GameScreen(game: Game) {
         :closed => <DrinksBreak game={game}/>
       }
     </section>
-    <BookTabs game={game} forecast={@forecast}/>
+    <div class="sections">
+      <BookTabs game={game} forecast={@forecast}/>
+      <Worm game={game} balls_left={@forecast.balls_left}/>
+    </div>
   </main>
 }

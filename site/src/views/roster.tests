@@ -1,4 +1,4 @@
-import test_tabs
+import test_tabs { role }
 import ../scorer { board, start_game, tap, text_of }
 
 with test_tabs
@@ -24,9 +24,10 @@ test "as the fielders go, a bowler is lent, and then play waits for someone to r
   for name in ["Uncle Raj", "Priya", "Dad"] { tab.click("{name} leaves") }
   expect text_of(tab, ".bowler strong") == "Grandpa"
   for name in ["Grandpa", "Nana"] { tab.click("{name} leaves") }
-  expect tab.is_visible("There's nobody to bowl") and not tab.is_visible("Out")
+  expect tab.is_visible("There's nobody to bowl") and not tab.is_visible(role(:button, "Out"))
   tab.click("Dad returns")
-  expect text_of(tab, ".people strong") == "Dad | Ivy | Mum" and tab.is_visible("Out")
+  expect text_of(tab, ".people strong") == "Dad | Ivy | Mum"
+    and tab.is_visible(role(:button, "Out"))
 }
 
 test "a bowler who is moved over to bat gives up the ball" {
