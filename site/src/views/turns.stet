@@ -1,6 +1,9 @@
 // The innings' batting turns, and the queue for the ball.
+import widgets/menus
+import ../evening
 import ../rules/forecast { Bowler, Forecast, Turn }
 import ../rules/game { Game }
+import ../rules/rotation
 import ../words
 
 pub view Turns(game: Game, forecast: Forecast) {
@@ -18,7 +21,10 @@ pub view Turns(game: Game, forecast: Forecast) {
     }
   </section>
   <section>
-    <h2>"Who's owed a bowl"</h2>
+    <header class="row">
+      <h2>"Who's owed a bowl"</h2>
+      <ChangeBowler game={game}/>
+    </header>
     <ol class="list bowlers side-{side.other().name}">
       for bowler in forecast.bowlers { <BowlerRow bowler={bowler}/> }
     </ol>
@@ -26,6 +32,18 @@ pub view Turns(game: Game, forecast: Forecast) {
       <p class="muted">"No fielder can bowl, so the batting side lends anyone who isn't in."</p>
     }
   </section>
+}
+
+view ChangeBowler(game: Game) {
+  :playing(_, crease) = game.stage else return
+  others = rotation.bowlers(game.innings, crease.pair()).filter(name => name != crease.bowler)
+
+  <menus.Menu class="small end" disabled={others.is_empty()}>
+    view label() { "Change bowler" }
+    for name in others {
+      <menus.MenuItem on.click={evening.write(:change(:give_ball(name)))}>{name}</menus.MenuItem>
+    }
+  </menus.Menu>
 }
 
 view TurnRow(turn: Turn) {

@@ -1,4 +1,4 @@
-import test_tabs
+import test_tabs { role }
 import ../scorer { start_game, tap, text_of }
 
 with test_tabs
@@ -26,4 +26,14 @@ test "in the chase the smaller side bats twice each, and Ollie isn't asked to bo
   tab.click("Start the chase")
   expect text_of(tab, ".turns strong") == "Uncle Raj & Priya | Dad & Uncle Raj | Priya & Dad"
   expect text_of(tab, ".bowlers strong") == "Mum | Ivy | Grandpa | Nana"
+}
+
+test "the ball can be handed to another fielder, which leaves the first one owed a bowl" {
+  tab = start_game()
+  tap(tab, "0")
+  tab.click("Change bowler")
+  expect text_of(tab, "[role=menuitem]") == "Priya | Dad"
+  tab.click(role(:menuitem, "Dad"))
+  expect text_of(tab, ".bowler strong") == "Dad"
+  expect text_of(tab, ".bowlers li:has(.badge) strong") == "Priya | Uncle Raj"
 }
