@@ -1,12 +1,13 @@
 import widgets/dialog
 import widgets/toasts
 import ./evening
+import ./keys
 import ./views/game_menu { GameMenu }
 import ./views/game_screen { GameScreen }
 import ./views/setup_screen { SetupScreen }
 
 view Page() {
-  <div class="page">
+  <div class="page" on.keydown={keys.press(event)}>
     <header id="top" class="masthead">
       <img src="/ball.svg" alt="" width="26" height="26"/>
       <h1>"Backyard Cricket Scorer"</h1>

@@ -2,17 +2,29 @@
 import icons { Icon }
 import widgets/dialog
 import widgets/menus
+import widgets/shortcuts
 import ../evening
+import ../keys
 import ../rules/game { Game }
 
 pub view GameMenu(game: Game) {
+  var shows_keys = false
+
   <menus.Menu aria-label="Game menu" class="icon ghost">
     view label() { <Icon name={icons.ellipsis}/> }
     <menus.MenuItem disabled={game.stage is :closed} on.click={ask_to_end_innings()}>
       "End this innings"
     </menus.MenuItem>
     <menus.MenuItem on.click={ask_for_new_game()}>"New game"</menus.MenuItem>
+    <menus.MenuItem on.click={@shows_keys = true}>"Keyboard shortcuts"</menus.MenuItem>
   </menus.Menu>
+  if @shows_keys {
+    <dialog.Dialog aria-label="Keyboard shortcuts" on.close={@shows_keys = false}>
+      <h2>"Keyboard shortcuts"</h2>
+      <shortcuts.Sheet commands={keys.commands()}/>
+      <footer><button type="button" on.click={@shows_keys = false}>"Close"</button></footer>
+    </dialog.Dialog>
+  }
 }
 
 action ask_to_end_innings() {
