@@ -1,15 +1,28 @@
 // The page's state, which is saved in the browser at every change.
 import json { Json }
+import locale
 import storage
+import time
 import extra/sortable
 import ./example
 import ./rules/house_rules { HouseRules }
 import ./rules/players { Player, Side, Team }
 import ./rules/scorebook { Entry, Scorebook }
 import ./rules/setup { Setup }
+import ./words
+
+const results_kept = 10
+
+pub data PastGame { day: time.Date?, result: Text, totals: Text }
 
 // `draft` is the setup for the next game, and `book` is the game that's being played.
-data Saved { draft: Setup, book: Scorebook? = none }
+data Saved {
+  draft: Setup,
+  book: Scorebook? = none,
+  started_on: time.Date? = none,
+  past_games: List<PastGame> = [],
+}
+
 Saved is Json
 
 // A phone may kill the browser in the middle of an over, and `:unsent` outlasts that.
@@ -17,6 +30,7 @@ live store = storage.slot("backyard-cricket", Saved { draft: example.family() },
 
 pub live draft = @store.value.draft
 pub live game = @store.value.book?.replay()
+pub live past_games = @store.value.past_games
 pub live can_undo = @store.value.book is some(book) and not book.entries.is_empty()
 
 // Whether the last ball is fresh, and not one that a reload or Undo has brought back.
@@ -53,7 +67,13 @@ pub fn send_in_first(side: Side) { @store.change(saved => saved.draft.bats_first
 pub fn set_rules(rules: HouseRules) { @store.change(saved => saved.draft.rules = rules) }
 
 pub fn start_game() {
-  @store.change(saved => if saved.book is none { saved.book = Scorebook { setup: saved.draft } })
+  today = locale.local_date(Clock.now())
+  @store.change(saved => {
+    // Another tab may have started one already.
+    if saved.book is not none { return }
+    saved.book = Scorebook { setup: saved.draft }
+    saved.started_on = today
+  })
 }
 
 pub fn write(entry: Entry) {
@@ -72,6 +92,10 @@ pub fn end_game() {
   @store.change(saved => {
     ended = saved.book.take()?.replay() else return
     saved.draft.players = ended.innings.players.map(player => Player { ..player, is_here: true })
-    if ended.is_over() { saved.draft.bats_first = ended.innings.side }
+    if not ended.is_over() { return }
+    saved.draft.bats_first = ended.innings.side
+    (result, totals) = (words.situation(ended), words.totals(ended))
+    saved.past_games.insert(0, PastGame { day: saved.started_on, result, totals })
+    saved.past_games.truncate(results_kept)
   })
 }

@@ -129,3 +129,7 @@ pub fn situation(game: Game) -> Text {
   needed = target - game.innings.total()
   if needed > 0 { "{runs(needed)} to win" } else { "Ahead by {1 - needed}. Now stay in!" }
 }
+
+pub fn totals(game: Game) -> Text {
+  game.all_innings().map(it => "{game.setup.name_of(it.side)} {number(it.total())}").join(", ")
+}

@@ -21,7 +21,7 @@ pub view HeldUp(has_batter: Bool) {
 pub view DrinksBreak(game: Game) {
   <div class="panel pause">
     <h2>"Drinks break"</h2>
-    <p>"{totals(game)}. The chase goes to its last ball, since an out can take runs back."</p>
+    <p>"{words.totals(game)}. The chase goes to its last ball, since an out can take runs back."</p>
     <div class="row">
       <UndoButton/>
       <button class="primary" on.click={evening.write(:start_chase)}>"Start the chase"</button>
@@ -32,7 +32,7 @@ pub view DrinksBreak(game: Game) {
 pub view Result(game: Game) {
   <div class="panel pause">
     <h2>{words.situation(game)}</h2>
-    <p class="totals">{totals(game)}</p>
+    <p class="totals">{words.totals(game)}</p>
     <dl class="awards">
       for award in awards.of(game) {
         <div>
@@ -51,18 +51,12 @@ pub view Result(game: Game) {
   </div>
 }
 
-fn totals(game: Game) -> Text {
-  game.all_innings()
-    .map(it => "{game.setup.name_of(it.side)} {words.number(it.total())}")
-    .join(", ")
-}
-
 fn winners(award: Award) -> Text { "{words.names(award.winners)} ({award.amount})" }
 
 // A few lines for the family's group chat.
 fn report(game: Game) -> Text {
   honours = awards.of(game).map(award => "\n{award.feat.title}: {winners(award)}")
-  "{words.situation(game)}\n{totals(game)}{honours.join("")}"
+  "{words.situation(game)}\n{words.totals(game)}{honours.join("")}"
 }
 
 fn share(text: Text) {

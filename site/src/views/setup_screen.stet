@@ -2,6 +2,7 @@ import ../evening
 import ../rules/preview { Preview, Snag }
 import ../rules/setup { Setup }
 import ../words
+import ./honours { Honours }
 import ./rules_form { RulesForm }
 import ./scenery { Lineup, Scenery }
 import ./sides { Sides }
@@ -28,6 +29,7 @@ pub view SetupScreen(setup: Setup) {
       <RulesForm rules={setup.rules}/>
       <OrderOfPlay setup={setup} planned={@planned}/>
     </div>
+    if not evening.past_games.is_empty() { <Honours games={evening.past_games}/> }
   </main>
 }
 

@@ -1,0 +1,35 @@
+import test_tabs
+import ../scorer { play_short_game, start_game, text_of }
+
+with test_tabs
+
+test "finished games are remembered with the newest first, and an abandoned one isn't" {
+  tab = start_game()
+  for first in ["4", "6 6"] {
+    play_short_game(tab, first, "3")
+    tab.click("Play again")
+    tab.click("Put it away")
+    tab.click("Start the game")
+  }
+
+  tab.click("Game menu")
+  tab.click("New game")
+  tab.click("Abandon it")
+  tab.reload()
+  expect text_of(tab, ".honours strong") == "Blue Wrens win by 9 runs | Galahs win by 1 run"
+  expect text_of(tab, ".honours small") == "Blue Wrens 12, Galahs 3 | Galahs 4, Blue Wrens 3"
+}
+
+test "a game that's put away days later keeps the day that it was played" {
+  tab = start_game()
+  for pause in [0s, 72h] {
+    play_short_game(tab, "4", "3")
+    test_tabs.wait(pause)
+    tab.click("Play again")
+    tab.click("Put it away")
+    if pause == 0s { tab.click("Start the game") }
+  }
+
+  days = tab.texts(test_tabs.css(".honours .muted"))
+  expect days.size == 2 and days[0] == days[1]
+}
