@@ -60,3 +60,6 @@ h2 { font-family: var(--font-heading) }
 
 .sections { display: grid; grid-template-columns: minmax(0, 1fr); gap: 1.5rem }
 .fields { display: grid; grid-template-columns: repeat(2, minmax(0, 1fr)); gap: 0.9rem; align-items: start }
+
+/* The look cuts a list's long lines short, but a name or an allowance has to be read in full. */
+.list :is(div, small) { white-space: normal }

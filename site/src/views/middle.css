@@ -10,9 +10,16 @@
 .which { flex: none; color: var(--muted-foreground) }
 .owed { color: var(--primary-text); font-weight: 600; text-align: end }
 
-/* The marks stay on one line, or each extra wide could push the keypad down. */
-.marks { display: flex; gap: 3px; min-width: 0; margin: 0; padding: 0; list-style: none }
-.marks li { flex: 0 1 1.75rem; min-width: 0 }
+.marks {
+  display: grid;
+  grid-template-columns: repeat(var(--across), minmax(0, 1.75rem));
+  gap: 3px;
+  margin: 0;
+  padding: 0;
+  list-style: none;
+}
+
+.marks li { margin: 0 }
 
 .tennis-ball { fill: #dff04a; opacity: 0; stroke: #7d8a1c }
 .blocked { --to: -30px 14px }

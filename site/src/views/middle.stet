@@ -107,13 +107,16 @@ view TurnSoFar(innings: Innings, turn: Turn, turn_count: Int, pair: [Text]) {
         {pair.filter_map(name => words.help_left(innings, name)).join(" · ")}
       </span>
     </p>
-    <ol class="marks" aria-label="This turn's balls">
-      for at, ball in innings.balls key at {
-        if ball.turn + 1 == turn.number { <li><BallMark ball={ball}/></li> }
-      }
+    so_far = innings.balls.filter(ball => ball.turn + 1 == turn.number)
+    across = marks_per_row(so_far.size + turn.length - turn.balls_used)
+    <ol class="marks" aria-label="This turn's balls" style.--across="{across}">
+      for at, ball in so_far key at { <li><BallMark ball={ball}/></li> }
       for at in turn.balls_used..turn.length {
         <li><BallToCome/></li>
       }
     </ol>
   </div>
 }
+
+// The marks are squeezed before they take another row, so a wide seldom pushes the keypad down.
+fn marks_per_row(count: Int) -> Int { count.ceil_div(max(1, count.ceil_div(17))) }

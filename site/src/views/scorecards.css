@@ -10,3 +10,6 @@ h2 { color: var(--side-ink) }
 }
 
 .sum strong { font-size: 1.3rem }
+
+.scorecard :global(:is(th, td)) { padding-inline: 0.35rem; background: var(--card) }
+.scorecard :global(:is(th, td):first-child) { width: 34%; overflow-wrap: anywhere; white-space: normal }

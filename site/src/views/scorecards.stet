@@ -1,4 +1,4 @@
-import extra/data_table { column }
+import extra/data_table
 import ../rules/game { Game }
 import ../rules/innings { Innings }
 import ../rules/scorecard
@@ -64,4 +64,9 @@ view Sum(innings: Innings) {
     " − {parts.penalties} for outs = "
     <strong>{words.number(innings.total())}</strong>
   </p>
+}
+
+// A scorecard stays in the order of play. Without sort buttons, all its columns fit on a phone.
+fn column(field: Str, label: Str) -> data_table.Column {
+  data_table.column(field, label, sortable: false)
 }

@@ -7,6 +7,10 @@ p { margin: 0 }
   .teams { grid-template-columns: repeat(2, minmax(0, 1fr)) }
 }
 
+@media (max-width: 30rem) {
+  .member :global(.avatar) { display: none }
+}
+
 .team {
   display: grid;
   grid-template: auto 1fr / minmax(0, 1fr);
