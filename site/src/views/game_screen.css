@@ -10,3 +10,8 @@
 /* There's always room for two lines, so that the keypad stays still under the scorer's thumb. */
 .umpire { min-height: 3em; margin: 0; align-content: center; line-height: 1.3; text-align: center }
 .umpire strong { color: var(--primary-text) }
+
+/* The keypad stays in sight while someone reads down a long page of the scorebook. */
+@media (min-width: 66rem) and (min-height: 44rem) {
+  .scoring { position: sticky; top: 1rem }
+}

@@ -13,7 +13,10 @@ pub view HeldUp(has_batter: Bool) {
     <h2>
       if has_batter { "There's nobody to bowl" } else { "There's nobody to bat" }
     </h2>
-    <p>"Under Players, bring someone back, add someone, or move someone to the other side."</p>
+    <p>
+      "Under Players, bring someone back, add someone, or move someone to the other side. "
+      "Or end the innings, from the menu at the top."
+    </p>
     <div class="row"><UndoButton/></div>
   </div>
 }
