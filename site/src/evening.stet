@@ -31,6 +31,7 @@ live store = storage.slot("backyard-cricket", Saved { draft: example.family() },
 pub live draft = @store.value.draft
 pub live game = @store.value.book?.replay()
 pub live past_games = @store.value.past_games
+pub live is_save_unreadable = @store.is_unreadable
 pub live can_undo = @store.value.book is some(book) and not book.entries.is_empty()
 
 // Whether the last ball is fresh, and not one that a reload or Undo has brought back.

@@ -37,7 +37,7 @@ pub view Roster(game: Game) {
       key={player.name}
       setup={game.setup}
       player={player}
-      others={if is_new { everyone } else { none }}
+      others={if is_new { copy everyone } else { none }}
       on.save={
         evening.write(:change(if is_new { :join(value) } else { :amend(value) }))
         @editing = none

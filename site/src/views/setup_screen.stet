@@ -11,6 +11,9 @@ pub view SetupScreen(setup: Setup) {
   live planned = Preview(setup)
 
   <main class="sections">
+    if evening.is_save_unreadable {
+      <p class="alert warning" role="alert">"What was saved couldn't be read, so this is a fresh start."</p>
+    }
     <section class="welcome">
       <div>
         <h2>"Everyone bats. Nobody argues."</h2>
