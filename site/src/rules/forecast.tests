@@ -1,7 +1,7 @@
 import ./balls { Call }
 import ./house_rules { HouseRules }
 import ./people { adults, child }
-import ./players { GuaranteedBalls }
+import ./players { GuaranteedBalls, Player }
 import ./setup { Setup }
 
 fn three_against_five() -> Game {
@@ -53,4 +53,20 @@ test "the plan comes true, whatever is scored" (
   expect game.innings.balls_used() == planned.balls_left
   expect actual.turns.map(it => (it.batters, it.length))
     == planned.turns.map(it => (it.batters, it.length))
+}
+
+type SideSize = Int where 1 <= it <= 11
+
+test "sides of any size get the same balls, and everyone bats" (reds: SideSize, blues: SideSize) {
+  players = List.filled_by(reds + blues, n => Player {
+    name: "Cousin {n}",
+    team: if n < reds { :red } else { :blue },
+  })
+
+  var game = Game(Setup { players, rules: HouseRules { balls_per_turn: 2 } })
+  while game.score(:runs(0)) or game.start_chase() {}
+
+  [first, second] = game.all_innings() else panic("there was no chase")
+  expect first.balls_used() == second.balls_used()
+  expect players.all(player => first.has_batted(player.name) != second.has_batted(player.name))
 }

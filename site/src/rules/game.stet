@@ -56,17 +56,22 @@ pub fn Game.score(edit self, call: Call) -> ignorable Bool {
   claim @innings.balls[..old @innings.balls.size] == old @innings.balls
   claim identical(@chased, old @chased)
 
+  // No wide uses up anyone's guaranteed balls, whoever it's bowled to.
+  claim if call is :wide {
+    every name: Text {
+      @innings.balls_owed_to(name) == (old @innings).balls_owed_to(name)
+    }
+  }
+
   // After a wide to a child, the same child faces again, with as many balls to come as before.
   claim if call is :wide and old @stage is :playing(turn, crease) {
     if @innings.allowance_of(crease.striker).guaranteed_balls > 0 {
-      @stage == old @stage
-        and @innings.balls_used_in(turn) == (old @innings).balls_used_in(turn)
-        and @innings.balls_owed_to(crease.striker) == (old @innings).balls_owed_to(crease.striker)
+      @stage == old @stage and @innings.balls_used_in(turn) == (old @innings).balls_used_in(turn)
     }
   }
 
   // An innings never runs out on a child.
-  claim if result and @stage is :closed { rotation.every_child_is_paid(@innings) }
+  claim if result and @stage is :closed { rotation.no_child_is_owed(@innings) }
 
   :playing(turn, crease) = @stage else return false
   if call is :partner_run_out and crease.partner is none { return false }
@@ -107,9 +112,7 @@ pub fn Game.rearrange(edit self, change: Change) -> ignorable Bool {
     result == (old @innings).players.any(player => player.name == name and player.is_here)
   }
 
-  claim if @stage is :closed and old @stage is not :closed {
-    rotation.every_child_is_paid(@innings)
-  }
+  claim if @stage is :closed and old @stage is not :closed { rotation.no_child_is_owed(@innings) }
 
   if @is_over() { return false }
   players = change.applied_to(@innings.players) else return false

@@ -41,11 +41,18 @@ pub fn Innings.has_batted(self, name: Str) -> Bool {
 }
 
 pub fn Innings.allowance_of(self, name: Str) -> Allowance {
+  claim if @players.any(player => player.name == name) {
+    @players.any(player => player.name == name and player.allowance == result)
+  }
+
   @players.first_where(player => player.name == name)?.allowance else Allowance {}
 }
 
 // How many of a child's guaranteed balls are still to come.
 pub fn Innings.balls_owed_to(self, name: Str) -> Int {
+  spec fair = @balls.count(ball => ball.crease.striker == name and ball.outcome is not :wide(_, _))
+  claim result == max(0, @allowance_of(name).guaranteed_balls - fair)
+
   max(0, @allowance_of(name).guaranteed_balls - @balls_faced_by(name))
 }
 

@@ -52,7 +52,7 @@ pub fn must_face(innings: Innings, turn: Int, child: Str, other: Str) -> Bool {
 // Leaves people where they are as far as the rules allow, and fills the gaps.
 pub fn arrange(innings: Innings, positions: Positions) -> Stage {
   claim is_in_order(result, innings)
-  claim if result is :closed { every_child_is_paid(innings) }
+  claim if result is :closed { no_child_is_owed(innings) }
 
   var turn = positions.turn
   var staying = positions.pair.filter(name => batters(innings).has(name))
@@ -138,7 +138,7 @@ pub spec fn is_in_order(stage: Stage, innings: Innings) -> Bool {
 }
 
 // Each child who is here, on the batting side, has faced their guaranteed balls without the wides.
-pub spec fn every_child_is_paid(innings: Innings) -> Bool {
+pub spec fn no_child_is_owed(innings: Innings) -> Bool {
   every player in innings.players {
     if player.can_bat_for(innings.side) {
       innings.balls.count(b => b.crease.striker == player.name and b.outcome is not :wide(_, _))

@@ -12,7 +12,9 @@ pub view SetupScreen(setup: Setup) {
 
   <main class="sections">
     if evening.is_save_unreadable {
-      <p class="alert warning" role="alert">"What was saved couldn't be read, so this is a fresh start."</p>
+      <p class="alert warning" role="alert">
+        "What was saved couldn't be read, so this is a fresh start."
+      </p>
     }
     <section class="welcome">
       <div>
