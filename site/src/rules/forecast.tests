@@ -70,3 +70,11 @@ test "sides of any size get the same balls, and everyone bats" (reds: SideSize, 
   expect first.balls_used() == second.balls_used()
   expect players.all(player => first.has_batted(player.name) != second.has_batted(player.name))
 }
+
+test "half an over behind isn't enough to be owed a bowl" {
+  var game = three_against_five()
+  for _ in 0..3 { game.score(:runs(0)) }
+  game.rearrange(:give_ball("Zed"))
+  for _ in 0..3 { game.score(:runs(0)) }
+  expect Forecast(game).bowlers.filter(it => it.is_owed).map(it => it.name) == ["Xan", "Yas"]
+}

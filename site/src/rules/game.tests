@@ -124,3 +124,29 @@ test "a child who comes during the chase gets a turn to catch up" {
   bowl_dots(edit game, 5)
   expect game.is_over() and game.innings.balls_faced_by("Kit") == 3
 }
+
+test "whoever finished an over doesn't start the next, however little they've bowled" {
+  var game = game_of(adults(:red, "Ann Bob") + adults(:blue, "Xan Yas"))
+  bowl_dots(edit game, 5)
+  game.rearrange(:give_ball("Yas"))
+  bowl_dots(edit game, 1)
+  expect next_ball(game) == "Xan to Bob, with Ann"
+}
+
+test "someone who batted and left doesn't cost a latecomer their turn" {
+  var game = game_of(adults(:red, "Ann Bob Cy Di") + adults(:blue, "Xan"), balls_per_turn: 2)
+  bowl_dots(edit game, 2)
+  game.rearrange(:leave("Ann"))
+  game.rearrange(:join(Player { name: "Ed", team: :red }))
+  bowl_dots(edit game, 2)
+  expect next_ball(game) == "Xan to Ed, with Bob"
+}
+
+test "a catch-up turn goes to the child, and not to grown-ups who came late too" {
+  var game = game_of(adults(:red, "Ann Bob") + adults(:blue, "Xan Yas"), balls_per_turn: 2)
+  bowl_dots(edit game, 2)
+  game.start_chase()
+  for player in adults(:blue, "Vi Wes") + child(:blue, "Kit", 3) { game.rearrange(:join(player)) }
+  bowl_dots(edit game, 2)
+  expect next_ball(game) == "Ann to Kit, with Vi"
+}
