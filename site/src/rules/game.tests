@@ -150,3 +150,12 @@ test "a catch-up turn goes to the child, and not to grown-ups who came late too"
   bowl_dots(edit game, 2)
   expect next_ball(game) == "Ann to Kit, with Vi"
 }
+
+test "the bowler who was to start a turn still does, after a wait for someone to bat" {
+  var game = game_of(adults(:red, "Ann") + adults(:blue, "Xan Yas"))
+  for change in [Change.give_ball("Yas"), :leave("Ann"), :come_back("Ann")] {
+    expect game.rearrange(change)
+  }
+
+  expect next_ball(game) == "Yas to Ann"
+}

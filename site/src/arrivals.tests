@@ -1,0 +1,98 @@
+// Who bats, and for how long, when people come and go.
+import json
+import test_tabs { BrowserTab, css, open_tab }
+import ./example
+import ./rules/players { Player }
+import ./scorer { board, tap, text_of }
+
+with test_tabs
+
+// Mum, Ivy, Grandpa and Ollie have two turns against Nana, Uncle Raj, Priya and Dad.
+fn start_four_a_side() -> BrowserTab {
+  var setup = example.family()
+  setup.put("Nana", Player { name: "Nana", team: :blue })
+  tab = open_tab("/")
+  tab.store(:unsent, "backyard-cricket", "\{\"draft\":{json.encode(setup)}}")
+  tab.click("Start the game")
+  tab
+}
+
+fn dots(tab: BrowserTab, count: Int) { tap(tab, "0 ".repeat(count)) }
+
+fn under_players(tab: BrowserTab, button: Str) {
+  tab.click("Players")
+  tab.click(button)
+}
+
+// Plays an innings' first turn, and has someone leave with one ball of it to go.
+fn miss_twelfth_ball(tab: BrowserTab, name: Str) {
+  dots(tab, 11)
+  under_players(tab, "{name} leaves")
+  dots(tab, 1)
+}
+
+fn turns(tab: BrowserTab) -> Text {
+  tab.click("Turns")
+  text_of(tab, ".turns strong")
+}
+
+fn next_ball(tab: BrowserTab) -> Text {
+  [bowler, partner, striker] = tab.texts(css(".people strong")) else return "no play"
+  "{bowler} to {striker}, with {partner}"
+}
+
+fn balls_left(tab: BrowserTab) -> Text { tab.texts(css(".scoreboard dd"))[2] }
+
+fn start_chase_after(tab: BrowserTab, dot_count: Int) {
+  dots(tab, dot_count)
+  tab.click("Start the chase")
+}
+
+test "a grown-up or a child who is back before the turn's first ball goes in" {
+  name = each("Grandpa", "Ollie")
+  tab = start_four_a_side()
+  miss_twelfth_ball(tab, name)
+  under_players(tab, "{name} returns")
+  expect turns(tab) == "Mum & Ivy | Grandpa & Ollie"
+  expect next_ball(tab) == "Priya to Grandpa, with Ollie"
+  expect balls_left(tab) == "12"
+  start_chase_after(tab, 12)
+  expect balls_left(tab) == "24"
+}
+
+fn join_galahs(tab: BrowserTab, name: Str) {
+  under_players(tab, "Add a latecomer")
+  tab.type("Name", name)
+  tab.type("Side", "Galahs")
+  tab.click("Save")
+}
+
+test "someone who joins between turns goes in ahead of anyone's second bat" {
+  tab = scorer.start_game()
+  dots(tab, 24)
+  join_galahs(tab, "Jo")
+  expect turns(tab) == "Mum & Ivy | Grandpa & Ollie | Nana & Jo"
+  expect balls_left(tab) == "12"
+  start_chase_after(tab, 12)
+  expect balls_left(tab) == "36"
+}
+
+test "in the chase, a grown-up has until the last turn's first ball to be back" {
+  (late_by, pair, left) = each((0, "Priya & Dad", "12"), (1, "Priya & Nana", "11"))
+  tab = start_four_a_side()
+  start_chase_after(tab, 24)
+  miss_twelfth_ball(tab, "Dad")
+  dots(tab, late_by)
+  under_players(tab, "Dad returns")
+  expect turns(tab) == "Nana & Uncle Raj | {pair}"
+  expect balls_left(tab) == left
+}
+
+test "a pair that's chosen again keeps its ends and its bowler" {
+  tab = start_four_a_side()
+  dots(tab, 12)
+  tab.click("Swap ends")
+  under_players(tab, "Mum leaves")
+  under_players(tab, "Mum returns")
+  expect next_ball(tab) == "Priya to Ollie, with Grandpa"
+}
