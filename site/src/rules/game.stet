@@ -19,6 +19,7 @@ pub type Game {
   pub readonly notes: List<Note> = [],
 }
   claim rotation.is_in_order(@stage, @innings)
+  claim rotation.nobody_is_passed_over(@stage, @innings)
 
 pub type Verdict = won(side: Side, margin: Int) | tied
 

@@ -137,6 +137,20 @@ pub spec fn is_in_order(stage: Stage, innings: Innings) -> Bool {
     and is_free_to_bowl(innings, crease.bowler)
 }
 
+// Until a turn's first delivery, nobody who's left waiting has had less time in the middle than
+// either of its pair. A catch-up turn goes by who is owed balls instead.
+pub spec fn nobody_is_passed_over(stage: Stage, innings: Innings) -> Bool {
+  :playing(turn, crease) = stage else return true
+  if innings.balls.any(ball => ball.turn == turn) or turn >= innings.turn_count { return true }
+  every player in innings.players {
+    if player.can_bat_for(innings.side) and not crease.has_batter(player.name) {
+      crease.partner is some(partner)
+        and time_in_middle(innings, player.name) >= time_in_middle(innings, crease.striker)
+        and time_in_middle(innings, player.name) >= time_in_middle(innings, partner)
+    }
+  }
+}
+
 // Each child who is here, on the batting side, has faced their guaranteed balls without the wides.
 pub spec fn no_child_is_owed(innings: Innings) -> Bool {
   every player in innings.players {

@@ -1,0 +1,115 @@
+// Whole games in which people keep coming, going and changing sides, checked after every tap.
+import random { Rng }
+import ./game { Game }
+import ./house_rules { HouseRules }
+import ./innings { Innings }
+import ./players { Allowance, Player, Team }
+import ./rotation
+import ./scorebook { Entry }
+import ./setup { Setup }
+
+data Step { before: Game, entry: Entry, after: Game }
+
+fn any_player(edit rng: Rng, number: Int) -> Player {
+  Player {
+    name: "Cousin {number}",
+    team: if rng.chance(0.1) { :both } else { Team.all[rng.below(2)] },
+    allowance: Allowance { guaranteed_balls: if rng.chance(0.4) { 1 + rng.below(4) } else { 0 } },
+    bowls: rng.chance(0.8),
+  }
+}
+
+fn any_entry(edit rng: Rng) -> Entry {
+  number = rng.below(10)
+  player = any_player(edit rng, number)
+  match rng.below(20) {
+    0..=2 => :change(:leave(player.name))
+    3..=6 => :change(:come_back(player.name))
+    7 | 8 => :change(:join(player))
+    9 | 10 => :change(:amend(player))
+    11 => :change(:give_ball(player.name))
+    12 => :change(:swap_ends)
+    13 | 14 => :ball(:wide)
+    15 => :ball(:out)
+    else => :ball(:runs(rng.below(2)))
+  }
+}
+
+// The turns are short, so that many of the changes come between two of them.
+fn any_game(seed: u32) -> List<Step> {
+  var rng = random.new(seed)
+  players = List.filled_by(3 + rng.below(6), number => any_player(edit rng, number))
+  rules = HouseRules {
+    balls_per_turn: 1 + rng.below(4),
+    balls_per_over: 1 + rng.below(3),
+    rounds: if rng.chance(0.2) { 2 } else { 1 },
+    rebowls_every_wide: rng.chance(0.5),
+  }
+
+  var game = Game(Setup { players, rules }), steps = List<Step>()
+  for _ in 0..150 {
+    before = copy game
+    entry = if game.is_at_break() and rng.chance(0.5) {
+      Entry.start_chase
+    } else {
+      any_entry(edit rng)
+    }
+
+    is_taken = match entry {
+      :ball(call) => game.score(call)
+      :change(change) => game.rearrange(change)
+      :close_innings => game.close_innings()
+      :start_chase => game.start_chase()
+    }
+
+    if is_taken { steps.push(Step { before, entry, after: game }) }
+  }
+
+  steps
+}
+
+fn has_begun(innings: Innings, turn: Int) -> Bool { innings.balls.last()?.turn == turn }
+
+fn least_batted_pair(innings: Innings) -> List<Text> {
+  here = innings.players.filter(it => it.can_bat_for(innings.side)).map(it => it.name)
+  seen = innings.balls.filter(ball => ball.counts()).flat_map(ball => ball.crease.pair())
+  here.sorted_by(name => seen.count(it => it == name))[..min(2, here.size)]
+}
+
+test "until a turn begins, its pair is the two who have batted least" (seed: u32) {
+  for step in any_game(seed) {
+    innings = step.after.innings
+    now = step.after.stage.positions() else continue
+    if has_begun(innings, now.turn) or rotation.usual_balls_left(innings, now.turn) == 0 {
+      continue
+    }
+
+    expect now.pair.sorted() == least_batted_pair(innings).sorted()
+  }
+}
+
+test "coming and going moves no batter or bowler who can stay" (seed: u32) {
+  for step in any_game(seed) {
+    if step.entry is not :change(:leave(_) | :come_back(_) | :join(_) | :amend(_)) { continue }
+    innings = step.after.innings
+    was = step.before.stage.positions() else continue
+    now = step.after.stage.positions() else continue
+
+    // A turn only ends here if it was running on for a child who is no longer owed anything.
+    staying = was.pair.filter(name => rotation.batters(innings).has(name))
+    if now.turn != was.turn {
+      expect rotation.balls_left(innings, was.turn, staying) == 0
+      continue
+    }
+
+    if has_begun(innings, now.turn) { expect staying.all(name => now.pair.has(name)) }
+    if now.pair is [striker, partner] and was.pair == [partner, striker] {
+      expect rotation.must_face(innings, now.turn, striker, partner)
+    }
+
+    if has_begun(innings, now.turn) and now.pair.is_empty() { continue }
+    if was.bowler is some(bowler) and rotation.bowlers(innings, now.pair).has(bowler) {
+      expect now.bowler == bowler
+    }
+  }
+}
