@@ -25,6 +25,7 @@ These are claims about the code in site/src/rules/, and hold for any players, ho
 - **The total equals the batters' runs, plus extras, minus dismissal penalties,** where the runs and penalties are added up from the batters' cards. Putting each run on the right batter's card is only tested.
 - **A wide never uses up a child's guaranteed balls,** whoever it's bowled to. After a wide to a child, the same child faces again, and the pair's turn is no shorter.
 - **An innings never runs out on a child.** No ball and no change of players ends it while a child on the batting side is here and still owed balls. Only the scorer can, by End this innings.
+- **Nobody is passed over for a turn that hasn't begun.** When its first ball is ready to be bowled, nobody who's waiting on the side has had less time in the middle than either batter. That leaves out a child's catch-up turn. Counting the time, and breaking ties, are only tested.
 - **Rearranging leaves completed play untouched.** Every ball stays as it was recorded when someone leaves, returns, joins, changes sides or gets a new allowance, and when the bowler or the strike is changed. Anyone who's here can leave, until the game is over.
 - **Nobody bowls to themselves,** or to their own partner. Everyone in the middle is still here, and the batters belong to the side that's in.
 
@@ -35,6 +36,7 @@ The proofs know a player by name. That no two players have the same name is only
 That's everything that the page draws, saving, Undo, the target and the result, and these rules, which the brief left open.
 
 - **Uneven sides** get the same number of turns, enough for everyone on the larger side. The next in is whoever has had the least time in the middle. Someone who plays for both sides comes last in each order, and the last one left on a side bats alone.
+- **A turn begins with its first delivery,** even a wide. Until then, in either innings, its pair is chosen from whoever is on the side now, including anyone who has just returned, joined or changed sides. If that gives the same two, they keep their ends, and the bowler stays if still allowed to bowl. Once a turn has begun, nobody loses their place to someone who arrives.
 - **The strike** changes for odd runs and at the end of an over. Someone who is out gives up the strike.
 - **A child** is anyone with guaranteed balls. They take the strike, and keep it even if they're out, once the rest of the turn is theirs. If their balls don't fit, the turn runs on, and a child who has missed the turns gets an extra one. Either can give their side more balls than the other.
 - **A free miss** is an out that's let off, and counts as a ball faced. Free misses and guaranteed balls are for each innings.

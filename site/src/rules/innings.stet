@@ -24,6 +24,9 @@ pub fn Innings.balls_used(self) -> Int { @balls.count(ball => ball.counts()) }
 // The over that the next ball belongs to.
 pub fn Innings.over(self) -> Int { @balls_used() / @rules.balls_per_over }
 
+// A turn begins with its first delivery, even a wide that's bowled again.
+pub fn Innings.has_begun(self, turn: Int) -> Bool { @balls.any(ball => ball.turn == turn) }
+
 pub fn Innings.balls_used_in(self, turn: Int) -> Int {
   @balls.count(ball => ball.turn == turn and ball.counts())
 }

@@ -49,25 +49,47 @@ pub fn must_face(innings: Innings, turn: Int, child: Str, other: Str) -> Bool {
   owed > 0 and owed >= usual_balls_left(innings, turn) and innings.balls_owed_to(other) == 0
 }
 
-// Leaves people where they are as far as the rules allow, and fills the gaps.
+// Chooses the pair afresh until their turn begins. Otherwise it leaves people where they are as far
+// as the rules allow, and fills the gaps.
 pub fn arrange(innings: Innings, positions: Positions) -> Stage {
   claim is_in_order(result, innings)
+  claim nobody_is_passed_over(result, innings)
   claim if result is :closed { no_child_is_owed(innings) }
 
   var turn = positions.turn
   var staying = positions.pair.filter(name => batters(innings).has(name))
-  if balls_left(innings, turn, staying) == 0 {
-    if innings.balls_used_in(turn) > 0 { turn += 1 }
+  if innings.has_begun(turn) and balls_left(innings, turn, staying) == 0 {
+    turn += 1
     staying = []
   }
 
   is_anyone_owed = batters(innings).any(name => innings.balls_owed_to(name) > 0)
   if turn >= innings.turn_count and not is_anyone_owed { return :closed }
 
-  pair = fill_pair(innings, turn, staying)
+  has_begun = innings.has_begun(turn)
+  pair = if has_begun {
+    fill_pair(innings, turn, staying)
+  } else {
+    choose_pair(innings, turn, staying)
+  }
+
   bowler = choose_bowler(innings, pair, positions.bowler)
-  crease = take_guard(innings, turn, pair, bowler) else return :held_up(Positions { turn, pair })
-  :playing(turn, crease)
+  if take_guard(innings, turn, pair, bowler) is some(crease) { return :playing(turn, crease) }
+
+  // Whoever is to start a turn keeps the ball while waiting for a batter.
+  :held_up(Positions { turn, pair, bowler: if has_begun { none } else { bowler } })
+}
+
+// If the choice falls on the two who are standing there already, they keep their ends.
+fn choose_pair(innings: Innings, turn: Int, standing: [Text]) -> List<Text> {
+  claim every name in result { is_free_to_bat(innings, name) }
+  claim if is_open(innings, turn) {
+    every name in result { has_batted_least(innings, name, result) }
+  }
+
+  first = next_batter(innings, turn, []) else return []
+  second = next_batter(innings, turn, [first]) else return [first]
+  if standing == [second, first] { [second, first] } else { [first, second] }
 }
 
 fn fill_pair(innings: Innings, turn: Int, take pair: List<Text>) -> List<Text> {
@@ -82,6 +104,7 @@ fn fill_pair(innings: Innings, turn: Int, take pair: List<Text>) -> List<Text> {
 // The next in is whoever has had the least time in the middle. Ties go by the batting order.
 fn next_batter(innings: Innings, turn: Int, pair: [Text]) -> Text? {
   claim if result is some(name) { is_free_to_bat(innings, name) }
+  claim if result is some(name) and is_open(innings, turn) { has_batted_least(innings, name, pair) }
 
   waiting = batters(innings).filter(name => not pair.has(name))
   waiting.min_by(name => (not suits_turn(innings, turn, pair, name), time_in_middle(innings, name)))
@@ -137,11 +160,22 @@ pub spec fn is_in_order(stage: Stage, innings: Innings) -> Bool {
     and is_free_to_bowl(innings, crease.bowler)
 }
 
+// A turn that hasn't had its first delivery. A catch-up turn goes by who is owed balls instead.
+spec fn is_open(innings: Innings, turn: Int) -> Bool {
+  not innings.balls.any(ball => ball.turn == turn) and turn < innings.turn_count
+}
+
+spec fn has_batted_least(innings: Innings, name: Str, apart_from: [Text]) -> Bool {
+  every other in batters(innings) {
+    apart_from.has(other) or time_in_middle(innings, name) <= time_in_middle(innings, other)
+  }
+}
+
 // Until a turn's first delivery, nobody who's left waiting has had less time in the middle than
-// either of its pair. A catch-up turn goes by who is owed balls instead.
+// either of its pair.
 pub spec fn nobody_is_passed_over(stage: Stage, innings: Innings) -> Bool {
   :playing(turn, crease) = stage else return true
-  if innings.balls.any(ball => ball.turn == turn) or turn >= innings.turn_count { return true }
+  if not is_open(innings, turn) { return true }
   every player in innings.players {
     if player.can_bat_for(innings.side) and not crease.has_batter(player.name) {
       crease.partner is some(partner)
