@@ -96,3 +96,49 @@ test "a pair that's chosen again keeps its ends and its bowler" {
   under_players(tab, "Mum returns")
   expect next_ball(tab) == "Priya to Ollie, with Grandpa"
 }
+
+test "someone who is back after the last turn began earns both sides another, while they stay" {
+  tab = start_four_a_side()
+  miss_twelfth_ball(tab, "Grandpa")
+  dots(tab, 3)
+  under_players(tab, "Grandpa returns")
+  expect turns(tab) == "Mum & Ivy | Ollie & Mum | Grandpa & Ivy"
+  expect balls_left(tab) == "21" and tab.is_visible("Turn 2 of 3")
+  stays = each(true, false)
+  if not stays {
+    under_players(tab, "Grandpa leaves")
+    expect turns(tab) == "Mum & Ivy | Ollie & Mum"
+    expect balls_left(tab) == "9" and tab.is_visible("Turn 2 of 2")
+  }
+
+  start_chase_after(tab, if stays { 21 } else { 9 })
+  expect balls_left(tab) == if stays { "36" } else { "24" }
+}
+
+test "a wide begins a turn, even if it's bowled again" {
+  tab = start_four_a_side()
+  miss_twelfth_ball(tab, "Grandpa")
+  tap(tab, "w")
+  under_players(tab, "Grandpa returns")
+  expect turns(tab) == "Mum & Ivy | Ollie & Mum | Grandpa & Ivy"
+  expect scorer.board(tab) == "1 | 0 | 24"
+}
+
+test "someone who joins during the first side's last turn earns both sides another" {
+  tab = scorer.start_game()
+  dots(tab, 26)
+  join_galahs(tab, "Jo")
+  expect turns(tab) == "Mum & Ivy | Grandpa & Ollie | Nana & Mum | Jo & Ivy"
+  expect balls_left(tab) == "22"
+  start_chase_after(tab, 22)
+  expect balls_left(tab) == "48"
+}
+
+test "ending the innings gives up a latecomer's turn, but doesn't take it from the chase" {
+  tab = scorer.start_game()
+  dots(tab, 26)
+  join_galahs(tab, "Jo")
+  scorer.end_innings(tab)
+  tab.click("Start the chase")
+  expect balls_left(tab) == "48"
+}

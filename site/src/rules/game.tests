@@ -159,3 +159,67 @@ test "the bowler who was to start a turn still does, after a wait for someone to
 
   expect next_ball(game) == "Yas to Ann"
 }
+
+// Plays the game out with dots, and gives the turn that each ball was in.
+fn turns_of_balls(take game: Game) -> Text {
+  while game.score(:runs(0)) or game.start_chase() {}
+
+  game.all_innings().map(it => it.balls.map(ball => "{ball.turn + 1}").join("")).join(" v ")
+}
+
+test "a child who crosses to the first side in its last turn earns both sides a whole turn" {
+  players = adults(:red, "Ann Bob Cy") + adults(:blue, "Xan") + child(:blue, "Kit", 1)
+  var game = game_of(players, balls_per_turn: 2)
+  bowl_dots(edit game, 3)
+  game.rearrange(:amend(child(:red, "Kit", 1)[0]))
+  expect turns_of_balls(game) == "112233 v 112233"
+}
+
+test "turns are added as often as they're needed, and one that has begun is kept" {
+  var game = game_of(adults(:red, "Ann Bob Cy") + adults(:blue, "Xan"), balls_per_turn: 2)
+  bowl_dots(edit game, 3)
+  for player in adults(:red, "Di Ed") {
+    game.rearrange(:join(player))
+    bowl_dots(edit game, 2)
+    game.rearrange(:leave(player.name))
+  }
+
+  expect turns_of_balls(game) == "11223344 v 11223344"
+}
+
+test "a turn that's earned during a catch-up turn comes after it, and only it is matched" {
+  reds = child(:red, "Kit", 2) + adults(:red, "Ann Bob Cy")
+  var game = game_of(reds + adults(:blue, "Wes Xan Yas Zed"), balls_per_turn: 3)
+  game.rearrange(:leave("Cy"))
+  game.score(:wide)
+  game.rearrange(:leave("Kit"))
+  bowl_dots(edit game, 4)
+  game.rearrange(:come_back("Kit"))
+  bowl_dots(edit game, 3)
+
+  // Kit faced only a wide in the usual turns, and is now one ball into catching up.
+  expect game.rearrange(
+    each(
+      Change.come_back("Cy"),
+      Change.join(Player { name: "Di", team: :red }),
+      Change.join(Player { name: "Di", team: :blue }),
+    )
+  )
+
+  expect turns_of_balls(game) == "111122233444 v 111222333"
+}
+
+test "a side that has grown keeps its turn when the latecomer goes" {
+  var game = game_of(adults(:red, "Ann Bob") + adults(:blue, "Xan"), balls_per_turn: 2)
+  bowl_dots(edit game, 1)
+  game.rearrange(:join(Player { name: "Cy", team: :red }))
+  game.rearrange(:leave("Cy"))
+  expect turns_of_balls(game) == "1122 v 1122"
+}
+
+test "someone who comes at the break is too late to earn a turn" {
+  var game = game_of(adults(:red, "Ann Bob") + adults(:blue, "Xan"), balls_per_turn: 2)
+  bowl_dots(edit game, 2)
+  expect game.rearrange(:join(Player { name: "Cy", team: :red }))
+  expect turns_of_balls(game) == "11 v 11"
+}
