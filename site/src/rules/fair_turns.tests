@@ -113,3 +113,53 @@ test "coming and going moves no batter or bowler who can stay" (seed: u32) {
     }
   }
 }
+
+fn turns_for_larger_side(first: Innings) -> Int {
+  batting = first.players.count(it => it.can_bat_for(first.side) or first.has_batted(it.name))
+  fielding = first.players.count(it => it.can_bat_for(first.side.other()))
+  (max(1, max(batting, fielding)) + 1) / 2 * first.rules.rounds
+}
+
+test "the first side gets just the turns that it needs, and the chase gets the same" (seed: u32) {
+  // These count the turns of the usual length, in the innings that's being played.
+  var due = 0, begun = 0, is_usual = true
+  for step in any_game(seed) {
+    (earlier, innings) = (step.before.innings, step.after.innings)
+    is_first = step.after.chased is none
+    if step.entry is :start_chase {
+      (due, begun) = (begun, 0)
+    } else {
+      was = step.before.stage.positions() else continue
+      if step.entry is :ball(_) and is_usual and not has_begun(earlier, was.turn) { begun += 1 }
+    }
+
+    if is_first {
+      due = max(due, max(turns_for_larger_side(earlier), turns_for_larger_side(innings)))
+    }
+
+    is_anyone_waiting =
+      innings.players.any(it => it.can_bat_for(innings.side) and not innings.has_batted(it.name))
+    is_another_due = begun < due or (is_first and is_anyone_waiting)
+    now = step.after.stage.positions() else {
+      expect not is_another_due
+      continue
+    }
+
+    if not has_begun(innings, now.turn) { is_usual = is_another_due }
+    length = if is_usual { innings.rules.balls_per_turn } else { 0 }
+    expect rotation.usual_balls_left(innings, now.turn)
+      == max(0, length - innings.balls_used_in(now.turn))
+  }
+}
+
+test "ending an innings early leaves the chase with the turns that were planned" (seed: u32) {
+  for step in any_game(seed) {
+    var ended = copy step.after, played_out = copy step.after
+    ended.close_innings()
+    while played_out.score(:runs(0)) {}
+
+    if played_out.stage is :closed {
+      expect ended.innings.turn_count == played_out.innings.turn_count
+    }
+  }
+}

@@ -71,8 +71,9 @@ pub fn Game.score(edit self, call: Call) -> ignorable Bool {
     }
   }
 
-  // An innings never runs out on a child.
+  // An innings never runs out on a child, nor the first on anyone who hasn't been in.
   claim if result and @stage is :closed { rotation.no_child_is_owed(@innings) }
+  claim if result and @is_at_break() { rotation.everyone_has_been_in(@innings) }
 
   :playing(turn, crease) = @stage else return false
   if call is :partner_run_out and crease.partner is none { return false }
@@ -114,6 +115,9 @@ pub fn Game.rearrange(edit self, change: Change) -> ignorable Bool {
   }
 
   claim if @stage is :closed and old @stage is not :closed { rotation.no_child_is_owed(@innings) }
+
+  // No change ends the first innings on anyone who hasn't been in.
+  claim if @is_at_break() and old @stage is not :closed { rotation.everyone_has_been_in(@innings) }
 
   if @is_over() { return false }
   players = change.applied_to(@innings.players) else return false

@@ -194,3 +194,12 @@ pub spec fn no_child_is_owed(innings: Innings) -> Bool {
     }
   }
 }
+
+// Everyone who is here, on the batting side, has been at one end or the other for a delivery.
+pub spec fn everyone_has_been_in(innings: Innings) -> Bool {
+  every player in innings.players {
+    if player.is_here and player.team.includes(innings.side) {
+      innings.balls.any(b => b.crease.striker == player.name or b.crease.partner == player.name)
+    }
+  }
+}
