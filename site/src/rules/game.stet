@@ -18,6 +18,7 @@ pub type Game {
   pub readonly stage: Stage,
   pub readonly notes: List<Note> = [],
 }
+  claim @innings.is_chase == (@chased is not none)
   claim rotation.is_in_order(@stage, @innings)
   claim rotation.nobody_is_passed_over(@stage, @innings)
 
@@ -77,6 +78,7 @@ pub fn Game.score(edit self, call: Call) -> ignorable Bool {
 
   :playing(turn, crease) = @stage else return false
   if call is :partner_run_out and crease.partner is none { return false }
+  @innings.settle_turn(turn)
   ball = @innings.add_ball(turn, crease, call)
   if ball.counts() {
     @stage = rotation.arrange(@innings, positions_after(ball, @innings.over() > ball.over))
@@ -155,9 +157,11 @@ fn is_carried_out(change: Change, before: Stage, after: Stage) -> Bool {
   }
 }
 
-// Gives up the rest of the innings, as when it gets dark.
+// Gives up the rest of the innings, as when it gets dark. The chase still gets all the turns that
+// were planned.
 pub fn Game.close_innings(edit self) -> ignorable Bool {
-  if @stage is :closed { return false }
+  positions = @stage.positions() else return false
+  @innings.turn_count = rotation.turns_planned(@innings, positions)
   @stage = :closed
   true
 }
@@ -168,7 +172,14 @@ pub fn Game.start_chase(edit self) -> ignorable Bool {
 
   if not @is_at_break() { return false }
   @chased = @innings
-  @innings = Innings { ..@innings, side: @innings.side.other(), balls: [] }
+  @innings = Innings {
+    ..@innings,
+    side: @innings.side.other(),
+    is_chase: true,
+    catch_up_turns: [],
+    balls: [],
+  }
+
   @stage = rotation.arrange(@innings, Positions {})
   true
 }

@@ -8,7 +8,11 @@ pub data Innings {
   rules: HouseRules,
   side: Side,
   players: List<Player>,
+  is_chase: Bool = false,
+  // The turns of the usual length that both sides get. One for a latecomer counts once it begins.
   turn_count: Int,
+  // The turns that began only for a child to catch up, which the other side doesn't get.
+  catch_up_turns: List<Int> = [],
   balls: List<Ball> = [],
 }
 
@@ -41,6 +45,30 @@ pub fn Innings.balls_bowled_by(self, name: Str) -> Int {
 
 pub fn Innings.has_batted(self, name: Str) -> Bool {
   @balls.any(ball => ball.crease.has_batter(name))
+}
+
+// In the first innings, that's anyone on the batting side who is here and hasn't been in.
+pub fn Innings.is_anyone_owed_a_turn(self) -> Bool {
+  not @is_chase and @players.any(it => it.can_bat_for(@side) and not @has_batted(it.name))
+}
+
+// Whether the side still has a turn of the usual length to play, now that it has reached `turn`.
+pub fn Innings.has_usual_turn_left(self, turn: Int) -> Bool {
+  turn - @catch_up_turns.size < @turn_count or @is_anyone_owed_a_turn()
+}
+
+// A turn that began as a catch-up stays one, whoever arrives during it.
+pub fn Innings.is_catch_up(self, turn: Int) -> Bool {
+  @catch_up_turns.has(turn) or not @has_usual_turn_left(turn)
+}
+
+// Settles which kind of turn this is, so that comings and goings no longer change it.
+pub fn Innings.settle_turn(edit self, turn: Int) {
+  if @is_catch_up(turn) {
+    @catch_up_turns.push_unique(turn)
+  } else {
+    @turn_count = max(@turn_count, turn + 1 - @catch_up_turns.size)
+  }
 }
 
 pub fn Innings.allowance_of(self, name: Str) -> Allowance {

@@ -31,10 +31,9 @@ pub fn bowlers(innings: Innings, pair: [Text]) -> List<Text> {
   (if fielders.is_empty() { free } else { fielders }).map(player => player.name)
 }
 
-// The balls left in a turn, before any that are added for a child. A turn that comes after the
-// side's usual ones is only there for a child to catch up, so it has none.
+// The balls left in a turn, before any that are added for a child. A catch-up turn has none.
 pub fn usual_balls_left(innings: Innings, turn: Int) -> Int {
-  length = if turn < innings.turn_count { innings.rules.balls_per_turn } else { 0 }
+  length = if innings.is_catch_up(turn) { 0 } else { innings.rules.balls_per_turn }
   max(0, length - innings.balls_used_in(turn))
 }
 
@@ -55,6 +54,7 @@ pub fn arrange(innings: Innings, positions: Positions) -> Stage {
   claim is_in_order(result, innings)
   claim nobody_is_passed_over(result, innings)
   claim if result is :closed { no_child_is_owed(innings) }
+  claim if result is :closed and not innings.is_chase { everyone_has_been_in(innings) }
 
   var turn = positions.turn
   var staying = positions.pair.filter(name => batters(innings).has(name))
@@ -63,8 +63,8 @@ pub fn arrange(innings: Innings, positions: Positions) -> Stage {
     staying = []
   }
 
-  is_anyone_owed = batters(innings).any(name => innings.balls_owed_to(name) > 0)
-  if turn >= innings.turn_count and not is_anyone_owed { return :closed }
+  is_any_child_owed = batters(innings).any(name => innings.balls_owed_to(name) > 0)
+  if not innings.has_usual_turn_left(turn) and not is_any_child_owed { return :closed }
 
   has_begun = innings.has_begun(turn)
   pair = if has_begun {
@@ -114,13 +114,24 @@ fn next_batter(innings: Innings, turn: Int, pair: [Text]) -> Text? {
 // their balls will fit in it, or the side would get more balls than its opponents.
 fn suits_turn(innings: Innings, turn: Int, pair: [Text], name: Str) -> Bool {
   owed = innings.balls_owed_to(name)
-  if turn >= innings.turn_count { return owed > 0 }
+  if innings.is_catch_up(turn) { return owed > 0 }
   if owed == 0 or innings.balls_used_in(turn) == 0 { return true }
   owed + pair.sum(other => innings.balls_owed_to(other)) <= usual_balls_left(innings, turn)
 }
 
 fn time_in_middle(innings: Innings, name: Str) -> Int {
   innings.balls.count(ball => ball.counts() and ball.crease.has_batter(name))
+}
+
+// How many turns of the usual length the innings will have had, if nobody else comes or goes.
+pub fn turns_planned(innings: Innings, now: Positions) -> Int {
+  if not innings.is_anyone_owed_a_turn() { return innings.turn_count }
+
+  // Someone who was in only for a wide that was bowled again may be ahead of a latecomer.
+  queue =
+    batters(innings).filter(name => not now.pair.has(name) and time_in_middle(innings, name) == 0)
+  places = (queue.find_last_where(name => not innings.has_batted(name)) else -1) + 1
+  max(innings.turn_count, now.turn + 1 - innings.catch_up_turns.size + places.ceil_div(2))
 }
 
 // A new bowler is whoever has bowled the least, but not for two overs running if there's a choice.
@@ -137,6 +148,9 @@ fn choose_bowler(innings: Innings, pair: [Text], current: Text?) -> Text? {
 // Puts the pair at their ends, or returns none if there aren't enough people for a ball.
 fn take_guard(innings: Innings, turn: Int, pair: [Text], chosen_bowler: Text?) -> Crease? {
   proved require if chosen_bowler is some(name) { not pair.has(name) }
+  claim if result is some(crease) and pair.size <= 2 {
+    every name: Text { crease.has_batter(name) == pair.has(name) }
+  }
 
   (first, bowler) = (try pair.first(), try chosen_bowler)
   second = pair.first_where(name => name != first) else return Crease(first, none, bowler)
@@ -162,7 +176,7 @@ pub spec fn is_in_order(stage: Stage, innings: Innings) -> Bool {
 
 // A turn that hasn't had its first delivery. A catch-up turn goes by who is owed balls instead.
 spec fn is_open(innings: Innings, turn: Int) -> Bool {
-  not innings.balls.any(ball => ball.turn == turn) and turn < innings.turn_count
+  not innings.balls.any(ball => ball.turn == turn) and not innings.is_catch_up(turn)
 }
 
 spec fn has_batted_least(innings: Innings, name: Str, apart_from: [Text]) -> Bool {
