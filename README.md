@@ -26,7 +26,7 @@ These are claims about the code in site/src/rules/, and hold for any players, ho
 - **A wide never uses up a child's guaranteed balls,** whoever it's bowled to. After a wide to a child, the same child faces again, and the pair's turn is no shorter.
 - **An innings never runs out on a child.** No ball and no change of players ends it while a child on the batting side is here and still owed balls. Only the scorer can, by End this innings.
 - **The first innings never runs out on someone who hasn't been in.** No ball and no change of players ends it while anyone who's here on the batting side has yet to be in the middle, at either end, for a delivery. Only End this innings can. That the chase gets the same turns is only tested.
-- **Nobody is passed over for a turn that hasn't begun.** When its first ball is ready to be bowled, nobody who's waiting on the side has had less time in the middle than either batter. That leaves out a child's catch-up turn. Counting the time, and breaking ties, are only tested.
+- **Nobody is passed over for a turn that hasn't begun.** When its first ball is ready to be bowled, nobody who's waiting on the side has had less time in the middle than either batter. That leaves out a child's catch-up turn. Telling which turns those are, counting the time and breaking ties are only tested.
 - **Rearranging leaves completed play untouched.** Every ball stays as it was recorded when someone leaves, returns, joins, changes sides or gets a new allowance, and when the bowler or the strike is changed. Anyone who's here can leave, until the game is over.
 - **Nobody bowls to themselves,** or to their own partner. Everyone in the middle is still here, and the batters belong to the side that's in.
 
@@ -43,7 +43,7 @@ That's everything that the page draws, saving, Undo, the target and the result, 
 - **A free miss** is an out that's let off, and counts as a ball faced. Free misses and guaranteed balls are for each innings.
 - **A wide to a grown-up** uses one of the pair's balls, unless the house rules say otherwise.
 - **The next bowler** is whoever has bowled least, but not for two overs running if there's a choice. Someone is *owed a bowl* if they'll end this over more than half an over behind the busiest fielder. If no fielder can bowl, the batting side lends someone, and failing that, play waits.
-- **A latecomer to the first side always gets a turn.** If its turns would run out while someone who's here on that side hasn't been in the middle, both sides get one more of the usual length, as often as that's needed. It's the same whether they came late, came back or changed sides, and for a child too. Turns and Balls left show it as soon as they arrive. If they go again before that turn begins, neither side gets it.
+- **A latecomer to the first side gets a turn, if it's still batting.** If its turns would run out while someone who's here on that side hasn't been in the middle, both sides get one more of the usual length, as often as that's needed. It's the same whether they came late, came back or changed sides, and for a child too. Turns and Balls left show it as soon as they arrive. If they go again before that turn begins, neither side gets it.
 - **A side that grows** during the first innings earns both sides the turns that its new size needs, and those stay even if someone goes again. A turn that's earned during a catch-up turn comes after it.
 - **The chase's turns are settled when the first innings ends.** End this innings leaves it every turn that was planned, even a latecomer's that hadn't begun. The chase never earns a turn for a grown-up, who bats only if a place is left.
 - **The chase goes to its last ball,** since an out can take runs back. A total can be below zero.
