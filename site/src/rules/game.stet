@@ -1,7 +1,7 @@
 // A game of two innings, from its first ball to its result.
 import ./balls { Ball, Call }
 import ./changes { Change }
-import ./innings { Innings }
+import ./innings { Innings, is_judged_fairly }
 import ./players { Side, Team }
 import ./rotation { Positions, Stage }
 import ./setup { Setup }
@@ -51,12 +51,27 @@ fn turns_needed(first: Innings) -> Int {
 // Scores a ball, and moves everyone on for the next. Returns false if it can't be bowled now.
 pub fn Game.score(edit self, call: Call) -> ignorable Bool {
   claim if not result { identical(self, old self) }
-  claim if old @stage is :playing(_, _) and call is not :partner_run_out { result }
+  claim result
+    == (old @stage is :playing(_, crease)
+      and (call is not :partner_run_out or crease.partner is not none))
 
   // One ball is added, and those before it stay as they were.
   claim if result { @innings.balls.size == old @innings.balls.size + 1 }
   claim @innings.balls[..old @innings.balls.size] == old @innings.balls
   claim identical(@chased, old @chased)
+
+  // It's recorded against the turn, batters and bowler that were shown, for what it's worth.
+  claim if result {
+    old @stage is :playing(turn, crease)
+      and @innings.balls.last() is some(ball)
+      and (ball.turn, ball.over, ball.crease) == (turn, (old @innings).over(), crease)
+      and is_judged_fairly(ball, call, old @innings)
+      and @innings.total() == (old @innings).total() + ball.runs() + ball.extras() - ball.penalty()
+  }
+
+  // No ball changes anyone's side, allowances or presence.
+  claim identical(@innings.players, old @innings.players) and @innings.side == old @innings.side
+  claim identical(@notes, old @notes)
 
   // No wide uses up anyone's guaranteed balls, whoever it's bowled to.
   claim if call is :wide {

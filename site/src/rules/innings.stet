@@ -111,6 +111,8 @@ pub fn Innings.judge(self, call: Call, batter: Str) -> Outcome {
 pub fn Innings.add_ball(edit self, turn: Int, crease: Crease, call: Call) -> ignorable Ball {
   claim identical(self, Innings { ..old self, balls: @balls })
   claim @balls == old @balls + [result] and result.crease == crease
+  claim result.turn == turn and result.over == (old self).over()
+  claim is_judged_fairly(result, call, old self)
 
   // A wide never uses up anyone's guaranteed balls.
   claim if call is :wide {
@@ -126,4 +128,30 @@ pub fn Innings.add_ball(edit self, turn: Int, crease: Crease, call: Call) -> ign
   ball = Ball { turn, over: @over(), crease, batter, outcome: @judge(call, batter) }
   @balls.push(ball)
   ball
+}
+
+// Whose card a tap goes on, what it's worth, and whether it uses up a ball, if it comes next in
+// this innings. It spells out the figures, so that it shares no slip with `judge` or `OutCost`.
+pub spec fn is_judged_fairly(ball: Ball, call: Call, innings: Innings) -> Bool {
+  (rules, allowance) = (innings.rules, innings.allowance_of(ball.batter))
+  let_off = innings.balls.count(it => it.outcome is :free_miss and it.batter == ball.batter)
+  is_dismissal = call is :out | :partner_run_out
+  is_out = is_dismissal and let_off >= allowance.free_misses
+  is_bowled_again = call is :wide and (rules.rebowls_every_wide or allowance.guaranteed_balls > 0)
+  run_out = if call is :partner_run_out { ball.crease.partner } else { none }
+  ran = if call is :runs(runs) { Int(runs) } else { 0 }
+  cost = match allowance.out_cost {
+    :nothing => 0
+    :usual => Int(rules.out_penalty)
+    :double => 2 * rules.out_penalty
+  }
+
+  ball.batter == (run_out else ball.crease.striker)
+    and ball.runs() == (if allowance.doubles_runs { 2 * ran } else { ran })
+    and ball.extras() == (if call is :wide { rules.wide_runs } else { 0 })
+    and ball.penalty() == (if is_out { cost } else { 0 })
+    and ball.is_wide() == (call is :wide)
+    and ball.is_out() == is_out
+    and (ball.outcome is :free_miss) == (is_dismissal and not is_out)
+    and ball.counts() != is_bowled_again
 }
