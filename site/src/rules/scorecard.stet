@@ -32,9 +32,22 @@ pub data Breakdown { runs: Int, extras: Int, penalties: Int }
 pub fn batting(innings: Innings) -> List<BattingLine> {
   claim add_up_to(result, innings.balls)
 
+  // Everyone who has been in has one card, and it has their own figures and nobody else's.
+  claim every line in result { is_batters_own(line, innings.balls) }
+  claim every name: Text {
+    result.any(line => line.name == name) == was_in(name, innings.balls)
+  }
+
+  claim every later, line in result { result[..later].all(other => other.name != line.name) }
+
   var lines = Map<Text, BattingLine>()
   for at, ball in innings.balls {
     invariant add_up_to(lines.values(), innings.balls[..at])
+    invariant every name, line in lines {
+      line.name == name and is_batters_own(line, innings.balls[..at])
+    }
+
+    invariant every name: Text { lines.has(name) == was_in(name, innings.balls[..at]) }
 
     line_for(edit lines, ball.crease.striker).balls += if ball.is_wide() { 0 } else { 1 }
     if ball.crease.partner is some(partner) { _ = line_for(edit lines, partner) }
@@ -61,10 +74,34 @@ spec fn add_up_to(lines: [BattingLine], balls: [Ball]) -> Bool {
     and lines.all(line => line.net == line.runs - line.lost)
 }
 
+spec fn was_in(name: Str, balls: [Ball]) -> Bool {
+  balls.any(it => it.batter == name or it.crease.striker == name or it.crease.partner == name)
+}
+
+spec fn is_batters_own(line: BattingLine, balls: [Ball]) -> Bool {
+  line.runs == balls.sum(it => if it.batter == line.name { it.runs() } else { 0 })
+    and line.lost == balls.sum(it => if it.batter == line.name { it.penalty() } else { 0 })
+    and line.outs == balls.count(it => it.batter == line.name and it.is_out())
+    and line.balls == balls.count(it => it.crease.striker == line.name and not it.is_wide())
+}
+
 // A line for everyone who has bowled, in the order that they came on.
 pub fn bowling(innings: Innings) -> List<BowlingLine> {
+  claim every line in result { is_bowlers_own(line, innings.balls) }
+  claim every name: Text {
+    result.any(line => line.name == name) == has_bowled(name, innings.balls)
+  }
+
+  claim every later, line in result { result[..later].all(other => other.name != line.name) }
+
   var lines = Map<Text, BowlingLine>()
-  for ball in innings.balls {
+  for at, ball in innings.balls {
+    invariant every name, line in lines {
+      line.name == name and is_bowlers_own(line, innings.balls[..at])
+    }
+
+    invariant every name: Text { lines.has(name) == has_bowled(name, innings.balls[..at]) }
+
     edit line = lines.get_or_insert(ball.crease.bowler, BowlingLine { name: ball.crease.bowler })
     line.runs += ball.runs() + ball.extras()
     if ball.counts() { line.balls += 1 }
@@ -73,6 +110,18 @@ pub fn bowling(innings: Innings) -> List<BowlingLine> {
   }
 
   lines.values()
+}
+
+spec fn has_bowled(name: Str, balls: [Ball]) -> Bool { balls.any(it => it.crease.bowler == name) }
+
+spec fn is_bowlers_own(line: BowlingLine, balls: [Ball]) -> Bool {
+  name = line.name
+  line.runs == balls.sum(it => if it.crease.bowler == name { it.runs() + it.extras() } else { 0 })
+    and line.balls == balls.count(it => it.crease.bowler == name and it.counts())
+    and line.wides == balls.count(it => it.crease.bowler == name and it.is_wide())
+    and line.wickets == balls.count(
+      it => it.crease.bowler == name and it.is_out() and it.batter == it.crease.striker
+    )
 }
 
 pub fn breakdown(innings: Innings) -> Breakdown {
