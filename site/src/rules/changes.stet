@@ -1,6 +1,6 @@
 // What can happen between two balls.
 import json { Json }
-import ./players { Player }
+import ./players { Player, have_own_names }
 
 pub type Change =
   | leave(name: Text)
@@ -15,6 +15,10 @@ pub Change is Json
 
 // The players after a change, or none if it makes no sense, as when someone leaves twice.
 pub fn Change.applied_to(self, take everyone: List<Player>) -> List<Player>? {
+  claim if result is some(after) and have_own_names(old everyone) {
+    have_own_names(after) and is_all_that_changed(self, old everyone, after)
+  }
+
   match self {
     :leave(name) | :come_back(name) => {
       is_here = self is :come_back(_)
@@ -33,4 +37,19 @@ pub fn Change.applied_to(self, take everyone: List<Player>) -> List<Player>? {
   }
 
   everyone
+}
+
+// The change has been made, and everyone is otherwise as they were, and in the same order.
+pub spec fn is_all_that_changed(change: Change, before: [Player], after: [Player]) -> Bool {
+  if change is :join(newcomer) { return after == before + [newcomer] }
+  after.size == before.size and every at, was in before { after[at] == as_changed(was, change) }
+}
+
+spec fn as_changed(player: Player, change: Change) -> Player {
+  match change {
+    :leave(name) if name == player.name => Player { ..player, is_here: false }
+    :come_back(name) if name == player.name => Player { ..player, is_here: true }
+    :amend(amended) if amended.name == player.name => Player { ..amended, is_here: player.is_here }
+    else => player
+  }
 }

@@ -2,7 +2,7 @@
 import ./balls { Ball, Call }
 import ./changes { Change }
 import ./innings { Innings, is_judged_fairly }
-import ./players { Side, Team }
+import ./players { Side, Team, have_own_names }
 import ./rotation { Positions, Stage }
 import ./setup { Setup }
 
@@ -19,6 +19,7 @@ pub type Game {
   pub readonly notes: List<Note> = [],
 }
   claim @innings.is_chase == (@chased is not none)
+  claim if have_own_names(@setup.players) { have_own_names(@innings.players) }
   claim rotation.is_in_order(@stage, @innings)
   claim rotation.nobody_is_passed_over(@stage, @innings)
 
@@ -30,6 +31,9 @@ pub fn Verdict.is_shared_by(self, team: Team) -> Bool {
 }
 
 pub fn Game.new(setup: Setup) -> Game {
+  // Everyone starts with the side and allowances that they were given.
+  claim identical(result.setup, setup) and is_permutation(result.innings.players, setup.players)
+
   var innings = Innings {
     rules: setup.rules,
     side: setup.bats_first,
@@ -126,9 +130,22 @@ pub fn Game.rearrange(edit self, change: Change) -> ignorable Bool {
   claim identical(@innings.balls, old @innings.balls) and identical(@chased, old @chased)
   claim @innings.side == old @innings.side and @innings.total() == (old @innings).total()
 
-  // Anyone who is here can leave, and that never cuts short a child who stays.
+  // It changes just the player that it names. Whoever leaves is gone from the middle too.
+  claim if result and have_own_names(@setup.players) {
+    changes.is_all_that_changed(change, old @innings.players, @innings.players)
+  }
+
+  claim if result and have_own_names(@setup.players) and @stage is :playing(_, crease) {
+    if change is :leave(name) { not crease.has_batter(name) and crease.bowler != name }
+  }
+
+  // Anyone can leave and come back, and that never cuts short a child who stays.
   claim if change is :leave(name) and not (old self).is_over() {
     result == (old @innings).players.any(player => player.name == name and player.is_here)
+  }
+
+  claim if change is :come_back(name) and not (old self).is_over() {
+    result == (old @innings).players.any(player => player.name == name and not player.is_here)
   }
 
   claim if @stage is :closed and old @stage is not :closed { rotation.no_child_is_owed(@innings) }

@@ -62,6 +62,12 @@ pub fn Player.can_bat_for(self, side: Side) -> Bool { @is_here and @team.include
 
 pub fn Player.can_bowl(self) -> Bool { @is_here and @bowls }
 
+pub spec fn have_own_names(everyone: [Player]) -> Bool {
+  every later in 0..everyone.size {
+    every earlier in 0..later { everyone[earlier].name != everyone[later].name }
+  }
+}
+
 pub table Objection | message: Str {
   blank             | "Give this player a name."
   too_long          | "That's too long for the scoreboard. Try a nickname."
@@ -71,6 +77,8 @@ pub table Objection | message: Str {
 
 // Why someone who has this name can't join the others, if they can't.
 pub fn objection_to(name: Str, others: [Player]) -> Objection? {
+  claim if result is none { others.all(other => other.name != name) }
+
   if name.is_blank() { return :blank }
   if name.char_count() > max_name_length { return :too_long }
   if others.any(other => unicode.lower(other.name) == unicode.lower(name)) { return :taken }
