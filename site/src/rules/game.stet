@@ -22,6 +22,26 @@ pub type Game {
   claim if have_own_names(@setup.players) { have_own_names(@innings.players) }
   claim rotation.is_in_order(@stage, @innings)
   claim rotation.nobody_is_passed_over(@stage, @innings)
+  // Each side bats once, in the order and by the house rules that were agreed.
+  claim (@innings.side == @setup.bats_first) == (@chased is none) and @innings.rules == @setup.rules
+  claim if @chased is some(first) {
+    (first.side, first.rules) == (@setup.bats_first, @setup.rules)
+  }
+  claim every method { keeps_completed_play(old self, self) }
+
+// Every ball is still there, in its own side's innings, and none is added once that has closed.
+pub spec fn keeps_completed_play(before: Game, after: Game) -> Bool {
+  if not identical(after.setup, before.setup) { return false }
+  if before.chased is none and after.chased is some(first) {
+    return before.stage is :closed and identical(first, before.innings)
+  }
+
+  (earlier, now) = (before.innings.balls, after.innings.balls)
+  identical(after.chased, before.chased)
+    and earlier.size <= now.size
+    and now[..earlier.size] == earlier
+    and (before.stage is not :closed or (after.stage is :closed and now == earlier))
+}
 
 pub type Verdict = won(side: Side, margin: Int) | tied
 
@@ -33,6 +53,7 @@ pub fn Verdict.is_shared_by(self, team: Team) -> Bool {
 pub fn Game.new(setup: Setup) -> Game {
   // Everyone starts with the side and allowances that they were given.
   claim identical(result.setup, setup) and is_permutation(result.innings.players, setup.players)
+  claim result.innings.balls.is_empty() and result.chased is none
 
   var innings = Innings {
     rules: setup.rules,
@@ -192,6 +213,14 @@ fn is_carried_out(change: Change, before: Stage, after: Stage) -> Bool {
 // Gives up the rest of the innings, as when it gets dark. The chase still gets all the turns that
 // were planned.
 pub fn Game.close_innings(edit self) -> ignorable Bool {
+  claim result == (old @stage is not :closed) and @stage is :closed
+  claim if not result { identical(self, old self) }
+
+  // It touches no ball and no player, and takes no turn from the chase.
+  claim identical(@innings, Innings { ..old @innings, turn_count: @innings.turn_count })
+  claim identical(@chased, old @chased) and identical(@notes, old @notes)
+  claim @innings.turn_count >= old @innings.turn_count
+
   positions = @stage.positions() else return false
   @innings.turn_count = rotation.turns_planned(@innings, positions)
   @stage = :closed
@@ -201,6 +230,11 @@ pub fn Game.close_innings(edit self) -> ignorable Bool {
 pub fn Game.start_chase(edit self) -> ignorable Bool {
   claim if result { @chased == old @innings } else { identical(self, old self) }
   claim @innings.turn_count == old @innings.turn_count
+  claim result == (old @stage is :closed and old @chased is none)
+
+  // The chase starts from nothing, with everyone as they were at the break.
+  claim if result { @innings.balls.is_empty() }
+  claim identical(@innings.players, old @innings.players) and identical(@notes, old @notes)
 
   if not @is_at_break() { return false }
   @chased = @innings
