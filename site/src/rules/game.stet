@@ -261,15 +261,40 @@ pub fn Game.all_innings(self) -> List<Innings> {
 
 // What the second side has to finish on to win. It's known once the first innings is over.
 pub fn Game.target(self) -> Int? {
+  claim (result is none) == (@chased is none and @stage is not :closed)
+  claim if result is some(target) { target == total_of(self, @setup.bats_first) + 1 }
+
   if @is_at_break() { return @innings.total() + 1 }
   (try @chased).total() + 1
 }
 
 // Passing the target doesn't end the game, since an out can take the runs back.
 pub fn Game.verdict(self) -> Verdict? {
+  spec red_lead = total_of(self, :red) - total_of(self, :blue)
+  claim (result is not none) == (@chased is not none and @stage is :closed)
+  claim match result {
+    some(:won(:red, margin)) => margin == red_lead and margin > 0
+    some(:won(:blue, margin)) => margin == -red_lead and margin > 0
+    some(:tied) => red_lead == 0
+    none => true
+  }
+
+  // The chase wins if it finishes on or past the target that it was shown, and only then.
+  claim if result is some(verdict) {
+    @target() is some(target)
+      and (verdict is :won(side, _) and side == @innings.side) == (@innings.total() >= target)
+  }
+
   if @stage is not :closed { return none }
   first = try @chased
   lead = @innings.total() - first.total()
   if lead == 0 { return Verdict.tied }
   if lead > 0 { Verdict.won(@innings.side, lead) } else { Verdict.won(first.side, -lead) }
+}
+
+// A side's runs, plus its extras, minus its penalties.
+spec fn total_of(game: Game, side: Side) -> Int {
+  innings = (if game.innings.side == side { some(game.innings) } else { game.chased }) else return 0
+  played = innings.balls
+  played.sum(it => it.runs()) + played.sum(it => it.extras()) - played.sum(it => it.penalty())
 }

@@ -20,6 +20,9 @@ pub fn Innings.total(self) -> Int { @balls.sum(ball => ball.worth()) }
 
 // The total before the first ball, and then after each.
 pub fn Innings.running_totals(self) -> List<Int> {
+  claim result.size == @balls.size + 1 and result[0] == 0 and result[@balls.size] == @total()
+  claim every at, ball in @balls { result[at + 1] == result[at] + ball.worth() }
+
   List.filled_by(@balls.size + 1, count => @balls[..count].sum(ball => ball.worth()))
 }
 
