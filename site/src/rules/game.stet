@@ -22,6 +22,8 @@ pub type Game {
   claim if have_own_names(@setup.players) { have_own_names(@innings.players) }
   claim rotation.is_in_order(@stage, @innings)
   claim rotation.nobody_is_passed_over(@stage, @innings)
+  claim rotation.waits_only_for_people(@stage, @innings)
+  claim @innings.turn_count >= 1
   // Each side bats once, in the order and by the house rules that were agreed.
   claim (@innings.side == @setup.bats_first) == (@chased is none) and @innings.rules == @setup.rules
   claim if @chased is some(first) {
@@ -53,7 +55,7 @@ pub fn Verdict.is_shared_by(self, team: Team) -> Bool {
 pub fn Game.new(setup: Setup) -> Game {
   // Everyone starts with the side and allowances that they were given.
   claim identical(result.setup, setup) and is_permutation(result.innings.players, setup.players)
-  claim result.innings.balls.is_empty() and result.chased is none
+  claim result.innings.balls.is_empty() and result.chased is none and result.stage is not :closed
 
   var innings = Innings {
     rules: setup.rules,
@@ -233,7 +235,7 @@ pub fn Game.start_chase(edit self) -> ignorable Bool {
   claim result == (old @stage is :closed and old @chased is none)
 
   // The chase starts from nothing, with everyone as they were at the break.
-  claim if result { @innings.balls.is_empty() }
+  claim if result { @innings.balls.is_empty() and @stage is not :closed }
   claim identical(@innings.players, old @innings.players) and identical(@notes, old @notes)
 
   if not @is_at_break() { return false }

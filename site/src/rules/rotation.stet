@@ -25,6 +25,7 @@ pub fn batters(innings: Innings) -> List<Text> {
 // Those who may bowl to this pair. If the fielding side has nobody, the batting side lends someone.
 pub fn bowlers(innings: Innings, pair: [Text]) -> List<Text> {
   claim every name in result { not pair.has(name) and is_free_to_bowl(innings, name) }
+  claim result.is_empty() == nobody_can_bowl_to(pair, innings)
 
   free = innings.players.filter(player => player.can_bowl() and not pair.has(player.name))
   fielders = free.filter(player => player.team.includes(innings.side.other()))
@@ -51,8 +52,10 @@ pub fn must_face(innings: Innings, turn: Int, child: Str, other: Str) -> Bool {
 // Chooses the pair afresh until their turn begins. Otherwise it leaves people where they are as far
 // as the rules allow, and fills the gaps.
 pub fn arrange(innings: Innings, positions: Positions) -> Stage {
+  proved require positions.pair.size <= 2
   claim is_in_order(result, innings)
   claim nobody_is_passed_over(result, innings)
+  claim waits_only_for_people(result, innings)
   claim if result is :closed { no_child_is_owed(innings) }
   claim if result is :closed and not innings.is_chase { everyone_has_been_in(innings) }
 
@@ -137,6 +140,7 @@ pub fn turns_planned(innings: Innings, now: Positions) -> Int {
 // A new bowler is whoever has bowled the least, but not for two overs running if there's a choice.
 fn choose_bowler(innings: Innings, pair: [Text], current: Text?) -> Text? {
   claim if result is some(name) { not pair.has(name) and is_free_to_bowl(innings, name) }
+  claim (result is none) == nobody_can_bowl_to(pair, innings)
 
   choices = bowlers(innings, pair)
   if current is some(name) and choices.has(name) { return name }
@@ -172,6 +176,22 @@ pub spec fn is_in_order(stage: Stage, innings: Innings) -> Bool {
   is_free_to_bat(innings, crease.striker)
     and is_free_to_bat(innings, crease.partner else crease.striker)
     and is_free_to_bowl(innings, crease.bowler)
+}
+
+spec fn nobody_can_bowl_to(pair: [Text], innings: Innings) -> Bool {
+  innings.players.all(p => not (p.is_here and p.bowls) or pair.has(p.name))
+}
+
+// Play is held up only if the side has nobody here, or everyone here who bowls is one of its pair.
+pub spec fn waits_only_for_people(stage: Stage, innings: Innings) -> Bool {
+  :held_up(waiting) = stage else return true
+  if waiting.pair.is_empty() {
+    return not innings.players.any(p => p.is_here and p.team.includes(innings.side))
+  }
+
+  waiting.pair.size <= 2
+    and (every name in waiting.pair { is_free_to_bat(innings, name) })
+    and nobody_can_bowl_to(waiting.pair, innings)
 }
 
 // A turn that hasn't had its first delivery. A catch-up turn goes by who is owed balls instead.
