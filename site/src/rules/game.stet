@@ -1,6 +1,7 @@
 // A game of two innings, from its first ball to its result.
 import ./balls { Ball, Call }
 import ./changes { Change }
+import ./equal_turns
 import ./innings { Innings, is_judged_fairly }
 import ./players { Side, Team, have_own_names }
 import ./rotation { Positions, Stage }
@@ -23,13 +24,19 @@ pub type Game {
   claim rotation.is_in_order(@stage, @innings)
   claim rotation.nobody_is_passed_over(@stage, @innings)
   claim rotation.waits_only_for_people(@stage, @innings)
-  claim @innings.turn_count >= 1
   // Each side bats once, in the order and by the house rules that were agreed.
   claim (@innings.side == @setup.bats_first) == (@chased is none) and @innings.rules == @setup.rules
   claim if @chased is some(first) {
     (first.side, first.rules) == (@setup.bats_first, @setup.rules)
   }
   claim every method { keeps_completed_play(old self, self) }
+  // Both sides are due the same turns, and only the scorer can end an innings before it's had them.
+  claim @innings.turn_count >= 1
+  claim if @chased is some(first) { @innings.turn_count == first.turn_count }
+  claim equal_turns.are_counted(@innings) and equal_turns.none_is_skipped(@stage, @innings)
+  claim every method except [close_innings] {
+    if @stage is :closed and old @stage is not :closed { equal_turns.has_had_its_turns(@innings) }
+  }
 
 // Every ball is still there, in its own side's innings, and none is added once that has closed.
 pub spec fn keeps_completed_play(before: Game, after: Game) -> Bool {

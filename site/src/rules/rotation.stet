@@ -1,6 +1,7 @@
 // Who bats, who faces and who bowls. `arrange` decides all three, after every ball and after every
 // change of players.
 import ./balls { Crease }
+import ./equal_turns
 import ./innings { Innings }
 
 // Where people are standing, which may have gaps, or name someone who has just left. The striker
@@ -53,9 +54,13 @@ pub fn must_face(innings: Innings, turn: Int, child: Str, other: Str) -> Bool {
 // as the rules allow, and fills the gaps.
 pub fn arrange(innings: Innings, positions: Positions) -> Stage {
   proved require positions.pair.size <= 2
+  proved require equal_turns.are_counted(innings)
+    and equal_turns.has_reached(innings, positions.turn)
   claim is_in_order(result, innings)
   claim nobody_is_passed_over(result, innings)
   claim waits_only_for_people(result, innings)
+  claim equal_turns.none_is_skipped(result, innings)
+  claim if result is :closed { equal_turns.has_had_its_turns(innings) }
   claim if result is :closed { no_child_is_owed(innings) }
   claim if result is :closed and not innings.is_chase { everyone_has_been_in(innings) }
 

@@ -1,0 +1,49 @@
+// What it means for a side to have had its turns. These are only for claims, and they go by the
+// balls that were bowled, so that they share no slip with the rotation.
+import ./innings { Innings }
+import ./rotation { Stage }
+
+pub spec fn turns_begun(innings: Innings) -> Int {
+  last = innings.balls.last() else return 0
+  last.turn + 1
+}
+
+pub spec fn usual_turns_begun(innings: Innings) -> Int {
+  turns_begun(innings) - innings.catch_up_turns.size
+}
+
+// Whether a turn has had all its usual balls. A catch-up turn has none.
+pub spec fn is_full(innings: Innings, turn: Int) -> Bool {
+  innings.catch_up_turns.has(turn)
+    or innings.balls.count(it => it.turn == turn and it.counts()) >= innings.rules.balls_per_turn
+}
+
+// The side has had just the usual turns that were planned, and none of them was cut short.
+pub spec fn has_had_its_turns(innings: Innings) -> Bool {
+  usual_turns_begun(innings) == innings.turn_count
+    and every turn in 0..turns_begun(innings) { is_full(innings, turn) }
+}
+
+// Each catch-up turn is one that was played, and is listed once. The rest stay within the plan.
+pub spec fn are_counted(innings: Innings) -> Bool {
+  catch_ups = innings.catch_up_turns
+  (every ball in innings.balls { 0 <= ball.turn < turns_begun(innings) })
+    and (every turn in catch_ups { 0 <= turn < turns_begun(innings) })
+    and (every at in 1..catch_ups.size { catch_ups[at - 1] < catch_ups[at] })
+    and usual_turns_begun(innings) <= innings.turn_count
+}
+
+// This is the turn that's under way or the next one, and all those before it are full.
+pub spec fn has_reached(innings: Innings, turn: Int) -> Bool {
+  turn >= 0
+    and turns_begun(innings) - 1 <= turn <= turns_begun(innings)
+    and every earlier in 0..turn { is_full(innings, earlier) }
+}
+
+pub spec fn none_is_skipped(stage: Stage, innings: Innings) -> Bool {
+  match stage {
+    :playing(turn, _) => has_reached(innings, turn)
+    :held_up(waiting) => has_reached(innings, waiting.turn)
+    :closed => true
+  }
+}
