@@ -47,3 +47,23 @@ pub spec fn none_is_skipped(stage: Stage, innings: Innings) -> Bool {
     :closed => true
   }
 }
+
+// The next ball is one of a usual turn's own, or else it's bowled to a child who is still owed it.
+pub spec fn runs_on_only_for_a_child(stage: Stage, innings: Innings) -> Bool {
+  :playing(turn, crease) = stage else return true
+  is_due = turn - innings.catch_up_turns.size < innings.turn_count or has_latecomer(innings)
+  (is_due and not is_full(innings, turn)) or innings.balls_owed_to(crease.striker) > 0
+}
+
+pub spec fn has_latecomer(innings: Innings) -> Bool {
+  not innings.is_chase and not rotation.everyone_has_been_in(innings)
+}
+
+// In each round, there's a turn for every two on the larger side. Those who batted and left count.
+pub spec fn for_larger_side(first: Innings) -> Int {
+  batting = first.players.count(
+    it => (it.is_here and it.team.includes(first.side)) or first.has_batted(it.name)
+  )
+  fielding = first.players.count(it => it.is_here and it.team.includes(first.side.other()))
+  (max(1, max(batting, fielding)) + 1) / 2 * first.rules.rounds
+}

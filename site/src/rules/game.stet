@@ -34,6 +34,7 @@ pub type Game {
   claim @innings.turn_count >= 1
   claim if @chased is some(first) { @innings.turn_count == first.turn_count }
   claim equal_turns.are_counted(@innings) and equal_turns.none_is_skipped(@stage, @innings)
+  claim equal_turns.runs_on_only_for_a_child(@stage, @innings)
   claim every method except [close_innings] {
     if @stage is :closed and old @stage is not :closed { equal_turns.has_had_its_turns(@innings) }
   }
@@ -63,6 +64,7 @@ pub fn Game.new(setup: Setup) -> Game {
   // Everyone starts with the side and allowances that they were given.
   claim identical(result.setup, setup) and is_permutation(result.innings.players, setup.players)
   claim result.innings.balls.is_empty() and result.chased is none and result.stage is not :closed
+  claim result.innings.turn_count == equal_turns.for_larger_side(result.innings)
 
   var innings = Innings {
     rules: setup.rules,
@@ -106,6 +108,13 @@ pub fn Game.score(edit self, call: Call) -> ignorable Bool {
   // No ball changes anyone's side, allowances or presence.
   claim identical(@innings.players, old @innings.players) and @innings.side == old @innings.side
   claim identical(@notes, old @notes)
+
+  // A ball adds a turn only by beginning one for someone on the first side who hasn't been in.
+  claim if @innings.turn_count != old @innings.turn_count {
+    equal_turns.has_latecomer(old @innings)
+      and @innings.turn_count == old @innings.turn_count + 1
+      and @innings.turn_count == equal_turns.usual_turns_begun(@innings)
+  }
 
   // No wide uses up anyone's guaranteed balls, whoever it's bowled to.
   claim if call is :wide {
@@ -168,6 +177,14 @@ pub fn Game.rearrange(edit self, change: Change) -> ignorable Bool {
   claim if result and have_own_names(@setup.players) and @stage is :playing(_, crease) {
     if change is :leave(name) { not crease.has_batter(name) and crease.bowler != name }
   }
+
+  // A side that grows during the first innings earns turns, and no change takes one away.
+  claim @innings.turn_count
+    == if result and @chased is none and old @stage is not :closed {
+      max(old @innings.turn_count, equal_turns.for_larger_side(@innings))
+    } else {
+      old @innings.turn_count
+    }
 
   // Anyone can leave and come back, and that never cuts short a child who stays.
   claim if change is :leave(name) and not (old self).is_over() {

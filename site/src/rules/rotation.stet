@@ -60,6 +60,7 @@ pub fn arrange(innings: Innings, positions: Positions) -> Stage {
   claim nobody_is_passed_over(result, innings)
   claim waits_only_for_people(result, innings)
   claim equal_turns.none_is_skipped(result, innings)
+  claim equal_turns.runs_on_only_for_a_child(result, innings)
   claim if result is :closed { equal_turns.has_had_its_turns(innings) }
   claim if result is :closed { no_child_is_owed(innings) }
   claim if result is :closed and not innings.is_chase { everyone_has_been_in(innings) }
@@ -75,12 +76,21 @@ pub fn arrange(innings: Innings, positions: Positions) -> Stage {
   if not innings.has_usual_turn_left(turn) and not is_any_child_owed { return :closed }
 
   has_begun = innings.has_begun(turn)
+  prove if has_begun { turn == positions.turn }
+  prove if has_begun and usual_balls_left(innings, turn) == 0 { is_any_owed(innings, staying) }
   pair = if has_begun {
     fill_pair(innings, turn, staying)
   } else {
     choose_pair(innings, turn, staying)
   }
 
+  prove is_whole_pair(innings, pair)
+  prove every name in pair { is_free_to_bat(innings, name) }
+  prove if is_open(innings, turn) {
+    every name in pair { has_batted_least(innings, name, pair) }
+  }
+
+  prove usual_balls_left(innings, turn) > 0 or is_any_owed(innings, pair)
   bowler = choose_bowler(innings, pair, positions.bowler)
   if take_guard(innings, turn, pair, bowler) is some(crease) { return :playing(turn, crease) }
 
@@ -90,9 +100,16 @@ pub fn arrange(innings: Innings, positions: Positions) -> Stage {
 
 // If the choice falls on the two who are standing there already, they keep their ends.
 fn choose_pair(innings: Innings, turn: Int, standing: [Text]) -> List<Text> {
+  proved require turn >= 0
   claim every name in result { is_free_to_bat(innings, name) }
+  claim is_whole_pair(innings, result)
+  claim if result is [first, second] { first != second }
   claim if is_open(innings, turn) {
     every name in result { has_batted_least(innings, name, result) }
+  }
+
+  claim if innings.is_catch_up(turn) and is_any_owed(innings, batters(innings)) {
+    is_any_owed(innings, result)
   }
 
   first = next_batter(innings, turn, []) else return []
@@ -101,8 +118,12 @@ fn choose_pair(innings: Innings, turn: Int, standing: [Text]) -> List<Text> {
 }
 
 fn fill_pair(innings: Innings, turn: Int, take pair: List<Text>) -> List<Text> {
+  proved require turn >= 0
   proved require every name in pair { is_free_to_bat(innings, name) }
+  proved require pair.size <= 2
   claim every name in result { is_free_to_bat(innings, name) }
+  claim is_whole_pair(innings, result)
+  claim every name in old pair { result.has(name) }
 
   while pair.size < 2 { pair.push(next_batter(innings, turn, pair) else break) }
 
@@ -111,8 +132,15 @@ fn fill_pair(innings: Innings, turn: Int, take pair: List<Text>) -> List<Text> {
 
 // The next in is whoever has had the least time in the middle. Ties go by the batting order.
 fn next_batter(innings: Innings, turn: Int, pair: [Text]) -> Text? {
+  proved require turn >= 0
   claim if result is some(name) { is_free_to_bat(innings, name) }
   claim if result is some(name) and is_open(innings, turn) { has_batted_least(innings, name, pair) }
+  claim if result is some(name) { not pair.has(name) } else { has_every_batter(innings, pair) }
+  claim if pair.is_empty()
+      and innings.is_catch_up(turn)
+      and is_any_owed(innings, batters(innings)) {
+    result is some(name) and innings.balls_owed_to(name) > 0
+  }
 
   waiting = batters(innings).filter(name => not pair.has(name))
   waiting.min_by(name => (not suits_turn(innings, turn, pair, name), time_in_middle(innings, name)))
@@ -156,9 +184,15 @@ fn choose_bowler(innings: Innings, pair: [Text], current: Text?) -> Text? {
 
 // Puts the pair at their ends, or returns none if there aren't enough people for a ball.
 fn take_guard(innings: Innings, turn: Int, pair: [Text], chosen_bowler: Text?) -> Crease? {
+  proved require turn >= 0
   proved require if chosen_bowler is some(name) { not pair.has(name) }
   claim if result is some(crease) and pair.size <= 2 {
     every name: Text { crease.has_batter(name) == pair.has(name) }
+  }
+
+  claim (result is none) == (pair.is_empty() or chosen_bowler is none)
+  claim if result is some(crease) and pair.size <= 2 and usual_balls_left(innings, turn) == 0 {
+    if is_any_owed(innings, pair) { innings.balls_owed_to(crease.striker) > 0 }
   }
 
   (first, bowler) = (try pair.first(), try chosen_bowler)
@@ -169,6 +203,20 @@ fn take_guard(innings: Innings, turn: Int, pair: [Text], chosen_bowler: Text?) -
 
 spec fn is_free_to_bat(innings: Innings, name: Str) -> Bool {
   innings.players.any(p => p.name == name and p.is_here and p.team.includes(innings.side))
+}
+
+spec fn has_every_batter(innings: Innings, pair: [Text]) -> Bool {
+  every player in innings.players {
+    if player.can_bat_for(innings.side) { pair.has(player.name) }
+  }
+}
+
+spec fn is_whole_pair(innings: Innings, pair: [Text]) -> Bool {
+  pair.size == 2 or (pair.size < 2 and has_every_batter(innings, pair))
+}
+
+spec fn is_any_owed(innings: Innings, names: [Text]) -> Bool {
+  names.any(name => innings.balls_owed_to(name) > 0)
 }
 
 spec fn is_free_to_bowl(innings: Innings, name: Str) -> Bool {
