@@ -3,7 +3,7 @@
 import json { Json }
 import ./balls { Call }
 import ./changes { Change }
-import ./game { Game }
+import ./game { Game, keeps_completed_play }
 import ./setup { Setup }
 
 pub type Entry = ball(Call) | change(Change) | close_innings | start_chase
@@ -13,8 +13,14 @@ pub data Scorebook { setup: Setup, entries: List<Entry> = [] }
 pub Scorebook is Json
 
 pub fn Scorebook.replay(self) -> Game {
+  claim game_after(@setup, @entries) is some(expected) and identical(result, expected)
+
   var played = Game(@setup)
-  for entry in @entries { _ = apply(edit played, entry) }
+  for at, entry in @entries {
+    invariant game_after(@setup, @entries[..at]) is some(expected) and identical(played, expected)
+
+    _ = apply(edit played, entry)
+  }
 
   played
 }
@@ -22,6 +28,14 @@ pub fn Scorebook.replay(self) -> Game {
 // Writes an entry down, unless the game refuses it.
 pub fn Scorebook.write(edit self, entry: Entry) -> ignorable Bool {
   claim @entries == if result { old @entries + [entry] } else { old @entries }
+  claim identical(@setup, old @setup)
+
+  // The game that's shown moves on by just this tap, so all that Game claims of it holds here too.
+  spec before = (old self).replay()
+  claim tapped(before, entry) is some((after, is_taken))
+    and result == is_taken
+    and identical(@replay(), after)
+  claim keeps_completed_play(before, @replay())
 
   if not is_allowed(@replay(), entry) { return false }
   @entries.push(entry)
@@ -31,10 +45,37 @@ pub fn Scorebook.write(edit self, entry: Entry) -> ignorable Bool {
 pub fn is_allowed(take played: Game, entry: Entry) -> Bool { apply(edit played, entry) }
 
 fn apply(edit played: Game, entry: Entry) -> Bool {
+  claim tapped(old played, entry) is some((after, is_taken))
+    and result == is_taken
+    and identical(played, after)
+
   match entry {
     :ball(call) => played.score(call)
     :change(change) => played.rearrange(change)
     :close_innings => played.close_innings()
     :start_chase => played.start_chase()
   }
+}
+
+// The rest is only for claims. The results are optional so that a proof needn't show that a call
+// returns.
+spec fn game_after(setup: Setup, entries: [Entry]) -> Game? {
+  last = entries.last() else return opened(setup)
+  before = try game_after(setup, entries[..entries.size - 1])
+  (after, _) = try tapped(before, last)
+  after
+}
+
+fn opened(setup: Setup) -> Game? { Game(setup) }
+
+// The game after a tap, and whether it took it.
+fn tapped(take played: Game, entry: Entry) -> (Game, Bool)? {
+  is_taken = match entry {
+    :ball(call) => played.score(call)
+    :change(change) => played.rearrange(change)
+    :close_innings => played.close_innings()
+    :start_chase => played.start_chase()
+  }
+
+  (played, is_taken)
 }
