@@ -6,6 +6,13 @@ import ./views/game_menu { GameMenu }
 import ./views/game_screen { GameScreen }
 import ./views/setup_screen { SetupScreen }
 
+// No button or key puts a game away, or ends an innings early, without asking first.
+claim before evening.end_game() { dialog.confirm returned true }
+
+claim before evening.write(entry) {
+  if entry is :close_innings { dialog.confirm returned true }
+}
+
 view Page() {
   <div class="page" on.keydown={keys.press(event)}>
     <header id="top" class="masthead">

@@ -83,7 +83,7 @@ pub fn write(entry: Entry) {
 }
 
 pub fn undo() {
-  @store.change(saved => if edit saved.book is some(book) { book.entries.pop() })
+  @store.change(saved => if edit saved.book is some(book) { book.undo() })
   @has_just_scored = false
 }
 

@@ -42,6 +42,14 @@ pub fn Scorebook.write(edit self, entry: Entry) -> ignorable Bool {
   true
 }
 
+// Takes back the last entry, if there is one. That leaves the book as it was before `write`.
+pub fn Scorebook.undo(edit self) {
+  claim @entries == (old @entries)[..max(0, old @entries.size - 1)]
+  claim identical(@setup, old @setup)
+
+  @entries.pop()
+}
+
 pub fn is_allowed(take played: Game, entry: Entry) -> Bool { apply(edit played, entry) }
 
 fn apply(edit played: Game, entry: Entry) -> Bool {
