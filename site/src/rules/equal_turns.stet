@@ -51,8 +51,13 @@ pub spec fn none_is_skipped(stage: Stage, innings: Innings) -> Bool {
 // The next ball is one of a usual turn's own, or else it's bowled to a child who is still owed it.
 pub spec fn runs_on_only_for_a_child(stage: Stage, innings: Innings) -> Bool {
   :playing(turn, crease) = stage else return true
-  is_due = turn - innings.catch_up_turns.size < innings.turn_count or has_latecomer(innings)
-  (is_due and not is_full(innings, turn)) or innings.balls_owed_to(crease.striker) > 0
+  (is_due(innings, turn) and not is_full(innings, turn))
+    or innings.balls_owed_to(crease.striker) > 0
+}
+
+// Whether the side is due another usual turn, having reached this one.
+pub spec fn is_due(innings: Innings, turn: Int) -> Bool {
+  turn - innings.catch_up_turns.size < innings.turn_count or has_latecomer(innings)
 }
 
 pub spec fn has_latecomer(innings: Innings) -> Bool {

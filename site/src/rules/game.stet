@@ -109,6 +109,11 @@ pub fn Game.score(edit self, call: Call) -> ignorable Bool {
   claim identical(@innings.players, old @innings.players) and @innings.side == old @innings.side
   claim identical(@notes, old @notes)
 
+  // Within a turn the same two stay in, and the strike goes by the ball, unless a child needs it.
+  claim if result and @innings.balls.last() is some(ball) {
+    if ball.counts() { strike_follows(ball, @stage, @innings) } else { @stage == old @stage }
+  }
+
   // A ball adds a turn only by beginning one for someone on the first side who hasn't been in.
   claim if @innings.turn_count != old @innings.turn_count {
     equal_turns.has_latecomer(old @innings)
@@ -158,6 +163,21 @@ fn positions_after(ball: Ball, ends_over: Bool) -> Positions {
     turn: ball.turn,
     pair: if changes_ends { ball.crease.pair().reversed() } else { ball.crease.pair() },
     bowler: if ends_over { none } else { ball.crease.bowler },
+  }
+}
+
+spec fn strike_follows(ball: Ball, stage: Stage, innings: Innings) -> Bool {
+  :playing(turn, crease) = stage else return true
+  partner = ball.crease.partner else return true
+  if turn != ball.turn { return true }
+  striker = ball.crease.striker
+  ran = if ball.outcome is :hit(runs, _) { Int(runs) } else { 0 }
+  crossings = ran + if innings.over() > ball.over { 1 } else { 0 }
+  is_dismissal = ball.outcome is :out(_)
+  if (is_dismissal and ball.batter == striker) or (not is_dismissal and crossings % 2 == 1) {
+    rotation.is_facing(partner, striker, crease, innings, turn)
+  } else {
+    rotation.is_facing(striker, partner, crease, innings, turn)
   }
 }
 

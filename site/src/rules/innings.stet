@@ -29,7 +29,11 @@ pub fn Innings.running_totals(self) -> List<Int> {
 pub fn Innings.balls_used(self) -> Int { @balls.count(ball => ball.counts()) }
 
 // The over that the next ball belongs to.
-pub fn Innings.over(self) -> Int { @balls_used() / @rules.balls_per_over }
+pub fn Innings.over(self) -> Int {
+  claim result == @balls.count(ball => ball.outcome is not :wide(_, true)) / @rules.balls_per_over
+
+  @balls_used() / @rules.balls_per_over
+}
 
 // A turn begins with its first delivery, even a wide that's bowled again.
 pub fn Innings.has_begun(self, turn: Int) -> Bool { @balls.any(ball => ball.turn == turn) }

@@ -59,6 +59,7 @@ pub fn arrange(innings: Innings, positions: Positions) -> Stage {
   claim is_in_order(result, innings)
   claim nobody_is_passed_over(result, innings)
   claim waits_only_for_people(result, innings)
+  claim keeps_its_pair(result, positions, innings)
   claim equal_turns.none_is_skipped(result, innings)
   claim equal_turns.runs_on_only_for_a_child(result, innings)
   claim if result is :closed { equal_turns.has_had_its_turns(innings) }
@@ -124,6 +125,7 @@ fn fill_pair(innings: Innings, turn: Int, take pair: List<Text>) -> List<Text> {
   claim every name in result { is_free_to_bat(innings, name) }
   claim is_whole_pair(innings, result)
   claim every name in old pair { result.has(name) }
+  claim if old pair.size == 2 { result == old pair }
 
   while pair.size < 2 { pair.push(next_batter(innings, turn, pair) else break) }
 
@@ -195,6 +197,10 @@ fn take_guard(innings: Innings, turn: Int, pair: [Text], chosen_bowler: Text?) -
     if is_any_owed(innings, pair) { innings.balls_owed_to(crease.striker) > 0 }
   }
 
+  claim if result is some(crease) and pair is [first, second] and first != second {
+    is_facing(first, second, crease, innings, turn)
+  }
+
   (first, bowler) = (try pair.first(), try chosen_bowler)
   second = pair.first_where(name => name != first) else return Crease(first, none, bowler)
   if must_face(innings, turn, second, first) { return Crease(second, first, bowler) }
@@ -245,6 +251,32 @@ pub spec fn waits_only_for_people(stage: Stage, innings: Innings) -> Bool {
   waiting.pair.size <= 2
     and (every name in waiting.pair { is_free_to_bat(innings, name) })
     and nobody_can_bowl_to(waiting.pair, innings)
+}
+
+// `first` faces, unless `second` is the only one who's owed balls, and needs all that are left.
+pub spec fn is_facing(
+  first: Str,
+  second: Str,
+  crease: Crease,
+  innings: Innings,
+  turn: Int,
+) -> Bool {
+  is_usual = not innings.catch_up_turns.has(turn) and equal_turns.is_due(innings, turn)
+  left = if is_usual { innings.rules.balls_per_turn - innings.balls_used_in(turn) } else { 0 }
+  if innings.balls_owed_to(first) == 0 and innings.balls_owed_to(second) >= max(1, left) {
+    crease.striker == second and crease.partner == first
+  } else {
+    crease.striker == first and crease.partner == second
+  }
+}
+
+// Two who are partway through a turn stay in, for as long as it lasts and both can bat.
+spec fn keeps_its_pair(stage: Stage, was: Positions, innings: Innings) -> Bool {
+  :playing(turn, crease) = stage else return true
+  [first, second] = was.pair else return true
+  if turn != was.turn or not innings.has_begun(turn) or first == second { return true }
+  if not is_free_to_bat(innings, first) or not is_free_to_bat(innings, second) { return true }
+  is_facing(first, second, crease, innings, turn)
 }
 
 // A turn that hasn't had its first delivery. A catch-up turn goes by who is owed balls instead.
