@@ -1,5 +1,6 @@
 // Whole games in which people keep coming, going and changing sides, checked after every tap.
 import random { Rng }
+import ./forecast { Forecast }
 import ./game { Game }
 import ./house_rules { HouseRules }
 import ./innings { Innings }
@@ -14,7 +15,11 @@ fn any_player(edit rng: Rng, number: Int) -> Player {
   Player {
     name: "Cousin {number}",
     team: if rng.chance(0.1) { :both } else { Team.all[rng.below(2)] },
-    allowance: Allowance { guaranteed_balls: if rng.chance(0.4) { 1 + rng.below(4) } else { 0 } },
+    allowance: Allowance {
+      guaranteed_balls: if rng.chance(0.4) { 1 + rng.below(4) } else { 0 },
+      free_misses: rng.below(2),
+      doubles_runs: rng.chance(0.2),
+    },
     bowls: rng.chance(0.8),
   }
 }
@@ -30,8 +35,8 @@ fn any_entry(edit rng: Rng) -> Entry {
     11 => :change(:give_ball(player.name))
     12 => :change(:swap_ends)
     13 | 14 => :ball(:wide)
-    15 => :ball(:out)
-    else => :ball(:runs(rng.below(2)))
+    15 => :ball(if rng.chance(0.7) { :out } else { :partner_run_out })
+    else => :ball(:runs(rng.below(7)))
   }
 }
 
@@ -161,5 +166,50 @@ test "ending an innings early leaves the chase with the turns that were planned"
     if played_out.stage is :closed {
       expect ended.innings.turn_count == played_out.innings.turn_count
     }
+  }
+}
+
+fn may_bowl_to(pair: [Text], innings: Innings) -> List<Text> {
+  batting_team: Team = if innings.side == :red { :red } else { :blue }
+  free = innings.players.filter(it => it.is_here and it.bowls and not pair.has(it.name))
+  is_lending = free.all(it => it.team == batting_team)
+  free.filter(it => is_lending or it.team != batting_team).map(it => it.name)
+}
+
+test "a bowler finishes the over, and the next is whoever is rested and has bowled least" (
+  seed: u32,
+) {
+  for step in any_game(seed) {
+    innings = step.after.innings
+    :playing(_, crease) = step.after.stage else continue
+    choices = may_bowl_to(crease.pair(), innings)
+    expect choices.has(crease.bowler)
+    if step.entry is :change(:give_ball(name)) {
+      expect crease.bowler == name
+      continue
+    }
+
+    bowled = innings.balls.filter(it => it.counts()).map(it => it.crease.bowler)
+    into_over = bowled.size % innings.rules.balls_per_over
+    is_new_over = into_over == 0 and bowled.size > step.before.innings.balls_used()
+    if step.before.stage.positions()?.bowler is some(was) and choices.has(was) and not is_new_over {
+      expect crease.bowler == was
+      continue
+    }
+
+    resting = bowled.get(bowled.size - into_over - 1)
+    rested = choices.filter(name => resting != name or choices.size == 1)
+    expect crease.bowler == rested.sorted_by(name => bowled.count(it => it == name))[0]
+  }
+}
+
+test "the plan comes true from any point in a game, until somebody comes or goes" (seed: u32) {
+  for step in any_game(seed) {
+    if step.entry is not :ball(_) { continue }
+    (was, now) = (Forecast(step.before), Forecast(step.after))
+    used = step.after.innings.balls_used() - step.before.innings.balls_used()
+    expect (now.balls_left, now.is_complete) == (was.balls_left - used, was.is_complete)
+    expect now.turns.map(it => (it.batters, it.length))
+      == was.turns.map(it => (it.batters, it.length))
   }
 }
