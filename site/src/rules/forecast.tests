@@ -78,3 +78,9 @@ test "half an over behind isn't enough to be owed a bowl" {
   for _ in 0..3 { game.score(:runs(0)) }
   expect Forecast(game).bowlers.filter(it => it.is_owed).map(it => it.name) == ["Xan", "Yas"]
 }
+
+test "someone who has left isn't owed a bowl" {
+  var game = three_against_five()
+  game.rearrange(:leave("Xan"))
+  expect Forecast(game).bowlers.filter(it => it.is_owed).map(it => it.name) == ["Wes", "Yas", "Zed"]
+}

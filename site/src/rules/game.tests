@@ -59,6 +59,11 @@ test "equal totals are a tie" {
   expect game.verdict() == Verdict.tied
 }
 
+test "everyone celebrates a tie, and someone who plays for both sides shares any win" {
+  expect Team.all.all(team => Verdict.tied.is_shared_by(team))
+  expect Team.all.filter(team => Verdict.won(:blue, 1).is_shared_by(team)) == [:blue, :both]
+}
+
 test "a turn runs on for two children whose balls don't fit in it" {
   players = child(:red, "Kit", 4) + child(:red, "Lu", 4) + adults(:blue, "Xan")
   var game = game_of(players, balls_per_turn: 6)

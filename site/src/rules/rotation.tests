@@ -37,6 +37,12 @@ test "a child isn't sent in for the tail of a turn that's too short for them" {
   expect arrange(innings_of(players, dots: 3), opening) == :playing(0, Crease("Ann", "Cy", "Xan"))
 }
 
+test "a child isn't sent in for balls that the child who's staying needs" {
+  reds = child(:red, "Ann", 4) + child(:red, "Kit", 3) + adults(:red, "Cy")
+  innings = innings_of(reds + adults(:blue, "Xan"), dots: 1)
+  expect arrange(innings, opening) == :playing(0, Crease("Ann", "Cy", "Xan"))
+}
+
 test "someone who plays for both sides hands over the ball when they come in" {
   players = adults(:red, "Ann Bob") + adults(:both, "Xan") + adults(:blue, "Yas")
   expect arrange(innings_of(players, dots: 6), opening) == :playing(1, Crease("Xan", "Ann", "Yas"))

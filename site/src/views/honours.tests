@@ -33,3 +33,18 @@ test "a game that's put away days later keeps the day that it was played" {
   days = tab.texts(test_tabs.css(".honours .muted"))
   expect days.size == 2 and days[0] == days[1]
 }
+
+test "the eleventh result pushes out the first" {
+  set_time_limit(120s)
+  tab = test_tabs.open_tab("/")
+  for number in 1..=11 {
+    tab.click("Start the game")
+    play_short_game(tab, "{number / 2} {number - number / 2}", "")
+    tab.click("Play again")
+    tab.click("Put it away")
+  }
+
+  results = tab.texts(test_tabs.css(".honours strong"))
+  expect results.size == 10
+  expect (results[0], results[9]) == ("Galahs win by 11 runs", "Blue Wrens win by 2 runs")
+}

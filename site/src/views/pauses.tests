@@ -38,6 +38,18 @@ test "the other side bats first in a rematch, and those who left are back" {
   expect board(tab) == "0 | 0 | 36" and text_of(tab, ".people strong") == "Mum | Priya | Uncle Raj"
 }
 
+test "a latecomer is kept for the next game" {
+  tab = start_game()
+  tab.click("Players")
+  tab.click("Add a latecomer")
+  tab.type("Name", "Tom")
+  tab.click("Save")
+  play_short_game(tab, "", "")
+  tab.click("Play again")
+  tab.click("Put it away")
+  expect text_of(tab, ".team.side-blue .player strong") == "Uncle Raj | Priya | Dad | Tom"
+}
+
 test "a game is only abandoned if the scorer is sure" {
   tab = start_game()
   tap(tab, "4")
