@@ -51,6 +51,8 @@ pub fn Innings.balls_bowled_by(self, name: Str) -> Int {
 }
 
 pub fn Innings.has_batted(self, name: Str) -> Bool {
+  claim result == @balls.any(ball => ball.crease.striker == name or ball.crease.partner == name)
+
   @balls.any(ball => ball.crease.has_batter(name))
 }
 

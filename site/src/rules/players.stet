@@ -58,7 +58,11 @@ pub data Player {
 
 pub Player is Json
 
-pub fn Player.can_bat_for(self, side: Side) -> Bool { @is_here and @team.includes(side) }
+pub fn Player.can_bat_for(self, side: Side) -> Bool {
+  claim result == (@is_here and (@team == :both or (@team == :red) == (side == :red)))
+
+  @is_here and @team.includes(side)
+}
 
 pub fn Player.can_bowl(self) -> Bool { @is_here and @bowls }
 

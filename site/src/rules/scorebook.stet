@@ -65,8 +65,8 @@ fn apply(edit played: Game, entry: Entry) -> Bool {
   }
 }
 
-// The rest is only for claims. The results are optional so that a proof needn't show that a call
-// returns.
+// The rest is only for claims, so `tapped` stays apart from `apply`, which it checks. The results
+// are optional so that a proof needn't show that a call returns.
 spec fn game_after(setup: Setup, entries: [Entry]) -> Game? {
   last = entries.last() else return opened(setup)
   before = try game_after(setup, entries[..entries.size - 1])
