@@ -121,6 +121,13 @@ pub fn Game.score(edit self, call: Call) -> ignorable Bool {
       and @innings.turn_count == equal_turns.usual_turns_begun(@innings)
   }
 
+  // A turn that the side was due is never written off as a catch-up, which would earn it another.
+  claim if @innings.catch_up_turns != old @innings.catch_up_turns {
+    old @stage is :playing(turn, _)
+      and not equal_turns.is_due(old @innings, turn)
+      and @innings.catch_up_turns == old @innings.catch_up_turns + [turn]
+  }
+
   // No wide uses up anyone's guaranteed balls, whoever it's bowled to.
   claim if call is :wide {
     every name: Text {
@@ -188,6 +195,7 @@ pub fn Game.rearrange(edit self, change: Change) -> ignorable Bool {
   // Completed play is untouched, so nobody's total moves.
   claim identical(@innings.balls, old @innings.balls) and identical(@chased, old @chased)
   claim @innings.side == old @innings.side and @innings.total() == (old @innings).total()
+  claim identical(@innings.catch_up_turns, old @innings.catch_up_turns)
 
   // It changes just the player that it names. Whoever leaves is gone from the middle too.
   claim if result and have_own_names(@setup.players) {
