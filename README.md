@@ -20,28 +20,56 @@ It's written in Stet, whose pages are experimental. It has been tried only in Ch
 
 ### Proved
 
-These are claims about the code in site/src/rules/, and hold for any players, house rules and order of events.
+These hold for any players, house rules and order of events. All but the last are claims about the code in site/src/rules/.
 
-- **The total equals the batters' runs, plus extras, minus dismissal penalties,** where the runs and penalties are added up from the batters' cards. Putting each run on the right batter's card is only tested.
-- **A wide never uses up a child's guaranteed balls,** whoever it's bowled to. After a wide to a child, the same child faces again, and the pair's turn is no shorter.
-- **An innings never runs out on a child.** No ball and no change of players ends it while a child on the batting side is here and still owed balls. Only the scorer can, by End this innings.
-- **The first innings never runs out on someone who hasn't been in.** No ball and no change of players ends it while anyone who's here on the batting side has yet to be in the middle, at either end, for a delivery. Only End this innings can. That the chase gets the same turns is only tested.
+**The score**
+
+- **The total equals the batters' runs, plus extras, minus dismissal penalties,** where the runs and penalties are added up from the batters' cards.
+- **A tap is worth what was agreed.** Runs are doubled only for a batter who has that allowance. A wide gives the house's extras, which are never doubled. An out is let off while that batter has a free miss left in the innings, and then costs them nothing, the house penalty or twice that, as their allowance says.
+- **A ball is recorded against the turn, batters and bowler who were in the middle,** and changes nobody's side, allowances or presence. While play is on, the only ball that's refused is running out a partner who isn't there.
+- **Each card has its own player's figures.** Everyone who has been in has one batting card, and everyone who has bowled has one bowling card. A run out goes on the partner's card, and isn't the bowler's wicket. A free miss counts as a ball faced, and a wide doesn't.
+- **The target is one more than the first side's total.** There's a result when the chase has ended, and no sooner. The higher total wins by the difference, and equal totals tie.
+
+**Fair turns**
+
+- **A wide never uses up a child's guaranteed balls,** whoever it's bowled to. After a wide to a child, the same child faces again, and the pair's turn is no shorter. A wide to a grown-up uses one of the pair's balls, unless the house rules say otherwise.
+- **An innings never runs out on a child.** None begins closed, and no ball and no change of players ends one while a child on the batting side is here and still owed balls. Only the scorer can, by End this innings.
+- **The first innings never runs out on someone who hasn't been in.** No ball and no change of players ends it while anyone who's here on the batting side has yet to be in the middle, at either end, for a delivery. Only End this innings can.
+- **Both sides get the same number of turns of the usual length,** with none cut short, unless the scorer ends an innings. That's a turn in each round for every two on the larger side, and it rises only in the first innings, when a side grows or for someone who hasn't been in. End this innings never lowers it. Which planned turns it adds for the chase is only tested.
+- **A side gets extra balls only for a child.** Any ball beyond its usual turns is bowled to a child who's still owed one.
 - **Nobody is passed over for a turn that hasn't begun.** When its first ball is ready to be bowled, nobody who's waiting on the side has had less time in the middle than either batter. That leaves out a child's catch-up turn. Telling which turns those are, counting the time and breaking ties are only tested.
-- **Rearranging leaves completed play untouched.** Every ball stays as it was recorded when someone leaves, returns, joins, changes sides or gets a new allowance, and when the bowler or the strike is changed. Anyone who's here can leave, until the game is over.
-- **Nobody bowls to themselves,** or to their own partner. Everyone in the middle is still here, and the batters belong to the side that's in.
+- **The strike changes for odd runs and at the end of an over,** and the same pair stays in from one ball of a turn to the next. Someone who is out doesn't face next. But a child takes the strike, and keeps it even if they're out, once they need all the rest of the turn and their partner is owed nothing. Who faces at the start of a turn, or after a change, is only tested.
 
-The proofs know a player by name. That no two players have the same name is only tested.
+**Comings and goings**
+
+- **Rearranging leaves completed play untouched.** Every ball stays as it was recorded when someone leaves, returns, joins, changes sides or gets a new allowance, and when the bowler or the strike is changed. So it does when an innings is ended or the chase starts, and no ball is added to an innings that has closed.
+- **A change alters only the player that it names.** Whoever leaves is gone, and everyone else keeps their side, allowances, presence and place in the order. Anyone can leave and come back, until the game is over. That the other changes are accepted when they should be is only tested.
+- **Nobody bowls to themselves,** or to their own partner. Everyone in the middle is still here, and the batters belong to the side that's in.
+- **Play waits only for people:** when the batting side has nobody here, or nobody here bowls apart from the batters who are in.
+
+**The scorebook**
+
+- **The game is the scorer's taps, replayed in order.** Writing one down moves the game on by just that tap, so the rules above hold from each tap to the next. One that's refused isn't written, and Undo takes back just the last.
+- **The page asks first.** Nothing that's pressed calls for End this innings, or puts a game away, without a yes.
+
+### Where the proofs stop
+
+- They know a player by name, so the rules about one player need the names to differ. Saving a player, joining and every other step of a game are proved to keep them so. The example family, dragging and removing aren't covered, and a save that's been edited by hand isn't checked for it.
+- They're about calls that return. That nothing panics or hangs is only tested.
+- They end at the scorebook. That each key writes the right tap, that the browser saves it, and that the page draws what the rules worked out are only tested.
+- The claims about asking first rely on Stet's experimental model of a page.
+
+### Checked at run time
+
+The limits on runs, allowances and house rules are checked as a save is read. If one is broken, the page says so and starts afresh.
 
 ### Only tested
 
-That's everything that the page draws, saving, Undo, the target and the result, and these rules, which the brief left open.
+That's everything that the page draws, saving, the turns to come and Balls left, the awards, past results, and the rest of these rules, which the brief left open. The pairs, the bowler and the turns to come are also checked after every tap of randomly drawn games.
 
-- **Uneven sides** get the same number of turns, enough for everyone on the larger side. The next in is whoever has had the least time in the middle. Someone who plays for both sides comes last in each order, and the last one left on a side bats alone.
+- **The next in** is whoever has had the least time in the middle. Someone who plays for both sides comes last in each order, and the last one left on a side bats alone.
 - **A turn begins with its first delivery,** even a wide. Until then, in either innings, its pair is chosen from whoever is on the side now, including anyone who has just returned, joined or changed sides. If that gives the same two, they keep their ends, and the bowler stays if still allowed to bowl. Once a turn has begun, nobody loses their place to someone who arrives.
-- **The strike** changes for odd runs and at the end of an over. Someone who is out gives up the strike.
-- **A child** is anyone with guaranteed balls. They take the strike, and keep it even if they're out, once the rest of the turn is theirs. If their balls don't fit, the turn runs on, and a child who's still owed balls after the last turn gets a catch-up turn, which the other side doesn't get. Either can give their side more balls than the other.
-- **A free miss** is an out that's let off, and counts as a ball faced. Free misses and guaranteed balls are for each innings.
-- **A wide to a grown-up** uses one of the pair's balls, unless the house rules say otherwise.
+- **A child** is anyone with guaranteed balls, which are for each innings. If their balls don't fit, the turn runs on, and a child who's still owed balls after the last turn gets a catch-up turn, which the other side doesn't get. Either can give their side more balls than the other.
 - **The next bowler** is whoever has bowled least, but not for two overs running if there's a choice. Someone is *owed a bowl* if they'll end this over more than half an over behind the busiest fielder. If no fielder can bowl, the batting side lends someone, and failing that, play waits.
 - **A latecomer to the first side gets a turn, if it's still batting.** If its turns would run out while someone who's here on that side hasn't been in the middle, both sides get one more of the usual length, as often as that's needed. It's the same whether they came late, came back or changed sides, and for a child too. Turns and Balls left show it as soon as they arrive. If they go again before that turn begins, neither side gets it.
 - **A side that grows** during the first innings earns both sides the turns that its new size needs, and those stay even if someone goes again. A turn that's earned during a catch-up turn comes after it.
@@ -51,7 +79,7 @@ That's everything that the page draws, saving, Undo, the target and the result, 
 
 ## The code
 
-- site/src/rules/ has the rules, with no vars or views. Start at game.stet, and then rotation.stet.
+- site/src/rules/ has the rules, with no vars or views. Start at game.stet, and then rotation.stet. equal_turns.stet has only the definitions that the claims about turns use.
 - site/src/evening.stet has the state. A game is saved as its setup and the scorer's taps, and is replayed from those. So a new version that changes the rotation would also change a game that's under way.
 - site/src/views/ has the views, each beside its styles and its page tests. Their sentences are mostly in site/src/words.stet.
 
