@@ -38,7 +38,7 @@ These hold for any players, house rules and order of events. All but the last ar
 - **Both sides get the same number of turns of the usual length,** with none cut short, unless the scorer ends an innings. That's a turn in each round for every two on the larger side, and it rises only in the first innings, when a side grows or for someone who hasn't been in. End this innings never lowers it. Which planned turns it adds for the chase is only tested.
 - **A side gets extra balls only for a child.** Any ball beyond its usual turns is bowled to a child who's still owed one.
 - **Nobody is passed over for a turn that hasn't begun.** When its first ball is ready to be bowled, nobody who's waiting on the side has had less time in the middle than either batter. That leaves out a child's catch-up turn. Telling which turns those are, counting the time and breaking ties are only tested.
-- **The strike changes for odd runs and at the end of an over,** and the same pair stays in from one ball of a turn to the next. Someone who is out doesn't face next. But a child takes the strike, and keeps it even if they're out, once they need all the rest of the turn and their partner is owed nothing. Who faces at the start of a turn, or after a change, is only tested.
+- **The strike changes for odd runs and at the end of an over,** and the same pair stays in from one ball of a turn to the next. Someone who is out doesn't face next, unless they're batting alone. But a child takes the strike, and keeps it even if they're out, once they need all the rest of the turn and their partner is owed nothing. Who faces at the start of a turn, or after a change, is only tested.
 
 **Comings and goings**
 
