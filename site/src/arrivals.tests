@@ -142,3 +142,33 @@ test "ending the innings gives up a latecomer's turn, but doesn't take it from t
   tab.click("Start the chase")
   expect balls_left(tab) == "48"
 }
+
+fn move_to(tab: BrowserTab, name: Str, side: Str) {
+  under_players(tab, "Edit {name}")
+  tab.type("Side", side)
+  tab.click("Save")
+}
+
+test "someone who crosses to the chase doesn't take the bat from one who hasn't had it" {
+  tab = start_four_a_side()
+  dots(tab, 24)
+  move_to(tab, "Mum", each("Both sides", "Blue Wrens"))
+  tab.click("Start the chase")
+  expect turns(tab) == "Nana & Uncle Raj | Priya & Dad"
+}
+
+test "a gap in the chase is filled by someone who hasn't batted for either side" {
+  tab = start_four_a_side()
+  start_chase_after(tab, 24)
+  dots(tab, 11)
+  move_to(tab, "Mum", "Blue Wrens")
+  under_players(tab, "Nana leaves")
+  expect next_ball(tab) == "Ivy to Uncle Raj, with Dad"
+}
+
+test "someone who is moved to both sides comes last, even after a latecomer" {
+  tab = scorer.start_game()
+  move_to(tab, "Grandpa", "Both sides")
+  join_galahs(tab, "Jo")
+  expect turns(tab) == "Mum & Ivy | Ollie & Nana | Jo & Grandpa"
+}
