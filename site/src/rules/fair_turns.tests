@@ -75,10 +75,13 @@ fn any_game(seed: u32) -> List<Step> {
 
 fn has_begun(innings: Innings, turn: Int) -> Bool { innings.balls.last()?.turn == turn }
 
-fn least_batted_pair(innings: Innings) -> List<Text> {
-  here = innings.players.filter(it => it.can_bat_for(innings.side)).map(it => it.name)
+fn least_batted_pair(game: Game) -> List<Text> {
+  innings = game.innings
+  here = innings.players.filter(it => it.can_bat_for(innings.side))
+  listed = here.filter(it => it.team != :both) + here.filter(it => it.team == :both)
+  order = listed.map(it => it.name).sorted_by(name => game.chased?.has_batted(name) else false)
   seen = innings.balls.filter(ball => ball.counts()).flat_map(ball => ball.crease.pair())
-  here.sorted_by(name => seen.count(it => it == name))[..min(2, here.size)]
+  order.sorted_by(name => seen.count(it => it == name))[..min(2, order.size)]
 }
 
 test "until a turn begins, its pair is the two who have batted least" (seed: u32) {
@@ -89,7 +92,7 @@ test "until a turn begins, its pair is the two who have batted least" (seed: u32
       continue
     }
 
-    expect now.pair.sorted() == least_batted_pair(innings).sorted()
+    expect now.pair.sorted() == least_batted_pair(step.after).sorted()
   }
 }
 

@@ -23,6 +23,7 @@ pub type Game {
   claim if have_own_names(@setup.players) { have_own_names(@innings.players) }
   claim rotation.is_in_order(@stage, @innings)
   claim rotation.nobody_is_passed_over(@stage, @innings)
+  claim if @chased is some(first) { rotation.first_bats_come_first(@stage, @innings, first) }
   claim rotation.waits_only_for_people(@stage, @innings)
   // Each side bats once, in the order and by the house rules that were agreed.
   claim (@innings.side == @setup.bats_first) == (@chased is none) and @innings.rules == @setup.rules

@@ -304,6 +304,20 @@ pub spec fn nobody_is_passed_over(stage: Stage, innings: Innings) -> Bool {
   }
 }
 
+// While someone on the chasing side waits for their first bat of the game, a turn isn't started by
+// anyone who batted for the other side.
+pub spec fn first_bats_come_first(stage: Stage, chase: Innings, first: Innings) -> Bool {
+  :playing(turn, crease) = stage else return true
+  if not is_open(chase, turn) { return true }
+  every player in chase.players {
+    has_had_a_bat = first.has_batted(player.name) or chase.has_batted(player.name)
+    if player.can_bat_for(chase.side) and not crease.has_batter(player.name) and not has_had_a_bat {
+      not first.has_batted(crease.striker)
+        and not first.has_batted(crease.partner else crease.striker)
+    }
+  }
+}
+
 // Each child who is here, on the batting side, has faced their guaranteed balls without the wides.
 pub spec fn no_child_is_owed(innings: Innings) -> Bool {
   every player in innings.players {
