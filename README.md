@@ -37,7 +37,8 @@ These hold for any players, house rules and order of events. All but the last ar
 - **The first innings never runs out on someone who hasn't been in.** No ball and no change of players ends it while anyone who's here on the batting side has yet to be in the middle, at either end, for a delivery. Only End this innings can.
 - **Both sides get the same number of turns of the usual length,** with none cut short, unless the scorer ends an innings. That's a turn in each round for every two on the larger side, and it rises only in the first innings, when a side grows or for someone who hasn't been in. End this innings never lowers it. Which planned turns it adds for the chase is only tested.
 - **A side gets extra balls only for a child.** Any ball beyond its usual turns is bowled to a child who's still owed one.
-- **Nobody is passed over for a turn that hasn't begun.** When its first ball is ready to be bowled, nobody who's waiting on the side has had less time in the middle than either batter. That leaves out a child's catch-up turn. Telling which turns those are, counting the time and breaking ties are only tested.
+- **Nobody is passed over for a turn that hasn't begun.** When its first ball is ready to be bowled, nobody who's waiting on the side has had less time in the middle than either batter. That leaves out a child's catch-up turn. Telling which turns those are, counting the time and the batting order are only tested.
+- **A first bat comes before a bat for both sides.** Nobody who batted in the first innings starts a usual turn of the chase while someone on that side is still waiting for their first bat of the game. Who fills a gap partway through a turn is only tested.
 - **The strike changes for odd runs and at the end of an over,** and the same pair stays in from one ball of a turn to the next. Someone who is out doesn't face next, unless they're batting alone. But a child takes the strike, and keeps it even if they're out, once they need all the rest of the turn and their partner is owed nothing. Who faces at the start of a turn, or after a change, is only tested.
 
 **Comings and goings**
@@ -67,7 +68,7 @@ The limits on runs, allowances and house rules are checked as a save is read. If
 
 That's everything that the page draws, saving, the turns to come and Balls left, the awards, past results, and the rest of these rules, which the brief left open. The pairs, the bowler and the turns to come are also checked after every tap of randomly drawn games.
 
-- **The next in** is whoever has had the least time in the middle. Someone who plays for both sides comes last in each order, and the last one left on a side bats alone.
+- **The next in** is whoever has had the least time in the middle. Ties go by the batting order. Someone who plays for both sides comes last in each order, even if they began to during the game, and in the chase anyone who batted for the other side comes after everyone else. The last one left on a side bats alone.
 - **A turn begins with its first delivery,** even a wide. Until then, in either innings, its pair is chosen from whoever is on the side now, including anyone who has just returned, joined or changed sides. If that gives the same two, they keep their ends, and the bowler stays if still allowed to bowl. Once a turn has begun, nobody loses their place to someone who arrives.
 - **A child** is anyone with guaranteed balls, which are for each innings. If their balls don't fit, the turn runs on, and a child who's still owed balls after the last turn gets a catch-up turn, which the other side doesn't get. Either can give their side more balls than the other.
 - **The next bowler** is whoever has bowled least, but not for two overs running if there's a choice. Someone is *owed a bowl* if they'll end this over more than half an over behind the busiest fielder. If no fielder can bowl, the batting side lends someone, and failing that, play waits.

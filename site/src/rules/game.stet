@@ -24,6 +24,11 @@ pub type Game {
   claim rotation.is_in_order(@stage, @innings)
   claim rotation.nobody_is_passed_over(@stage, @innings)
   claim if @chased is some(first) { rotation.first_bats_come_first(@stage, @innings, first) }
+  claim if @chased is some(first) {
+    every name: Text {
+      @innings.batted_for_other_side.has(name) == first.has_batted(name)
+    }
+  }
   claim rotation.waits_only_for_people(@stage, @innings)
   // Each side bats once, in the order and by the house rules that were agreed.
   claim (@innings.side == @setup.bats_first) == (@chased is none) and @innings.rules == @setup.rules
@@ -297,6 +302,7 @@ pub fn Game.start_chase(edit self) -> ignorable Bool {
     ..@innings,
     side: @innings.side.other(),
     is_chase: true,
+    batted_for_other_side: @innings.everyone_who_batted(),
     catch_up_turns: [],
     balls: [],
   }

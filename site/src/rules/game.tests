@@ -228,3 +228,15 @@ test "someone who comes at the break is too late to earn a turn" {
   expect game.rearrange(:join(Player { name: "Cy", team: :red }))
   expect turns_of_balls(game) == "11 v 11"
 }
+
+test "ending an innings plans no turn for someone on both sides who was in only for a wide" {
+  players = adults(:red, "Ann Bob") + child(:both, "Kit", 1) + adults(:blue, "Xan")
+  var game = game_of(players, balls_per_turn: 2)
+  bowl_dots(edit game, 2)
+  game.score(:wide)
+  game.rearrange(:leave("Kit"))
+  game.rearrange(:come_back("Kit"))
+  for player in adults(:red, "Di Ed") { game.rearrange(:join(player)) }
+  game.close_innings()
+  expect game.innings.turn_count == 3
+}

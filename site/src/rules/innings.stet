@@ -9,6 +9,8 @@ pub data Innings {
   side: Side,
   players: List<Player>,
   is_chase: Bool = false,
+  // In the chase, those who were in during the first innings.
+  batted_for_other_side: Set<Text> = Set(),
   // The turns of the usual length that both sides get. One for a latecomer counts once it begins.
   turn_count: Int,
   // The turns that began only for a child to catch up, which the other side doesn't get.
@@ -54,6 +56,12 @@ pub fn Innings.has_batted(self, name: Str) -> Bool {
   claim result == @balls.any(ball => ball.crease.striker == name or ball.crease.partner == name)
 
   @balls.any(ball => ball.crease.has_batter(name))
+}
+
+pub fn Innings.everyone_who_batted(self) -> Set<Text> {
+  claim every name: Text { result.has(name) == @has_batted(name) }
+
+  Set.of(@balls.flat_map(ball => ball.crease.pair()))
 }
 
 // In the first innings, that's anyone on the batting side who is here and hasn't been in.

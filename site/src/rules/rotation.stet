@@ -145,7 +145,18 @@ fn next_batter(innings: Innings, turn: Int, pair: [Text]) -> Text? {
   }
 
   waiting = batters(innings).filter(name => not pair.has(name))
-  waiting.min_by(name => (not suits_turn(innings, turn, pair, name), time_in_middle(innings, name)))
+  waiting.min_by(name => (
+    not suits_turn(innings, turn, pair, name),
+    time_in_middle(innings, name),
+    moves_down(innings, name),
+  ))
+}
+
+// Those who play for both sides come last in the order, whenever they began to. Below even them is
+// anyone who has already batted for the other side.
+fn moves_down(innings: Innings, name: Str) -> (Bool, Bool) {
+  is_on_both_sides = innings.players.any(player => player.name == name and player.team == :both)
+  (innings.batted_for_other_side.has(name), is_on_both_sides)
 }
 
 // A catch-up turn is for those who are owed balls. A turn that's under way only suits a child if
@@ -166,8 +177,9 @@ pub fn turns_planned(innings: Innings, now: Positions) -> Int {
   if not innings.is_anyone_owed_a_turn() { return innings.turn_count }
 
   // Someone who was in only for a wide that was bowled again may be ahead of a latecomer.
-  queue =
-    batters(innings).filter(name => not now.pair.has(name) and time_in_middle(innings, name) == 0)
+  queue = batters(innings)
+    .filter(name => not now.pair.has(name) and time_in_middle(innings, name) == 0)
+    .sorted_by(name => moves_down(innings, name))
   places = (queue.find_last_where(name => not innings.has_batted(name)) else -1) + 1
   max(innings.turn_count, now.turn + 1 - innings.catch_up_turns.size + places.ceil_div(2))
 }
@@ -285,21 +297,26 @@ spec fn is_open(innings: Innings, turn: Int) -> Bool {
 }
 
 spec fn has_batted_least(innings: Innings, name: Str, apart_from: [Text]) -> Bool {
-  every other in batters(innings) {
-    apart_from.has(other) or time_in_middle(innings, name) <= time_in_middle(innings, other)
-  }
+  every other in batters(innings) { apart_from.has(other) or may_go_before(innings, name, other) }
 }
 
-// Until a turn's first delivery, nobody who's left waiting has had less time in the middle than
-// either of its pair.
+// Of two who have had the same time in the middle, one who batted for the other side waits.
+spec fn may_go_before(innings: Innings, name: Str, other: Str) -> Bool {
+  (time, other_time) = (time_in_middle(innings, name), time_in_middle(innings, other))
+  batted = innings.batted_for_other_side
+  time < other_time or (time == other_time and (batted.has(other) or not batted.has(name)))
+}
+
+// Until a turn's first delivery, nobody who's left waiting has a better right to be in than either
+// of its pair.
 pub spec fn nobody_is_passed_over(stage: Stage, innings: Innings) -> Bool {
   :playing(turn, crease) = stage else return true
   if not is_open(innings, turn) { return true }
   every player in innings.players {
     if player.can_bat_for(innings.side) and not crease.has_batter(player.name) {
       crease.partner is some(partner)
-        and time_in_middle(innings, player.name) >= time_in_middle(innings, crease.striker)
-        and time_in_middle(innings, player.name) >= time_in_middle(innings, partner)
+        and may_go_before(innings, crease.striker, player.name)
+        and may_go_before(innings, partner, player.name)
     }
   }
 }
