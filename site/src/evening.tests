@@ -23,3 +23,14 @@ test "the longest game of eleven a side can be scored to its end" {
   tap(tab, "2 ".repeat(20))
   expect board(tab) == "308 | 0 | 0 | 289"
 }
+
+test "a yes to putting one game away doesn't wipe the next, which another tab has begun" {
+  stale = scorer.start_game()
+  scorer.play_short_game(stale, "4", "3")
+  stale.click("Play again")
+  tab = open_tab("/")
+  for button in ["Play again", "Put it away", "Start the game"] { tab.click(button) }
+  tap(tab, "6 6")
+  stale.click("Put it away")
+  expect board(tab) == "12 | 0 | 34"
+}
