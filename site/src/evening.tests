@@ -34,3 +34,32 @@ test "a yes to putting one game away doesn't wipe the next, which another tab ha
   stale.click("Put it away")
   expect board(tab) == "12 | 0 | 34"
 }
+
+// What's saved at each stage of an evening.
+fn stages() -> List<Text> {
+  setup = example.family()
+  taps: List<Entry> = [:ball(:runs(4)), :close_innings, :start_chase, :close_innings]
+  books = List.filled_by(5, count => Scorebook { setup, entries: taps[..count] })
+  drafts = [setup, Setup { ..setup, players: setup.everyone_but("Mum") }]
+  saves = books.map(book => Saved { draft: setup, book }) + drafts.map(it => Saved { draft: it })
+  saves.map(saved => json.encode(saved))
+}
+
+test "a yes counts only if what's saved is still what was asked about" {
+  set_time_limit(120s)
+  (asked_at, buttons, yes) = each(
+    (0, "Game menu, End this innings", "End it"),
+    (0, "Game menu, New game", "Abandon it"),
+    (4, "Play again", "Put it away"),
+    (5, "Remove everyone", "Remove them"),
+  )
+  (before, meanwhile) = (stages()[asked_at], stages()[each(0..7)])
+  tab = open_tab("/")
+  tab.store(:unsent, "backyard-cricket", before)
+  for button in buttons.split_text(", ") { tab.click(button) }
+
+  // A tab that has been asleep may not have heard what the other did.
+  tab.store(:unsent, "backyard-cricket", meanwhile, is_heard: each(true, false))
+  tab.click(yes)
+  expect (tab.stored(:unsent, "backyard-cricket") != meanwhile) == (meanwhile == before)
+}
