@@ -51,7 +51,7 @@ These hold for any players, house rules and order of events. All but the last ar
 **The scorebook**
 
 - **The game is the scorer's taps, replayed in order.** Writing one down moves the game on by just that tap, so the rules above hold from each tap to the next. One that's refused isn't written, and Undo takes back just the last.
-- **The page asks first.** Nothing that's pressed calls for End this innings, or puts a game away, without a yes.
+- **The page asks first.** Nothing that's pressed calls for End this innings, puts a game away or removes everyone without a yes. That the yes is dropped, if another tab has saved something since the question, is only tested.
 
 ### Where the proofs stop
 

@@ -6,12 +6,17 @@ import ./views/game_menu { GameMenu }
 import ./views/game_screen { GameScreen }
 import ./views/setup_screen { SetupScreen }
 
-// No button or key puts a game away, or ends an innings early, without asking first.
-claim before evening.end_game() { dialog.confirm returned true }
+// No button or key puts a game away, ends an innings early or removes everyone without asking
+// first.
+claim before evening.end_game() { evening.confirm returned true }
+claim before evening.remove_everyone() { evening.confirm returned true }
 
 claim before evening.write(entry) {
-  if entry is :close_innings { dialog.confirm returned true }
+  if entry is :close_innings { evening.confirm returned true }
 }
+
+// Any other way of asking would take a yes that has gone stale.
+claim never uses dialog.confirm except [evening.confirm]
 
 view Page() {
   <div class="page" on.keydown={keys.press(event)}>

@@ -4,6 +4,8 @@ import locale
 import storage
 import time
 import extra/sortable
+import widgets/dialog
+import widgets/toasts
 import ./example
 import ./rules/house_rules { HouseRules }
 import ./rules/players { Player, Side, Team }
@@ -36,6 +38,21 @@ pub live can_undo = @store.value.book is some(book) and not book.entries.is_empt
 
 // Whether the last ball is fresh, and not one that a reload or Undo has brought back.
 pub var has_just_scored = false
+
+// Asks before something is given up. The question may stay open while another tab plays on, so a
+// yes counts only if what's saved is still what was asked about.
+pub fn confirm(title: Str, detail: Str = "", accept: Str, is_destructive: Bool = false) -> Bool {
+  claim if result { dialog.confirm returned true }
+
+  asked_about = @store.value
+  is_sure =
+    await dialog.confirm(title, detail: detail, accept: accept, is_destructive: is_destructive)
+  if not is_sure { return false }
+  @store.read_again()
+  if @store.value == asked_about { return true }
+  toasts.show("Nothing was done, since things have changed in another tab.", kind: :warning)
+  false
+}
 
 pub fn save_player(old_name: Str, player: Player) {
   @store.change(saved => saved.draft.put(old_name, player))

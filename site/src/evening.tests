@@ -33,6 +33,15 @@ test "a yes to putting one game away doesn't wipe the next, which another tab ha
   tap(tab, "6 6")
   stale.click("Put it away")
   expect board(tab) == "12 | 0 | 34"
+  expect stale.is_visible("Nothing was done, since things have changed in another tab.")
+}
+
+test "an innings can be ended, with all its runs, while the browser has no room to save" {
+  tab = scorer.start_game()
+  tab.set_storage_full(true)
+  tap(tab, "6 2")
+  scorer.end_innings(tab)
+  expect board(tab) == "8 | 0 | 0 | 9"
 }
 
 // What's saved at each stage of an evening.
@@ -53,13 +62,16 @@ test "a yes counts only if what's saved is still what was asked about" {
     (4, "Play again", "Put it away"),
     (5, "Remove everyone", "Remove them"),
   )
-  (before, meanwhile) = (stages()[asked_at], stages()[each(0..7)])
-  tab = open_tab("/")
-  tab.store(:unsent, "backyard-cricket", before)
-  for button in buttons.split_text(", ") { tab.click(button) }
+  before = stages()[asked_at]
 
   // A tab that has been asleep may not have heard what the other did.
-  tab.store(:unsent, "backyard-cricket", meanwhile, is_heard: each(true, false))
-  tab.click(yes)
-  expect (tab.stored(:unsent, "backyard-cricket") != meanwhile) == (meanwhile == before)
+  is_heard = each(true, false)
+  tab = open_tab("/")
+  for meanwhile in stages() {
+    tab.store(:unsent, "backyard-cricket", before)
+    for button in buttons.split_text(", ") { tab.click(button) }
+    tab.store(:unsent, "backyard-cricket", meanwhile, is_heard: is_heard)
+    tab.click(yes)
+    expect (tab.stored(:unsent, "backyard-cricket") != meanwhile) == (meanwhile == before)
+  }
 }

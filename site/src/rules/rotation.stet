@@ -145,11 +145,13 @@ fn next_batter(innings: Innings, turn: Int, pair: [Text]) -> Text? {
   }
 
   waiting = batters(innings).filter(name => not pair.has(name))
-  waiting.min_by(name => (
-    not suits_turn(innings, turn, pair, name),
-    time_in_middle(innings, name),
-    moves_down(innings, name),
-  ))
+  waiting.min_by(
+    name => (
+      not suits_turn(innings, turn, pair, name),
+      time_in_middle(innings, name),
+      moves_down(innings, name),
+    )
+  )
 }
 
 // Those who play for both sides come last in the order, whenever they began to. Below even them is

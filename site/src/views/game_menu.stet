@@ -32,7 +32,7 @@ action ask_to_end_innings() {
 
   detail =
     "The side gives up all the balls that it has left, even a child's. Undo brings them back."
-  if await dialog.confirm("End this innings now?", detail: detail, accept: "End it") {
+  if await evening.confirm("End this innings now?", detail: detail, accept: "End it") {
     evening.write(:close_innings)
   }
 }
@@ -41,7 +41,7 @@ pub action ask_for_new_game() {
   skip if running
 
   is_over = evening.game?.is_over() else return
-  is_sure = await dialog.confirm(
+  is_sure = await evening.confirm(
     if is_over { "Put this game away?" } else { "Abandon this game?" },
     detail: "Its scorecards will be cleared for good. The players and the house rules are kept.",
     accept: if is_over { "Put it away" } else { "Abandon it" },

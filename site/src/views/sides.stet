@@ -1,7 +1,6 @@
 // Picking the sides, before a game.
 import icons { Icon }
 import extra/sortable
-import widgets/dialog
 import ../evening
 import ../rules/players { Player, Side, Team }
 import ../rules/setup { Setup }
@@ -64,7 +63,7 @@ pub view Sides(setup: Setup) {
 }
 
 fn clear() {
-  if await dialog.confirm("Remove all the players?", accept: "Remove them", is_destructive: true) {
+  if await evening.confirm("Remove all the players?", accept: "Remove them", is_destructive: true) {
     evening.remove_everyone()
   }
 }
