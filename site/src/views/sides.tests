@@ -38,3 +38,10 @@ test "a player can be dragged to the other side" {
   expect text_of(tab, ".team.side-red .player strong") == "Mum | Ivy | Grandpa | Ollie"
   expect tab.texts(css(".team.side-blue .player strong")).has("Nana")
 }
+
+test "a name can't be used twice by typing its space or its accent another way" {
+  tab = open_tab("/")
+  add_player(tab, "Zo\u{eb}")
+  add_player(tab, each("Uncle\u{a0}Raj", "Zoe\u{308}"))
+  expect tab.is_visible("Someone already has that name. Add an initial.")
+}
