@@ -85,13 +85,13 @@ pub fn objection_to(name: Str, others: [Player]) -> Objection? {
 
   if name.is_blank() { return :blank }
   if name.char_count() > max_name_length { return :too_long }
-  if others.any(other => unicode.lower(other.name) == unicode.lower(name)) { return :taken }
+  if others.any(other => unicode.name_key(other.name) == unicode.name_key(name)) { return :taken }
   if others.size >= max_players { return :full }
   none
 }
 
 // A page shows any run of spaces as one, so names mustn't differ only by those.
-pub fn tidy_name(typed: Str) -> Text { unicode.trim(typed).words().list().join(" ") }
+pub fn tidy_name(typed: Str) -> Text { unicode.words(typed).join(" ") }
 
 // Someone who has no name yet, on the side that needs them more.
 pub fn newcomer(others: [Player]) -> Player {
