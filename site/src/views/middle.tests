@@ -39,3 +39,13 @@ test "a ball is cheered when it's scored, and not again after Undo" {
   tab.click("Undo")
   expect tab.count(css(".shout")) == 0
 }
+
+test "a tap that's refused doesn't cheer the ball before it" {
+  tab = start_game()
+  tab.click("Players")
+  for name in ["Ivy", "Grandpa", "Ollie", "Nana"] { tab.click("{name} leaves") }
+  tap(tab, "4 6")
+  tab.click("Undo")
+  tab.press("r")
+  expect text_of(tab, ".shout") == ""
+}
