@@ -49,3 +49,29 @@ test "a tap that's refused doesn't cheer the ball before it" {
   tab.press("r")
   expect text_of(tab, ".shout") == ""
 }
+
+table Press       | key: Str {
+  four            | "4"
+  partner_run_out | "r"
+  swap_ends       | "s"
+  undo            | "u"
+}
+
+test "a tab shouts only for a ball that it has just added" (presses: List<(Press, Bool)>) {
+  first = start_game()
+  second = test_tabs.open_tab("/")
+
+  // Mum is left to bat alone, so that some of the keys are refused.
+  first.click("Players")
+  for name in ["Ivy", "Grandpa", "Ollie", "Nana"] { first.click("{name} leaves") }
+
+  for (press, is_in_first) in presses[..min(8, presses.size)] {
+    (tab, other) = if is_in_first { (first, second) } else { (second, first) }
+    (bowled, saved) = (balls_in_turn(tab), tab.stored(:unsent, "backyard-cricket"))
+    tab.press(press.key)
+    expect (tab.count(css(".shout")) == 1) == (balls_in_turn(tab) > bowled)
+    if tab.stored(:unsent, "backyard-cricket") != saved { expect other.count(css(".shout")) == 0 }
+  }
+}
+
+fn balls_in_turn(tab: test_tabs.BrowserTab) -> Int { tab.count(css(".marks .mark:not(.to-come)")) }
