@@ -28,7 +28,12 @@ data Saved {
 Saved is Json
 
 // A phone may kill the browser in the middle of an over, and `:unsent` outlasts that.
-live store = storage.slot("backyard-cricket", Saved { draft: example.family() }, area: :unsent)
+live store = storage.slot(
+  "backyard-cricket",
+  Saved { draft: example.family() },
+  area: :unsent,
+  on.outside_change: @has_just_scored = false,
+)
 
 pub live draft = @store.value.draft
 pub live game = @store.value.book?.replay()
@@ -36,7 +41,7 @@ pub live past_games = @store.value.past_games
 pub live is_save_unreadable = @store.is_unreadable
 pub live can_undo = @store.value.book is some(book) and not book.entries.is_empty()
 
-// Whether the last ball is fresh, and not one that a reload or Undo has brought back.
+// Whether this tab's last tap added a ball, and the game hasn't moved since.
 pub var has_just_scored = false
 
 // Asks before something is given up. The question may stay open while another tab plays on, so a
@@ -95,8 +100,9 @@ pub fn start_game() {
 }
 
 pub fn write(entry: Entry) {
-  @store.change(saved => if edit saved.book is some(book) { book.write(entry) })
-  @has_just_scored = entry is :ball(_)
+  is_taken =
+    @store.change(saved => if edit saved.book is some(book) { book.write(entry) } else { false })
+  @has_just_scored = is_taken and entry is :ball(_)
 }
 
 pub fn undo() {

@@ -1,4 +1,4 @@
-import test_tabs { css }
+import test_tabs { BrowserTab, css, open_tab }
 import ../scorer { start_game, tap, text_of }
 
 with test_tabs
@@ -40,38 +40,44 @@ test "a ball is cheered when it's scored, and not again after Undo" {
   expect tab.count(css(".shout")) == 0
 }
 
-test "a tap that's refused doesn't cheer the ball before it" {
+// Mum is left to bat alone, so that R and S are refused.
+fn start_with_lone_batter() -> BrowserTab {
   tab = start_game()
   tab.click("Players")
   for name in ["Ivy", "Grandpa", "Ollie", "Nana"] { tab.click("{name} leaves") }
   tap(tab, "4 6")
+  tab
+}
+
+test "a tap that's refused doesn't cheer the ball before it" {
+  tab = start_with_lone_batter()
   tab.click("Undo")
   tab.press("r")
   expect text_of(tab, ".shout") == ""
 }
 
-table Press       | key: Str {
-  four            | "4"
-  partner_run_out | "r"
-  swap_ends       | "s"
-  undo            | "u"
+fn saved_in(tab: BrowserTab) -> Text? { tab.stored(:unsent, "backyard-cricket") }
+
+fn balls_in_turn(tab: BrowserTab) -> Int { tab.count(css(".marks .mark:not(.to-come)")) }
+
+fn check_shouts_after(key: Str, tab: BrowserTab, other: BrowserTab) {
+  (bowled, saved) = (balls_in_turn(tab), saved_in(tab))
+  tab.press(key)
+  expect (tab.count(css(".shout")) == 1) == (balls_in_turn(tab) > bowled)
+  if saved_in(tab) != saved { expect other.count(css(".shout")) == 0 }
 }
 
-test "a tab shouts only for a ball that it has just added" (presses: List<(Press, Bool)>) {
-  first = start_game()
-  second = test_tabs.open_tab("/")
-
-  // Mum is left to bat alone, so that some of the keys are refused.
-  first.click("Players")
-  for name in ["Ivy", "Grandpa", "Ollie", "Nana"] { first.click("{name} leaves") }
-
-  for (press, is_in_first) in presses[..min(8, presses.size)] {
-    (tab, other) = if is_in_first { (first, second) } else { (second, first) }
-    (bowled, saved) = (balls_in_turn(tab), tab.stored(:unsent, "backyard-cricket"))
-    tab.press(press.key)
-    expect (tab.count(css(".shout")) == 1) == (balls_in_turn(tab) > bowled)
-    if tab.stored(:unsent, "backyard-cricket") != saved { expect other.count(css(".shout")) == 0 }
+test "after any two keys, a tab shouts only for a ball that it has just added" {
+  set_time_limit(120s)
+  (first, second) = (start_with_lone_batter(), open_tab("/"))
+  (tab, other) = if each(true, false) { (first, second) } else { (second, first) }
+  start = saved_in(first)
+  keys = ["4", "r", "s", "u"]
+  for earlier in keys {
+    for later in keys {
+      first.store(:unsent, "backyard-cricket", start)
+      check_shouts_after(earlier, first, second)
+      check_shouts_after(later, tab, other)
+    }
   }
 }
-
-fn balls_in_turn(tab: test_tabs.BrowserTab) -> Int { tab.count(css(".marks .mark:not(.to-come)")) }
