@@ -75,3 +75,10 @@ test "a yes counts only if what's saved is still what was asked about" {
     expect (tab.stored(:unsent, "backyard-cricket") != meanwhile) == (meanwhile == before)
   }
 }
+
+test "Start the game, in a tab that hasn't heard that one has begun, joins that game" {
+  tab = open_tab("/")
+  tab.store(:unsent, "backyard-cricket", stages()[1], is_heard: false)
+  tab.click("Start the game")
+  expect board(tab) == "4 | 0 | 35"
+}
