@@ -9,6 +9,19 @@ It's written in Stet, whose pages are experimental. It has been tried only in Ch
     stet prove          # proves the claims
     stet release        # writes the site to site/dist
 
+## Open questions for the owner
+
+The brief doesn't settle these. Each says what the page does today, and what it could do instead.
+
+1. **Should the chase make room for everyone?** With four a side, if Dad steps inside and is back one ball into the chase's last turn, he never bats. Nor does a fifth grown-up who joins at the break. The last turn's balls could be shared with them.
+2. **Is standing at the other end a turn?** Jo joins with one ball of the first innings left, and is shown a turn of 12. If Mum then leaves, Jo fills in for that ball without facing it, and the innings ends. A latecomer could keep their turn until they've faced a ball.
+3. **Should a departure give a side extra balls?** If a batter leaves with one ball of a turn to go, and only a child with six guaranteed balls is waiting, the turn runs on by five, though that child was in next anyway. The other side doesn't get those five. The partner could finish the turn alone.
+4. **Should ending the first innings early shorten the chase?** The chase gets every turn that was planned, so 10 balls can be answered with 36, and the result doesn't say so. The chase could get only the balls that the first side had.
+5. **May a new version change a game that's under way?** A game is replayed from its taps, so a new rule about who bats can move runs to another batter, and change the total. For now, publish between games. Saving who was in the middle with each ball would prevent it.
+6. **Should Undo stay in one place?** On the result, it's where the keypad comes back. A second tap within half a second is dropped, but a slower one scores a ball, and can end the game with a new result. Undo could move to the top of the page.
+7. **Should a player who's removed be recoverable?** The cross beside a name removes them and their allowances at once. It could offer Undo.
+8. **Should long names wrap?** On a small phone, Grandmother Jo and Grandmother Al both show as "Grandmot…" under Facing. Wrapping them would move the keypad when they come in.
+
 ## Using it
 
 1. **Pick the sides.** Start with the example family, or put in your own. Drag people into batting order, and press a pencil for someone's allowances: guaranteed balls, free misses, double runs, and what an out costs them.
@@ -55,7 +68,7 @@ These hold for any players, house rules and order of events. All but the last ar
 
 ### Where the proofs stop
 
-- They know a player by name, so the rules about one player need the names to differ. Saving a player, joining and every other step of a game are proved to keep them so. The example family, dragging and removing aren't covered, and a save that's been edited by hand isn't checked for it.
+- They know a player by name, so the rules about one player need the names to differ. Saving a player, joining and every other step of a game are proved to keep them so. The example family, dragging and removing aren't covered, and a save that's been edited by hand isn't checked for it. Two players with one name there are treated as one.
 - They're about calls that return. That nothing panics or hangs is only tested.
 - They end at the scorebook. That each key writes the right tap, that the browser saves it, and that the page draws what the rules worked out are only tested.
 - The claims about asking first rely on Stet's experimental model of a page.
@@ -74,14 +87,14 @@ That's everything that the page draws, saving, the turns to come and Balls left,
 - **The next bowler** is whoever has bowled least, but not for two overs running if there's a choice. Someone is *owed a bowl* if they'll end this over more than half an over behind the busiest fielder. If no fielder can bowl, the batting side lends someone, and failing that, play waits.
 - **A latecomer to the first side gets a turn, if it's still batting.** If its turns would run out while someone who's here on that side hasn't been in the middle, both sides get one more of the usual length, as often as that's needed. It's the same whether they came late, came back or changed sides, and for a child too. Turns and Balls left show it as soon as they arrive. If they go again before that turn begins, neither side gets it.
 - **A side that grows** during the first innings earns both sides the turns that its new size needs, and those stay even if someone goes again. A turn that's earned during a catch-up turn comes after it.
-- **The chase's turns are settled when the first innings ends.** End this innings leaves it every turn that was planned, even a latecomer's that hadn't begun. The chase never earns a turn for a grown-up, who bats only if a place is left.
+- **The chase's turns are settled when the first innings ends.** End this innings leaves it every turn that was planned, even a latecomer's that hadn't begun. The chase never earns a turn for a grown-up, so if more are waiting than there are places, the last in the order miss out.
 - **The chase goes to its last ball,** since an out can take runs back. A total can be below zero.
 - There can be up to 22 players, with names of up to 14 letters. Names and house rules are fixed once a game starts.
 
 ## The code
 
 - site/src/rules/ has the rules, with no vars or views. Start at game.stet, and then rotation.stet. equal_turns.stet has only the definitions that the claims about turns use.
-- site/src/evening.stet has the state. A game is saved as its setup and the scorer's taps, and is replayed from those. So a new version that changes the rotation would also change a game that's under way.
+- site/src/evening.stet has the state. A game is saved as its setup and the scorer's taps, and is replayed from those.
 - site/src/views/ has the views, each beside its styles and its page tests. Their sentences are mostly in site/src/words.stet.
 
 It uses Stet's look, data table, sortable board, dialogs, menus, tabs, toasts, shortcuts, avatars and icons. Two parts were left out. extra/undo keeps its history in memory, and here Undo has to outlast a reload. Tooltips need a pointer or a keyboard, and the scorer is holding a phone, so the keys carry their own hints.
