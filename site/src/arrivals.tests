@@ -1,9 +1,8 @@
 // Who bats, and for how long, when people come and go.
-import json
-import test_tabs { BrowserTab, css, open_tab }
+import test_tabs { BrowserTab }
 import ./example
 import ./rules/players { Player }
-import ./scorer { board, tap, text_of }
+import ./scorer { balls_left, dots, next_ball, tap, turns, under_players }
 
 with test_tabs
 
@@ -11,17 +10,7 @@ with test_tabs
 fn start_four_a_side() -> BrowserTab {
   var setup = example.family()
   setup.put("Nana", Player { name: "Nana", team: :blue })
-  tab = open_tab("/")
-  tab.store(:unsent, "backyard-cricket", "\{\"draft\":{json.encode(setup)}}")
-  tab.click("Start the game")
-  tab
-}
-
-fn dots(tab: BrowserTab, count: Int) { tap(tab, "0 ".repeat(count)) }
-
-fn under_players(tab: BrowserTab, button: Str) {
-  tab.click("Players")
-  tab.click(button)
+  scorer.start_with(setup)
 }
 
 // Plays an innings' first turn, and has someone leave with one ball of it to go.
@@ -30,18 +19,6 @@ fn miss_twelfth_ball(tab: BrowserTab, name: Str) {
   under_players(tab, "{name} leaves")
   dots(tab, 1)
 }
-
-fn turns(tab: BrowserTab) -> Text {
-  tab.click("Turns")
-  text_of(tab, ".turns strong")
-}
-
-fn next_ball(tab: BrowserTab) -> Text {
-  [bowler, partner, striker] = tab.texts(css(".people strong")) else return "no play"
-  "{bowler} to {striker}, with {partner}"
-}
-
-fn balls_left(tab: BrowserTab) -> Text { tab.texts(css(".scoreboard dd"))[2] }
 
 fn start_chase_after(tab: BrowserTab, dot_count: Int) {
   dots(tab, dot_count)

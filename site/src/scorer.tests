@@ -1,11 +1,36 @@
 // What the page tests do, as a scorer would.
+import json
 import test_tabs { BrowserTab, css, open_tab }
+import ./example { Preset }
+import ./rules/house_rules { HouseRules }
+import ./rules/players { Player, Team }
+import ./rules/setup { Setup }
 
 // The example family's game. Mum and Ivy open for the Galahs, who have three turns of 12 balls.
 pub fn start_game() -> BrowserTab {
   tab = open_tab("/")
   tab.click("Start the game")
   tab
+}
+
+pub fn start_with(setup: Setup) -> BrowserTab {
+  tab = open_tab("/")
+  tab.store(:unsent, "backyard-cricket", "\{\"draft\":{json.encode(setup)}}")
+  tab.click("Start the game")
+  tab
+}
+
+// Each side is a list of names, and a name that ends in * has the Child preset.
+pub fn sides(galahs: Str, wrens: Str, balls_per_turn: Int = 12) -> Setup {
+  var players = List<Player>()
+  for (team, names) in [(Team.red, galahs), (Team.blue, wrens)] {
+    for name in names.split_text(", ") {
+      preset: Preset = if name.ends_with("*") { :child } else { :grown_up }
+      players.push(Player { name: name.replace("*", ""), team, allowance: preset.allowance })
+    }
+  }
+
+  Setup { ..example.family(), players, rules: HouseRules { balls_per_turn } }
 }
 
 // Taps a key for each word, where "w" is a wide, "x" is an out and "r" runs the partner out.
@@ -21,10 +46,29 @@ pub fn tap(tab: BrowserTab, calls: Str) {
   }
 }
 
+pub fn dots(tab: BrowserTab, count: Int) { tap(tab, "0 ".repeat(count)) }
+
 // The total, the outs, the balls left, and the target if there is one.
 pub fn board(tab: BrowserTab) -> Text { tab.texts(css(".scoreboard dd")).join(" | ") }
 
 pub fn text_of(tab: BrowserTab, selector: Str) -> Text { tab.texts(css(selector)).join(" | ") }
+
+pub fn balls_left(tab: BrowserTab) -> Text { tab.texts(css(".scoreboard dd"))[2] }
+
+pub fn next_ball(tab: BrowserTab) -> Text {
+  [bowler, partner, striker] = tab.texts(css(".people strong")) else return "no play"
+  "{bowler} to {striker}, with {partner}"
+}
+
+pub fn turns(tab: BrowserTab) -> Text {
+  tab.click("Turns")
+  text_of(tab, ".turns strong")
+}
+
+pub fn under_players(tab: BrowserTab, button: Str) {
+  tab.click("Players")
+  tab.click(button)
+}
 
 pub fn add_player(tab: BrowserTab, name: Str) {
   tab.click("Add a player")
