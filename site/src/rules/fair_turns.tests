@@ -40,7 +40,8 @@ fn any_entry(edit rng: Rng) -> Entry {
   }
 }
 
-// The turns are short, so that many of the changes come between two of them.
+// The turns are short, so that many of the changes come between two of them. The scorer may end the
+// first innings, at any point.
 fn any_game(seed: u32) -> List<Step> {
   var rng = random.new(seed)
   players = List.filled_by(3 + rng.below(6), number => any_player(edit rng, number))
@@ -52,10 +53,13 @@ fn any_game(seed: u32) -> List<Step> {
   }
 
   var game = Game(Setup { players, rules }), steps = List<Step>()
-  for _ in 0..150 {
+  dark_at = rng.below(60)
+  for tap in 0..150 {
     before = copy game
     entry = if game.is_at_break() and rng.chance(0.5) {
       Entry.start_chase
+    } else if tap == dark_at and game.chased is none {
+      Entry.close_innings
     } else {
       any_entry(edit rng)
     }
@@ -128,17 +132,24 @@ fn turns_for_larger_side(first: Innings) -> Int {
   (max(1, max(batting, fielding)) + 1) / 2 * first.rules.rounds
 }
 
-test "the first side gets just the turns that it needs, and the chase gets the same" (seed: u32) {
-  // These count the turns of the usual length, in the innings that's being played.
-  var due = 0, begun = 0, is_usual = true
+test "the first side gets just the turns that it needs, and the chase the balls it used" (
+  seed: u32,
+) {
+  // `due` and `begun` count the usual turns of the innings that's being played, and `used` counts
+  // the balls in the first side's.
+  var due = 0, begun = 0, used = 0, is_usual = true
   for step in any_game(seed) {
     (earlier, innings) = (step.before.innings, step.after.innings)
-    is_first = step.after.chased is none
+    (is_first, whole_turn) = (step.after.chased is none, Int(innings.rules.balls_per_turn))
+    if step.entry is :close_innings { continue }
     if step.entry is :start_chase {
-      (due, begun) = (begun, 0)
+      (due, begun) = (max(1, used.ceil_div(whole_turn)), 0)
     } else {
       was = step.before.stage.positions() else continue
       if step.entry is :ball(_) and is_usual and not has_begun(earlier, was.turn) { begun += 1 }
+      if is_first and is_usual and earlier.balls_used_in(was.turn) < whole_turn {
+        used += innings.balls_used() - earlier.balls_used()
+      }
     }
 
     if is_first {
@@ -154,9 +165,21 @@ test "the first side gets just the turns that it needs, and the chase gets the s
     }
 
     if not has_begun(innings, now.turn) { is_usual = is_another_due }
-    length = if is_usual { innings.rules.balls_per_turn } else { 0 }
+    var length = if is_usual { whole_turn } else { 0 }
+    if not is_first and used > 0 { length = (used - now.turn * whole_turn).clamp(0, length) }
     expect rotation.usual_balls_left(innings, now.turn)
       == max(0, length - innings.balls_used_in(now.turn))
+  }
+}
+
+test "the chase has no more balls than the first side had, but for a child's" (seed: u32) {
+  var owed_to_nobody = 0
+  for step in any_game(seed) {
+    first = step.before.chased else continue
+    :playing(_, crease) = step.before.stage else continue
+    if step.before.innings.balls_owed_to(crease.striker) > 0 { continue }
+    owed_to_nobody += step.after.innings.balls_used() - step.before.innings.balls_used()
+    expect owed_to_nobody <= first.balls_used() or first.balls_used() == 0
   }
 }
 
