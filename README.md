@@ -16,11 +16,10 @@ The brief doesn't settle these. Each says what the page does today, and what it 
 1. **Should the chase make room for everyone?** With four a side, if Dad steps inside and is back one ball into the chase's last turn, he never bats. Nor does a fifth grown-up who joins at the break. The last turn's balls could be shared with them.
 2. **Is standing at the other end a turn?** Jo joins with one ball of the first innings left, and is shown a turn of 12. If Mum then leaves, Jo fills in for that ball without facing it, and the innings ends. A latecomer could keep their turn until they've faced a ball.
 3. **Should a departure give a side extra balls?** If a batter leaves with one ball of a turn to go, and only a child with six guaranteed balls is waiting, the turn runs on by five, though that child was in next anyway. The other side doesn't get those five. The partner could finish the turn alone.
-4. **Should ending the first innings early shorten the chase?** The chase gets every turn that was planned, so 10 balls can be answered with 36, and the result doesn't say so. The chase could get only the balls that the first side had.
-5. **May a new version change a game that's under way?** A game is replayed from its taps, so a new rule about who bats can move runs to another batter, and change the total. For now, publish between games. Saving who was in the middle with each ball would prevent it.
-6. **Should Undo stay in one place?** On the result, it's where the keypad comes back. A second tap within half a second is dropped, but a slower one scores a ball, and can end the game with a new result. Undo could move to the top of the page.
-7. **Should a player who's removed be recoverable?** The cross beside a name removes them and their allowances at once. It could offer Undo.
-8. **Should long names wrap?** On a small phone, Grandmother Jo and Grandmother Al both show as "Grandmot…" under Facing. Wrapping them would move the keypad when they come in.
+4. **May a new version change a game that's under way?** A game is replayed from its taps, so a new rule about who bats can move runs to another batter, and change the total. For now, publish between games. Saving who was in the middle with each ball would prevent it.
+5. **Should Undo stay in one place?** On the result, it's where the keypad comes back. A second tap within half a second is dropped, but a slower one scores a ball, and can end the game with a new result. Undo could move to the top of the page.
+6. **Should a player who's removed be recoverable?** The cross beside a name removes them and their allowances at once. It could offer Undo.
+7. **Should long names wrap?** On a small phone, Grandmother Jo and Grandmother Al both show as "Grandmot…" under Facing. Wrapping them would move the keypad when they come in.
 
 ## Using it
 
@@ -48,7 +47,7 @@ These hold for any players, house rules and order of events. All but the last ar
 - **A wide never uses up a child's guaranteed balls,** whoever it's bowled to. After a wide to a child, the same child faces again, and the pair's turn is no shorter. A wide to a grown-up uses one of the pair's balls, unless the house rules say otherwise.
 - **An innings never runs out on a child.** None begins closed, and no ball and no change of players ends one while a child on the batting side is here and still owed balls. Only the scorer can, by End this innings.
 - **The first innings never runs out on someone who hasn't been in.** No ball and no change of players ends it while anyone who's here on the batting side has yet to be in the middle, at either end, for a delivery. Only End this innings can.
-- **Both sides get the same number of turns of the usual length,** with none cut short, unless the scorer ends an innings. That's a turn in each round for every two on the larger side, and it rises only in the first innings, when a side grows or for someone who hasn't been in. End this innings never lowers it. Which planned turns it adds for the chase is only tested.
+- **Both sides get the same number of turns of the usual length,** with none cut short, unless the scorer ends an innings. That's a turn in each round for every two on the larger side, and it rises only in the first innings, when a side grows or for someone who hasn't been in.
 - **A side gets extra balls only for a child.** Any ball beyond its usual turns is bowled to a child who's still owed one.
 - **Nobody is passed over for a turn that hasn't begun.** When its first ball is ready to be bowled, nobody who's waiting on the side has had less time in the middle than either batter. That leaves out a child's catch-up turn. Telling which turns those are, counting the time and the batting order are only tested.
 - **A first bat comes before a bat for both sides.** Nobody who batted in the first innings starts a usual turn of the chase while someone on that side is still waiting for their first bat of the game. Who fills a gap partway through a turn is only tested.
@@ -87,7 +86,7 @@ That's everything that the page draws, saving, the turns to come and Balls left,
 - **The next bowler** is whoever has bowled least, but not for two overs running if there's a choice. Someone is *owed a bowl* if they'll end this over more than half an over behind the busiest fielder. If no fielder can bowl, the batting side lends someone, and failing that, play waits.
 - **A latecomer to the first side gets a turn, if it's still batting.** If its turns would run out while someone who's here on that side hasn't been in the middle, both sides get one more of the usual length, as often as that's needed. It's the same whether they came late, came back or changed sides, and for a child too. Turns and Balls left show it as soon as they arrive. If they go again before that turn begins, neither side gets it.
 - **A side that grows** during the first innings earns both sides the turns that its new size needs, and those stay even if someone goes again. A turn that's earned during a catch-up turn comes after it.
-- **The chase's turns are settled when the first innings ends.** End this innings leaves it every turn that was planned, even a latecomer's that hadn't begun. The chase never earns a turn for a grown-up, so if more are waiting than there are places, the last in the order miss out.
+- **The chase's turns are settled when the first innings ends.** It gets as many balls as the first side used in its usual turns, even after End this innings, and plays them as turns of the usual length, with the last one shorter. Balls that were added for a child don't count. If the first side used none, it gets one turn. Its children still get their guaranteed balls. The chase never earns a turn for a grown-up, so if more are waiting than there are places, the last in the order miss out.
 - **The chase goes to its last ball,** since an out can take runs back. A total can be below zero.
 - There can be up to 22 players, with names of up to 14 letters. Names and house rules are fixed once a game starts.
 

@@ -111,13 +111,13 @@ test "someone who joins during the first side's last turn earns both sides anoth
   expect balls_left(tab) == "48"
 }
 
-test "ending the innings gives up a latecomer's turn, but doesn't take it from the chase" {
+test "ending the innings gives up a latecomer's turn, and the chase doesn't get it either" {
   tab = scorer.start_game()
   dots(tab, 26)
   join_galahs(tab, "Jo")
   scorer.end_innings(tab)
   tab.click("Start the chase")
-  expect balls_left(tab) == "48"
+  expect balls_left(tab) == "26"
 }
 
 fn move_to(tab: BrowserTab, name: Str, side: Str) {

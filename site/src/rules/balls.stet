@@ -37,8 +37,16 @@ pub type Outcome =
   | free_miss
 
 // `batter` is whose scorecard the outcome goes on. That's the striker, unless the partner was run
-// out. Turns and overs count from 0.
-pub data Ball { turn: Int, over: Int, crease: Crease, batter: Text, outcome: Outcome }
+// out. Turns and overs count from 0. A ball `is_added` for a child once its turn has had all its
+// usual balls.
+pub data Ball {
+  turn: Int,
+  over: Int,
+  crease: Crease,
+  batter: Text,
+  outcome: Outcome,
+  is_added: Bool,
+}
 
 pub fn Ball.runs(self) -> Int {
   :hit(runs, is_doubled) = @outcome else return 0

@@ -12,10 +12,16 @@ pub spec fn usual_turns_begun(innings: Innings) -> Int {
   turns_begun(innings) - innings.catch_up_turns.size
 }
 
+// How many balls a usual turn has.
+pub spec fn length_of(innings: Innings, turn: Int) -> Int {
+  is_last = turn + 1 == innings.turn_count
+  innings.rules.balls_per_turn - if is_last { innings.last_turn_short_by } else { 0 }
+}
+
 // Whether a turn has had all its usual balls. A catch-up turn has none.
 pub spec fn is_full(innings: Innings, turn: Int) -> Bool {
   innings.catch_up_turns.has(turn)
-    or innings.balls.count(it => it.turn == turn and it.counts()) >= innings.rules.balls_per_turn
+    or innings.balls.count(it => it.turn == turn and it.counts()) >= length_of(innings, turn)
 }
 
 // The side has had just the usual turns that were planned, and none of them was cut short.

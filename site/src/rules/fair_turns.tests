@@ -183,18 +183,6 @@ test "the chase has no more balls than the first side had, but for a child's" (s
   }
 }
 
-test "ending an innings early leaves the chase with the turns that were planned" (seed: u32) {
-  for step in any_game(seed) {
-    var ended = copy step.after, played_out = copy step.after
-    ended.close_innings()
-    while played_out.score(:runs(0)) {}
-
-    if played_out.stage is :closed {
-      expect ended.innings.turn_count == played_out.innings.turn_count
-    }
-  }
-}
-
 fn may_bowl_to(pair: [Text], innings: Innings) -> List<Text> {
   batting_team: Team = if innings.side == :red { :red } else { :blue }
   free = innings.players.filter(it => it.is_here and it.bowls and not pair.has(it.name))

@@ -22,10 +22,17 @@ pub data Bowler { key name: Text, balls: Int, next_over: Int?, is_bowling: Bool,
 // `is_complete` is false if play will be held up, so that there's no telling what comes after.
 pub data Forecast { turns: List<Turn>, bowlers: List<Bowler>, balls_left: Int, is_complete: Bool }
 
-pub fn Forecast.new(game: Game) -> Forecast {
-  var imagined = copy game
-  while imagined.score(:runs(0)) {}
+// The game once its innings has gone as far as it can.
+pub fn played_out(take game: Game) -> Game {
+  while game.score(:runs(0)) {}
 
+  game
+}
+
+pub fn Forecast.new(game: Game) -> Forecast { Forecast.between(game, played_out(game)) }
+
+// For a caller that has already played the game out.
+pub fn Forecast.between(game: Game, imagined: Game) -> Forecast {
   (played, whole) = (game.innings.balls, imagined.innings.balls)
   to_come = whole[played.size..]
   turn_count = (whole.last()?.turn else -1) + 1

@@ -36,9 +36,13 @@ pub type Game {
     (first.side, first.rules) == (@setup.bats_first, @setup.rules)
   }
   claim every method { keeps_completed_play(old self, self) }
-  // Both sides are due the same turns, and only the scorer can end an innings before it's had them.
+  // The chase is due the usual balls that the first side used, and only the scorer can end an
+  // innings before it's had its turns.
   claim @innings.turn_count >= 1
-  claim if @chased is some(first) { @innings.turn_count == first.turn_count }
+  claim if @chased is some(first) {
+    @innings.turn_count * @innings.rules.balls_per_turn - @innings.last_turn_short_by
+      == first.balls_for_chase()
+  }
   claim equal_turns.are_counted(@innings) and equal_turns.none_is_skipped(@stage, @innings)
   claim equal_turns.runs_on_only_for_a_child(@stage, @innings)
   claim every method except [close_innings] {
@@ -270,26 +274,22 @@ fn is_carried_out(change: Change, before: Stage, after: Stage) -> Bool {
   }
 }
 
-// Gives up the rest of the innings, as when it gets dark. The chase still gets all the turns that
-// were planned.
+// Gives up the rest of the innings, as when it gets dark.
 pub fn Game.close_innings(edit self) -> ignorable Bool {
   claim result == (old @stage is not :closed) and @stage is :closed
   claim if not result { identical(self, old self) }
 
-  // It touches no ball and no player, and takes no turn from the chase.
-  claim identical(@innings, Innings { ..old @innings, turn_count: @innings.turn_count })
+  // It touches no ball and no player.
+  claim identical(@innings, old @innings)
   claim identical(@chased, old @chased) and identical(@notes, old @notes)
-  claim @innings.turn_count >= old @innings.turn_count
 
-  positions = @stage.positions() else return false
-  @innings.turn_count = rotation.turns_planned(@innings, positions)
+  if @stage is :closed { return false }
   @stage = :closed
   true
 }
 
 pub fn Game.start_chase(edit self) -> ignorable Bool {
   claim if result { @chased == old @innings } else { identical(self, old self) }
-  claim @innings.turn_count == old @innings.turn_count
   claim result == (old @stage is :closed and old @chased is none)
 
   // The chase starts from nothing, with everyone as they were at the break.
@@ -297,12 +297,16 @@ pub fn Game.start_chase(edit self) -> ignorable Bool {
   claim identical(@innings.players, old @innings.players) and identical(@notes, old @notes)
 
   if not @is_at_break() { return false }
+  (due, whole_turn) = (@innings.balls_for_chase(), @innings.rules.balls_per_turn)
+  turn_count = due.ceil_div(whole_turn)
   @chased = @innings
   @innings = Innings {
     ..@innings,
     side: @innings.side.other(),
     is_chase: true,
     batted_for_other_side: @innings.everyone_who_batted(),
+    turn_count,
+    last_turn_short_by: turn_count * whole_turn - due,
     catch_up_turns: [],
     balls: [],
   }

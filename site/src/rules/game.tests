@@ -229,7 +229,7 @@ test "someone who comes at the break is too late to earn a turn" {
   expect turns_of_balls(game) == "11 v 11"
 }
 
-test "ending an innings plans no turn for someone on both sides who was in only for a wide" {
+test "a turn that has had only a wide, which was bowled again, gives the chase no balls" {
   players = adults(:red, "Ann Bob") + child(:both, "Kit", 1) + adults(:blue, "Xan")
   var game = game_of(players, balls_per_turn: 2)
   bowl_dots(edit game, 2)
@@ -238,5 +238,5 @@ test "ending an innings plans no turn for someone on both sides who was in only 
   game.rearrange(:come_back("Kit"))
   for player in adults(:red, "Di Ed") { game.rearrange(:join(player)) }
   game.close_innings()
-  expect game.innings.turn_count == 3
+  expect turns_of_balls(game) == "112 v 11"
 }

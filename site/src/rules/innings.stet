@@ -11,8 +11,11 @@ pub data Innings {
   is_chase: Bool = false,
   // In the chase, those who were in during the first innings.
   batted_for_other_side: Set<Text> = Set(),
-  // The turns of the usual length that both sides get. One for a latecomer counts once it begins.
+  // The usual turns that the side gets. One for a latecomer counts once it begins.
   turn_count: Int,
+  // How many balls short the chase's last usual turn is, after a first innings that was ended
+  // early.
+  last_turn_short_by: Int = 0,
   // The turns that began only for a child to catch up, which the other side doesn't get.
   catch_up_turns: List<Int> = [],
   balls: List<Ball> = [],
@@ -29,6 +32,16 @@ pub fn Innings.running_totals(self) -> List<Int> {
 }
 
 pub fn Innings.balls_used(self) -> Int { @balls.count(ball => ball.counts()) }
+
+pub fn Innings.usual_balls_used(self) -> Int {
+  @balls.count(ball => ball.counts() and not ball.is_added)
+}
+
+// How many balls the chase gets if this innings goes no further, before any for its children.
+pub fn Innings.balls_for_chase(self) -> Int {
+  used = @usual_balls_used()
+  if used == 0 { @rules.balls_per_turn } else { used }
+}
 
 // The over that the next ball belongs to.
 pub fn Innings.over(self) -> Int {
@@ -69,7 +82,7 @@ pub fn Innings.is_anyone_owed_a_turn(self) -> Bool {
   not @is_chase and @players.any(it => it.can_bat_for(@side) and not @has_batted(it.name))
 }
 
-// Whether the side still has a turn of the usual length to play, now that it has reached `turn`.
+// Whether the side still has a usual turn to play, now that it has reached `turn`.
 pub fn Innings.has_usual_turn_left(self, turn: Int) -> Bool {
   turn - @catch_up_turns.size < @turn_count or @is_anyone_owed_a_turn()
 }
@@ -77,6 +90,12 @@ pub fn Innings.has_usual_turn_left(self, turn: Int) -> Bool {
 // A turn that began as a catch-up stays one, whoever arrives during it.
 pub fn Innings.is_catch_up(self, turn: Int) -> Bool {
   @catch_up_turns.has(turn) or not @has_usual_turn_left(turn)
+}
+
+// The balls in a turn, before any that are added for a child. A catch-up turn has none.
+pub fn Innings.usual_length(self, turn: Int) -> Int {
+  if @is_catch_up(turn) { return 0 }
+  @rules.balls_per_turn - if turn == @turn_count - 1 { @last_turn_short_by } else { 0 }
 }
 
 // Settles which kind of turn this is, so that comings and goings no longer change it.
@@ -142,7 +161,8 @@ pub fn Innings.add_ball(edit self, turn: Int, crease: Crease, call: Call) -> ign
     crease.striker
   }
 
-  ball = Ball { turn, over: @over(), crease, batter, outcome: @judge(call, batter) }
+  is_added = @balls_used_in(turn) >= @usual_length(turn)
+  ball = Ball { turn, over: @over(), crease, batter, outcome: @judge(call, batter), is_added }
   @balls.push(ball)
   ball
 }

@@ -12,8 +12,11 @@ pub type Snag = no_batter(Side) | no_bowler_to(Side) | unequal_balls | takes_who
 pub data Preview { plans: List<Plan>, snag: Snag? }
 
 pub fn Preview.new(setup: Setup) -> Preview {
-  var trial = Game(setup)
-  first = Plan { side: trial.innings.side, forecast: Forecast(trial) }
+  opening = Game(setup)
+  var trial = forecast.played_out(opening)
+  first = Plan { side: trial.innings.side, forecast: Forecast.between(opening, trial) }
+
+  // The innings is still open if it was held up.
   trial.close_innings()
   trial.start_chase()
   second = Plan { side: trial.innings.side, forecast: Forecast(trial) }

@@ -33,10 +33,9 @@ pub fn bowlers(innings: Innings, pair: [Text]) -> List<Text> {
   (if fielders.is_empty() { free } else { fielders }).map(player => player.name)
 }
 
-// The balls left in a turn, before any that are added for a child. A catch-up turn has none.
+// The balls left in a turn, before any that are added for a child.
 pub fn usual_balls_left(innings: Innings, turn: Int) -> Int {
-  length = if innings.is_catch_up(turn) { 0 } else { innings.rules.balls_per_turn }
-  max(0, length - innings.balls_used_in(turn))
+  max(0, innings.usual_length(turn) - innings.balls_used_in(turn))
 }
 
 // A turn runs on past its usual length if its children are still owed balls.
@@ -174,18 +173,6 @@ fn time_in_middle(innings: Innings, name: Str) -> Int {
   innings.balls.count(ball => ball.counts() and ball.crease.has_batter(name))
 }
 
-// How many turns of the usual length the innings will have had, if nobody else comes or goes.
-pub fn turns_planned(innings: Innings, now: Positions) -> Int {
-  if not innings.is_anyone_owed_a_turn() { return innings.turn_count }
-
-  // Someone who was in only for a wide that was bowled again may be ahead of a latecomer.
-  queue = batters(innings)
-    .filter(name => not now.pair.has(name) and time_in_middle(innings, name) == 0)
-    .sorted_by(name => moves_down(innings, name))
-  places = (queue.find_last_where(name => not innings.has_batted(name)) else -1) + 1
-  max(innings.turn_count, now.turn + 1 - innings.catch_up_turns.size + places.ceil_div(2))
-}
-
 // A new bowler is whoever has bowled the least, but not for two overs running if there's a choice.
 fn choose_bowler(innings: Innings, pair: [Text], current: Text?) -> Text? {
   claim if result is some(name) { not pair.has(name) and is_free_to_bowl(innings, name) }
@@ -276,7 +263,12 @@ pub spec fn is_facing(
   turn: Int,
 ) -> Bool {
   is_usual = not innings.catch_up_turns.has(turn) and equal_turns.is_due(innings, turn)
-  left = if is_usual { innings.rules.balls_per_turn - innings.balls_used_in(turn) } else { 0 }
+  left = if is_usual {
+    equal_turns.length_of(innings, turn) - innings.balls_used_in(turn)
+  } else {
+    0
+  }
+
   if innings.balls_owed_to(first) == 0 and innings.balls_owed_to(second) >= max(1, left) {
     crease.striker == second and crease.partner == first
   } else {

@@ -5,7 +5,7 @@ with test_tabs
 
 test "the result names the winners and the best players, and can be copied" {
   tab = start_game()
-  play_short_game(tab, "6 4 x 2", "4 4 x x r 5")
+  play_short_game(tab, "6 4 x 2" + " 0".repeat(8), "4 4 x x r 5")
   expect text_of(tab, ".pause h2") == "Galahs win by 14 runs"
   expect text_of(tab, ".awards dd") == "Mum & Priya (5) | Uncle Raj & Mum (1) | Mum & Uncle Raj (2)"
   expect (tab.count(css(".figure.side-red")), tab.count(css(".figure.side-blue"))) == (5, 0)
