@@ -86,7 +86,7 @@ That's everything that the page draws, saving, the turns to come and Balls left,
 - **The next bowler** is whoever has bowled least, but not for two overs running if there's a choice. Someone is *owed a bowl* if they'll end this over more than half an over behind the busiest fielder. If no fielder can bowl, the batting side lends someone, and failing that, play waits.
 - **A latecomer to the first side gets a turn, if it's still batting.** If its turns would run out while someone who's here on that side hasn't been in the middle, both sides get one more of the usual length, as often as that's needed. It's the same whether they came late, came back or changed sides, and for a child too. Turns and Balls left show it as soon as they arrive. If they go again before that turn begins, neither side gets it.
 - **A side that grows** during the first innings earns both sides the turns that its new size needs, and those stay even if someone goes again. A turn that's earned during a catch-up turn comes after it.
-- **The chase's turns are settled when the first innings ends.** It gets as many balls as the first side used in its usual turns, even after End this innings, and plays them as turns of the usual length, with the last one shorter. Balls that were added for a child don't count. If the first side used none, it gets one turn. Its children still get their guaranteed balls. The chase never earns a turn for a grown-up, so if more are waiting than there are places, the last in the order miss out.
+- **The chase's turns are settled when the first innings ends.** It gets as many balls as the first side used in its usual turns, even after End this innings, and plays them as turns of the usual length, with the last one shorter. Balls that were added for a child don't count. If the first side used none, it gets one turn. Its children still get their guaranteed balls. The question before End this innings says how long it will be. The chase never earns a turn for a grown-up, so if more are waiting than there are places, the last in the order miss out.
 - **The chase goes to its last ball,** since an out can take runs back. A total can be below zero.
 - There can be up to 22 players, with names of up to 14 letters. Names and house rules are fixed once a game starts.
 

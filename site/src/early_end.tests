@@ -53,3 +53,30 @@ test "balls that were added for children aren't given to the chase" {
   expect balls_left(tab) == "8"
   expect text_of(tab, ".turns small") == "In now, 6 balls left | 2 balls to come"
 }
+
+const cost =
+  "The side gives up all the balls that it has left, even a child's. Undo brings them back."
+
+fn question_before_ending(tab: BrowserTab) -> Text {
+  tab.click("Game menu")
+  tab.click("End this innings")
+  text_of(tab, "dialog p")
+}
+
+test "the question before ending the first innings says how long the chase will be" {
+  (bowled, length) =
+    each((15, "15 balls"), (0, "12 balls"), (3, "3 balls, and 3 more for children: 6 balls in all"))
+  tab = start_game()
+  dots(tab, bowled)
+  expect question_before_ending(tab) == "{cost} The chase will have {length}."
+  tab.click("End it")
+  tab.click("Start the chase")
+  expect question_before_ending(tab) == cost
+}
+
+test "the question gives the chase's length even if it has nobody to bat yet" {
+  tab = scorer.start_with(sides("Mum, Nana", "Dad"))
+  dots(tab, 1)
+  scorer.under_players(tab, "Dad leaves")
+  expect question_before_ending(tab) == "{cost} The chase will have 1 ball."
+}

@@ -1,6 +1,7 @@
 // What the page says about a game, in the umpire's words.
 import ./rules/balls { Ball }
 import ./rules/changes { Change }
+import ./rules/forecast
 import ./rules/game { Game }
 import ./rules/innings { Innings }
 import ./rules/players { Player, Team }
@@ -128,6 +129,16 @@ pub fn situation(game: Game) -> Text {
   if game.is_at_break() { return "{fielding} need {number(target)} to win" }
   needed = target - game.innings.total()
   if needed > 0 { "{runs(needed)} to win" } else { "Ahead by {1 - needed}. Now stay in!" }
+}
+
+// What End this innings will do.
+pub fn about_ending(game: Game) -> Text {
+  cost = "The side gives up all the balls that it has left, even a child's. Undo brings them back."
+  if game.chased is not none { return cost }
+  usual = game.innings.balls_for_chase()
+  in_all = forecast.chase_after(game).balls_left
+  extra = if in_all > usual { ", and {in_all - usual} more for children: {balls(in_all)} in all" } else { "" }
+  "{cost} The chase will have {balls(usual)}{extra}."
 }
 
 pub fn totals(game: Game) -> Text {

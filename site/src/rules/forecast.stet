@@ -44,6 +44,13 @@ pub fn Forecast.between(game: Game, imagined: Game) -> Forecast {
   }
 }
 
+// How the chase will go if the first innings stops here.
+pub fn chase_after(take game: Game) -> Forecast {
+  game.close_innings()
+  game.start_chase()
+  Forecast(game)
+}
+
 pub fn Forecast.current_turn(self) -> Turn? { @turns.first_where(it => it.progress == :under_way) }
 
 fn sum_up_turn(turn: Int, played: [Ball], whole: [Ball]) -> Turn {

@@ -13,13 +13,9 @@ pub data Preview { plans: List<Plan>, snag: Snag? }
 
 pub fn Preview.new(setup: Setup) -> Preview {
   opening = Game(setup)
-  var trial = forecast.played_out(opening)
-  first = Plan { side: trial.innings.side, forecast: Forecast.between(opening, trial) }
-
-  // The innings is still open if it was held up.
-  trial.close_innings()
-  trial.start_chase()
-  second = Plan { side: trial.innings.side, forecast: Forecast(trial) }
+  at_break = forecast.played_out(opening)
+  first = Plan { side: setup.bats_first, forecast: Forecast.between(opening, at_break) }
+  second = Plan { side: setup.bats_first.other(), forecast: forecast.chase_after(at_break) }
   Preview { snag: worst_snag(setup, first, second), plans: [first, second] }
 }
 

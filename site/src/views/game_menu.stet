@@ -6,6 +6,7 @@ import widgets/shortcuts
 import ../evening
 import ../keys
 import ../rules/game { Game }
+import ../words
 
 pub view GameMenu(game: Game) {
   var shows_keys = false
@@ -30,8 +31,7 @@ pub view GameMenu(game: Game) {
 action ask_to_end_innings() {
   skip if running
 
-  detail =
-    "The side gives up all the balls that it has left, even a child's. Undo brings them back."
+  detail = words.about_ending(evening.game else return)
   if await evening.confirm("End this innings now?", detail: detail, accept: "End it") {
     evening.write(:close_innings)
   }
