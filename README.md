@@ -88,6 +88,7 @@ That's everything that the page draws, saving, the turns to come and Balls left,
 - **A side that grows** during the first innings earns both sides the turns that its new size needs, and those stay even if someone goes again. A turn that's earned during a catch-up turn comes after it.
 - **The chase's turns are settled when the first innings ends.** It gets as many balls as the first side used in its usual turns, even after End this innings, and plays them as turns of the usual length, with the last one shorter. Balls that were added for a child don't count. If the first side used none, it gets one turn. Its children still get their guaranteed balls. The question before End this innings says how long it will be. The chase never earns a turn for a grown-up, so if more are waiting than there are places, the last in the order miss out.
 - **The chase goes to its last ball,** since an out can take runs back. A total can be below zero.
+- **A result gives the balls** that each side used, as in "Galahs 42 off 36 balls", if the scorer ended either innings. So do its copy and past results. The higher total still wins.
 - There can be up to 22 players, with names of up to 14 letters. Names and house rules are fixed once a game starts.
 
 ## The code

@@ -19,6 +19,7 @@ test "the chase gets the balls that the first side used, and Undo gives the rest
   expect text_of(tab, ".which") == "Turn 1 of 2"
   dots(tab, 15)
   expect text_of(tab, ".pause h2") == "Galahs win by 16 runs"
+  expect text_of(tab, ".totals") == "Galahs 16 off 15 balls, Blue Wrens 0 off 15 balls"
   for _ in 0..17 { tab.click("Undo") }
   expect board(tab) == "16 | 0 | 21"
 }
@@ -34,6 +35,7 @@ test "a child gets their guaranteed balls in a chase that's shorter than those" 
   }
 
   expect text_of(tab, ".pause h2") == "Blue Wrens win by 6 runs"
+  expect text_of(tab, ".totals") == "Galahs 0 off 3 balls, Blue Wrens 6 off 6 balls"
 }
 
 test "the chase gets one turn if the first side used no ball" {
@@ -79,4 +81,30 @@ test "the question gives the chase's length even if it has nobody to bat yet" {
   dots(tab, 1)
   scorer.under_players(tab, "Dad leaves")
   expect question_before_ending(tab) == "{cost} The chase will have 1 ball."
+}
+
+test "a result gives the balls if the chase was ended early, and not if that's undone" {
+  tab = start_game()
+  tap(tab, "1 ".repeat(36))
+  tab.click("Start the chase")
+  tap(tab, "1 ".repeat(23))
+  end_innings(tab)
+  expect text_of(tab, ".pause h2") == "Galahs win by 19 runs"
+  expect text_of(tab, ".totals") == "Galahs 42 off 36 balls, Blue Wrens 23 off 23 balls"
+  tab.click("Undo")
+  tap(tab, "1 ".repeat(13))
+  expect text_of(tab, ".totals") == "Galahs 42, Blue Wrens 36"
+}
+
+test "a wide that's bowled again isn't among a result's balls, and the break gives none" {
+  tab = start_game()
+
+  // The first wide is to Mum, and the second to Ivy.
+  tap(tab, "w 1 w")
+  end_innings(tab)
+  expect text_of(tab, ".pause p").starts_with("Galahs 3. ")
+  tab.click("Start the chase")
+  tap(tab, "4")
+  end_innings(tab)
+  expect text_of(tab, ".totals") == "Galahs 3 off 2 balls, Blue Wrens 4 off 1 ball"
 }

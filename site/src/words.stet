@@ -141,6 +141,13 @@ pub fn about_ending(game: Game) -> Text {
   "{cost} The chase will have {balls(usual)}{extra}."
 }
 
+// A result gives each side's balls too, if the scorer ended either innings.
 pub fn totals(game: Game) -> Text {
-  game.all_innings().map(it => "{game.setup.name_of(it.side)} {number(it.total())}").join(", ")
+  shows_balls = game.is_over() and game.all_innings().any(it => it.was_ended_early)
+  scores = game.all_innings().map(it => {
+    total = "{game.setup.name_of(it.side)} {number(it.total())}"
+    if shows_balls { "{total} off {balls(it.balls_used())}" } else { total }
+  })
+
+  scores.join(", ")
 }

@@ -280,10 +280,11 @@ pub fn Game.close_innings(edit self) -> ignorable Bool {
   claim if not result { identical(self, old self) }
 
   // It touches no ball and no player.
-  claim identical(@innings, old @innings)
+  claim if result { identical(@innings, Innings { ..old @innings, was_ended_early: true }) }
   claim identical(@chased, old @chased) and identical(@notes, old @notes)
 
   if @stage is :closed { return false }
+  @innings.was_ended_early = true
   @stage = :closed
   true
 }
@@ -309,6 +310,7 @@ pub fn Game.start_chase(edit self) -> ignorable Bool {
     last_turn_short_by: turn_count * whole_turn - due,
     catch_up_turns: [],
     balls: [],
+    was_ended_early: false,
   }
 
   @stage = rotation.arrange(@innings, Positions {})

@@ -19,6 +19,7 @@ pub data Innings {
   // The turns that began only for a child to catch up, which the other side doesn't get.
   catch_up_turns: List<Int> = [],
   balls: List<Ball> = [],
+  was_ended_early: Bool = false,
 }
 
 pub fn Innings.total(self) -> Int { @balls.sum(ball => ball.worth()) }

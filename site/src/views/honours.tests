@@ -17,7 +17,8 @@ test "finished games are remembered with the newest first, and an abandoned one 
   tab.click("Abandon it")
   tab.reload()
   expect text_of(tab, ".honours strong") == "Blue Wrens win by 9 runs | Galahs win by 1 run"
-  expect text_of(tab, ".honours small") == "Blue Wrens 12, Galahs 3 | Galahs 4, Blue Wrens 3"
+  expect text_of(tab, ".honours small")
+    == "Blue Wrens 12 off 2 balls, Galahs 3 off 1 ball | Galahs 4 off 1 ball, Blue Wrens 3 off 1 ball"
 }
 
 test "a game that's put away days later keeps the day that it was played" {

@@ -12,7 +12,7 @@ test "the result names the winners and the best players, and can be copied" {
   tab.click("Copy the result")
   expect tab.copied() == """
     Galahs win by 14 runs
-    Galahs 7, Blue Wrens −7
+    Galahs 7 off 12 balls, Blue Wrens −7 off 6 balls
     Top score: Mum & Priya (5)
     Most wickets: Uncle Raj & Mum (1)
     Most boundaries: Mum & Uncle Raj (2)
