@@ -1,8 +1,19 @@
 // What has to stay still under the scorer's thumb.
-import test_tabs { BoundingBox, BrowserTab, css, wait }
-import ./scorer { board, start_game, tap }
+import json { Json }
+import test_tabs { BoundingBox, BrowserTab, css, open_tab, wait }
+import ./rules/scorebook { Entry, Scorebook }
+import ./rules/setup { Setup }
+import ./scorer { board, sides, start_game }
 
 with test_tabs
+
+// The part of a save that these tests write and read.
+data Save { draft: Setup, book: Scorebook }
+Save is Json
+
+fn load(tab: BrowserTab, book: Scorebook) {
+  tab.store(:unsent, "backyard-cricket", json.encode(Save { draft: book.setup, book }))
+}
 
 // Presses whatever is now at the middle of this part of the screen.
 fn press_spot(tab: BrowserTab, spot: BoundingBox) {
@@ -27,4 +38,37 @@ test "pressing the result's Undo three times, a second apart, takes back three b
   }
 
   expect board(tab) == "33 | 0 | 3 | 43"
+}
+
+test "the spot where Undo is takes back each tap in turn, on any screen, scrolled or not" {
+  set_time_limit(120s)
+  (width, height) = each((360, 740), (390, 800), (740, 360), (1280, 720), (1440, 900))
+  tab = open_tab("/")
+  tab.resize(width, height)
+
+  // This goes through play, waits for a batter and a bowler, the break and the result.
+  entries: List<Entry> = [
+    :change(:leave("Mum")),
+    :change(:come_back("Mum")),
+    :ball(:runs(4)),
+    :start_chase,
+    :change(:leave("Mum")),
+    :change(:come_back("Mum")),
+    :ball(:runs(6)),
+  ]
+  for scroll in [0.0, 2000.0] {
+    load(tab, Scorebook { setup: sides("Mum", "Dad", balls_per_turn: 1), entries })
+    tab.scroll_by(css(".scoreboard"), 0.0, scroll)
+    spot = tab.bounding_box("Undo")
+    expect spot.y >= 0.0 and spot.y + spot.height <= F64(height)
+
+    // The last press finds nothing left to take back.
+    for presses in 1..=entries.size + 1 {
+      wait(1s)
+      press_spot(tab, spot)
+      saved = json.decode<Save>(tab.stored(:unsent, "backyard-cricket") else "")
+      expect saved.book.entries == entries[..max(0, entries.size - presses)]
+      expect tab.bounding_box("Undo") == spot
+    }
+  }
 }
