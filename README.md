@@ -17,14 +17,13 @@ The brief doesn't settle these. Each says what the page does today, and what it 
 2. **Is standing at the other end a turn?** Jo joins with one ball of the first innings left, and is shown a turn of 12. If Mum then leaves, Jo fills in for that ball without facing it, and the innings ends. A latecomer could keep their turn until they've faced a ball.
 3. **Should a departure give a side extra balls?** If a batter leaves with one ball of a turn to go, and only a child with six guaranteed balls is waiting, the turn runs on by five, though that child was in next anyway. The other side doesn't get those five. The partner could finish the turn alone.
 4. **May a new version change a game that's under way?** A game is replayed from its taps, so a new rule about who bats can move runs to another batter, and change the total. For now, publish between games. Saving who was in the middle with each ball would prevent it.
-5. **Should Undo stay in one place?** On the result, it's where the keypad comes back. A second tap within half a second is dropped, but a slower one scores a ball, and can end the game with a new result. Undo could move to the top of the page.
-6. **Should a player who's removed be recoverable?** The cross beside a name removes them and their allowances at once. It could offer Undo.
-7. **Should long names wrap?** On a small phone, Grandmother Jo and Grandmother Al both show as "Grandmot…" under Facing. Wrapping them would move the keypad when they come in.
+5. **Should a player who's removed be recoverable?** The cross beside a name removes them and their allowances at once. It could offer Undo.
+6. **Should long names wrap?** On a small phone, Grandmother Jo and Grandmother Al both show as "Grandmot…" under Facing. Wrapping them would move the keypad when they come in.
 
 ## Using it
 
 1. **Pick the sides.** Start with the example family, or put in your own. Drag people into batting order, and press a pencil for someone's allowances: guaranteed balls, free misses, double runs, and what an out costs them.
-2. **Tap each ball** as runs, a wide or an out. The page says who bowls and who faces next. Undo goes back as far as the first ball, even after a reload. On a keyboard, use 0 to 6, W, X and U.
+2. **Tap each ball** as runs, a wide or an out. The page says who bowls and who faces next. Undo stays in one place, at the top of the screen, and goes back as far as the first ball, even after a reload. On a keyboard, use 0 to 6, W, X and U.
 3. **When someone goes in for dinner,** press Leaves, under Players. People can also return, join late or change sides there.
 4. **Settle the dispute.** Turns has the pairs to come and who's owed a bowl, Scores has everyone's card and the working for the total, and Balls has every delivery. The last ten results are kept.
 

@@ -10,6 +10,7 @@
   --board: #18291f;
   --chalk: #fff8e6;
   --gold: #f5c95c;
+  --masthead: clamp(3rem, 8vw, 4.25rem);
 }
 
 html, body { background: var(--paper) }
@@ -30,9 +31,27 @@ h2 { font-family: var(--font-heading) }
   display: flex;
   align-items: center;
   gap: 0.6rem;
-  min-height: clamp(3rem, 8vw, 4.25rem);
+  min-height: var(--masthead);
 
-  h1 { margin: 0 auto 0 0; font-size: clamp(1.05rem, 3.5vw, 1.4rem) }
+  h1 { margin: 0 auto 0 0; font-size: clamp(1.05rem, 3.5vw, 1.4rem); line-height: 1.15 }
+}
+
+/* Undo is in the masthead, which stays put during a game, so that no key can come under it. */
+.pinned {
+  position: sticky;
+  z-index: 2;
+  top: 0;
+  margin: 0 -0.5rem 1px;
+  padding-inline: 0.5rem;
+  background: var(--paper);
+}
+
+html:has(.pinned) { scroll-padding-top: var(--masthead) }
+.undo { flex: none; min-height: 2.5rem; touch-action: manipulation }
+
+/* On a tall screen, a scrollbar that came and went would move Undo sideways. */
+@media (min-width: 56rem) {
+  html:has(.pinned) { scrollbar-gutter: stable }
 }
 
 .halves {

@@ -1,3 +1,4 @@
+import icons { Icon }
 import widgets/dialog
 import widgets/toasts
 import ./evening
@@ -19,11 +20,17 @@ claim before evening.write(entry) {
 claim never uses dialog.confirm except [evening.confirm]
 
 view Page() {
-  <div class="page" on.keydown={keys.press(event)}>
-    <header id="top" class="masthead">
+  <div id="top" class="page" on.keydown={keys.press(event)}>
+    <header class="masthead" class.pinned={evening.game is not none}>
       <img src="/ball.svg" alt="" width="26" height="26"/>
       <h1>"Backyard Cricket Scorer"</h1>
-      if evening.game is some(game) { <GameMenu game={game}/> }
+      if evening.game is some(game) {
+        <button class="undo" disabled={not evening.can_undo} on.click={evening.undo()}>
+          <Icon name={icons.undo_2}/>
+          "Undo"
+        </button>
+        <GameMenu game={game}/>
+      }
     </header>
     if evening.game is some(game) {
       <GameScreen game={game}/>

@@ -29,3 +29,11 @@ test "the menu lists the keys" {
   tab.click("Keyboard shortcuts")
   expect tab.count(test_tabs.css("dl.shortcuts dt")) == 12
 }
+
+test "keys still score after Undo has been pressed until there's nothing to take back" {
+  tab = start_game()
+  tab.press("4")
+  tab.click("Undo")
+  tab.press("6")
+  expect board(tab) == "6 | 0 | 35"
+}

@@ -13,5 +13,5 @@
 
 /* The keypad stays in sight while someone reads down a long page of the scorebook. */
 @media (min-width: 66rem) and (min-height: 44rem) {
-  .scoring { position: sticky; top: 1rem }
+  .scoring { position: sticky; top: calc(var(--masthead) + 1px) }
 }

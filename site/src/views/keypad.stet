@@ -27,7 +27,6 @@ pub view Keypad(game: Game, crease: Crease) {
     </button>
   </div>
   <div class="corrections">
-    <UndoButton/>
     <button disabled={not @can_swap} on.click={evening.write(:change(:swap_ends))}>
       <Icon name={icons.arrow_left_right}/>
       "Swap ends"
@@ -36,13 +35,6 @@ pub view Keypad(game: Game, crease: Crease) {
       "Partner run out"
     </button>
   </div>
-}
-
-pub view UndoButton() {
-  <button disabled={not evening.can_undo} on.click={evening.undo()}>
-    <Icon name={icons.undo_2}/>
-    "Undo"
-  </button>
 }
 
 // Says what a key will do for this batter, before anyone can argue about it.

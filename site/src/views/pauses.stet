@@ -6,7 +6,6 @@ import ../rules/awards { Award }
 import ../rules/game { Game }
 import ../words
 import ./game_menu
-import ./keypad { UndoButton }
 
 pub view HeldUp(has_batter: Bool) {
   <div class="panel pause">
@@ -17,7 +16,6 @@ pub view HeldUp(has_batter: Bool) {
       "Under Players, bring someone back, add someone, or move someone to the other side. "
       "Or end the innings, from the menu at the top."
     </p>
-    <div class="row"><UndoButton/></div>
   </div>
 }
 
@@ -25,10 +23,7 @@ pub view DrinksBreak(game: Game) {
   <div class="panel pause">
     <h2>"Drinks break"</h2>
     <p>"{words.totals(game)}. The chase goes to its last ball, since an out can take runs back."</p>
-    <div class="row">
-      <UndoButton/>
-      <button class="primary" on.click={evening.write(:start_chase)}>"Start the chase"</button>
-    </div>
+    <button class="primary" on.click={evening.write(:start_chase)}>"Start the chase"</button>
   </div>
 }
 
@@ -45,7 +40,6 @@ pub view Result(game: Game) {
       }
     </dl>
     <div class="row">
-      <UndoButton/>
       <button on.click={await share(report(game))}>
         <Icon name={icons.clipboard}/>"Copy the result"
       </button>
