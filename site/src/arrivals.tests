@@ -2,7 +2,7 @@
 import test_tabs { BrowserTab }
 import ./example
 import ./rules/players { Player }
-import ./scorer { balls_left, dots, next_ball, tap, turns, under_players }
+import ./scorer { balls_left, dots, next_ball, sides, tap, turns, under_players }
 
 with test_tabs
 
@@ -148,4 +148,49 @@ test "someone who is moved to both sides comes last, even after a latecomer" {
   move_to(tab, "Grandpa", "Both sides")
   join_galahs(tab, "Jo")
   expect turns(tab) == "Mum & Ivy | Ollie & Nana | Jo & Grandpa"
+}
+
+test "a child who's in next waits for that turn, unless their balls fit in this one" {
+  (bowled, ball, left) = each(
+    (11, "Uncle Raj to Grandpa, with Nobody", "13"),
+    (7, "Uncle Raj to Grandpa, with Nobody", "17"),
+    (6, "Uncle Raj to Ivy, with Grandpa", "18"),
+  )
+  tab = scorer.start_with(sides("Mum, Grandpa, Ivy*", "Dad, Uncle Raj, Nana"))
+  dots(tab, bowled)
+  under_players(tab, "Mum leaves")
+  expect (next_ball(tab), balls_left(tab)) == (ball, left)
+  dots(tab, 12 - bowled)
+  expect next_ball(tab) == "Nana to Ivy, with Grandpa" and balls_left(tab) == "12"
+  start_chase_after(tab, 12)
+  expect balls_left(tab) == "24"
+}
+
+test "a child who comes late to the first side keeps the turn that they've earned" {
+  tab = scorer.start_with(sides("Mum, Grandpa, Nana", "Dad, Priya*"))
+  dots(tab, 23)
+  move_to(tab, "Priya", "Galahs")
+  for name in ["Grandpa", "Mum"] { under_players(tab, "{name} leaves") }
+  expect (next_ball(tab), balls_left(tab)) == ("Dad to Nana, with Nobody", "13")
+  expect turns(tab) == "Mum & Grandpa | Nana & Mum | Priya & Nana"
+}
+
+test "a child fills a gap if no usual turn is to come" {
+  tab = scorer.start_with(sides("Mum, Grandpa", "Dad, Nana"))
+  start_chase_after(tab, 12)
+  dots(tab, 11)
+  under_players(tab, "Add a latecomer")
+  tab.type("Name", "Priya")
+  tab.type("Side", "Blue Wrens")
+  tab.click("Child")
+  tab.click("Save")
+  under_players(tab, "Dad leaves")
+  expect (next_ball(tab), balls_left(tab)) == ("Grandpa to Priya, with Nana", "6")
+}
+
+test "one child fills a gap if nobody is left in the middle, and the next waits" {
+  tab = scorer.start_with(sides("Mum, Grandpa, Ivy*, Ollie*", "Dad"))
+  dots(tab, 11)
+  for name in ["Mum", "Grandpa"] { under_players(tab, "{name} leaves") }
+  expect (next_ball(tab), balls_left(tab)) == ("Dad to Ivy, with Nobody", "18")
 }
