@@ -126,6 +126,36 @@ test "coming and going moves no batter or bowler who can stay" (seed: u32) {
   }
 }
 
+test "a gap is filled if it can be, but never with extra balls while a turn is to come" (
+  seed: u32,
+) {
+  for step in any_game(seed) {
+    innings = step.after.innings
+    was = step.before.stage.positions() else continue
+    now = step.after.stage.positions() else continue
+    if not has_begun(innings, now.turn) { continue }
+    here = rotation.batters(innings)
+    [left_in] = was.pair.filter(name => here.has(name)) else {
+      expect now.pair.is_empty() == here.is_empty()
+      continue
+    }
+
+    waiting = here.filter(name => name != left_in)
+    has_latecomer = step.after.chased is none and waiting.any(name => not innings.has_batted(name))
+    usual_turns_begun = now.turn + 1 - innings.catch_up_turns.size
+    is_turn_to_come = usual_turns_begun < innings.turn_count or has_latecomer
+    alone = rotation.balls_left(innings, now.turn, [left_in])
+    allowed = waiting.filter(
+      name => not is_turn_to_come
+        or rotation.balls_left(innings, now.turn, [left_in, name]) == alone
+    )
+    match now.pair.first_where(name => name != left_in) {
+      some(partner) => expect allowed.has(partner)
+      none => expect allowed.is_empty()
+    }
+  }
+}
+
 fn turns_for_larger_side(first: Innings) -> Int {
   batting = first.players.count(it => it.can_bat_for(first.side) or first.has_batted(it.name))
   fielding = first.players.count(it => it.can_bat_for(first.side.other()))
