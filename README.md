@@ -15,10 +15,9 @@ The brief doesn't settle these. Each says what the page does today, and what it 
 
 1. **Should the chase make room for everyone?** With four a side, if Dad steps inside and is back one ball into the chase's last turn, he never bats. Nor does a fifth grown-up who joins at the break. The last turn's balls could be shared with them.
 2. **Is standing at the other end a turn?** Jo joins with one ball of the first innings left, and is shown a turn of 12. If Mum then leaves, Jo fills in for that ball without facing it, and the innings ends. A latecomer could keep their turn until they've faced a ball.
-3. **Should a departure give a side extra balls?** If a batter leaves with one ball of a turn to go, and only a child with six guaranteed balls is waiting, the turn runs on by five, though that child was in next anyway. The other side doesn't get those five. The partner could finish the turn alone.
-4. **May a new version change a game that's under way?** A game is replayed from its taps, so a new rule about who bats can move runs to another batter, and change the total. For now, publish between games. Saving who was in the middle with each ball would prevent it.
-5. **Should a player who's removed be recoverable?** The cross beside a name removes them and their allowances at once. It could offer Undo.
-6. **Should long names wrap?** On a small phone, Grandmother Jo and Grandmother Al both show as "Grandmot…" under Facing. Wrapping them would move the keypad when they come in.
+3. **May a new version change a game that's under way?** A game is replayed from its taps, so a new rule about who bats can move runs to another batter, and change the total. For now, publish between games. Saving who was in the middle with each ball would prevent it.
+4. **Should a player who's removed be recoverable?** The cross beside a name removes them and their allowances at once. It could offer Undo.
+5. **Should long names wrap?** On a small phone, Grandmother Jo and Grandmother Al both show as "Grandmot…" under Facing. Wrapping them would move the keypad when they come in.
 
 ## Using it
 
@@ -82,6 +81,7 @@ That's everything that the page draws, saving, the turns to come and Balls left,
 - **The next in** is whoever has had the least time in the middle. Ties go by the batting order. Someone who plays for both sides comes last in each order, even if they began to during the game, and in the chase anyone who batted for the other side comes after everyone else. The last one left on a side bats alone.
 - **A turn begins with its first delivery,** even a wide. Until then, in either innings, its pair is chosen from whoever is on the side now, including anyone who has just returned, joined or changed sides. If that gives the same two, they keep their ends, and the bowler stays if still allowed to bowl. Once a turn has begun, nobody loses their place to someone who arrives.
 - **A child** is anyone with guaranteed balls, which are for each innings. If their balls don't fit, the turn runs on, and a child who's still owed balls after the last turn gets a catch-up turn, which the other side doesn't get. Either can give their side more balls than the other.
+- **A child doesn't fill a gap** if the pair's owed balls wouldn't fit in what's left of the turn, while a usual turn is still to come. That counts a turn that a latecomer has earned, even if it's that child. If nobody else can go in, the batter who's left finishes the turn alone. If no usual turn is to come, or nobody is left in the middle, the child goes in and the turn runs on. A second child then fills the other end only by the same rule.
 - **The next bowler** is whoever has bowled least, but not for two overs running if there's a choice. Someone is *owed a bowl* if they'll end this over more than half an over behind the busiest fielder. If no fielder can bowl, the batting side lends someone, and failing that, play waits.
 - **A latecomer to the first side gets a turn, if it's still batting.** If its turns would run out while someone who's here on that side hasn't been in the middle, both sides get one more of the usual length, as often as that's needed. It's the same whether they came late, came back or changed sides, and for a child too. Turns and Balls left show it as soon as they arrive. If they go again before that turn begins, neither side gets it.
 - **A side that grows** during the first innings earns both sides the turns that its new size needs, and those stay even if someone goes again. A turn that's earned during a catch-up turn comes after it.

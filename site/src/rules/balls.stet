@@ -1,7 +1,7 @@
 // One delivery: who was in the middle, what the scorer tapped, and what that was worth.
 import json { Json }
 
-// The people in the middle. A batter has no partner when the rest of the side has gone.
+// The people in the middle. A batter has no partner when nobody else on the side may go in.
 pub type Crease {
   pub readonly striker: Text,
   pub readonly partner: Text?,

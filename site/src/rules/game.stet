@@ -280,7 +280,10 @@ pub fn Game.close_innings(edit self) -> ignorable Bool {
   claim if not result { identical(self, old self) }
 
   // It touches no ball and no player.
-  claim if result { identical(@innings, Innings { ..old @innings, was_ended_early: true }) }
+  claim if result {
+    identical(@innings, Innings { ..old @innings, was_ended_early: true })
+  }
+
   claim identical(@chased, old @chased) and identical(@notes, old @notes)
 
   if @stage is :closed { return false }

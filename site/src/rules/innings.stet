@@ -79,13 +79,19 @@ pub fn Innings.everyone_who_batted(self) -> Set<Text> {
 }
 
 // In the first innings, that's anyone on the batting side who is here and hasn't been in.
-pub fn Innings.is_anyone_owed_a_turn(self) -> Bool {
-  not @is_chase and @players.any(it => it.can_bat_for(@side) and not @has_batted(it.name))
+pub fn Innings.is_owed_a_turn(self, player: Player) -> Bool {
+  not @is_chase and player.can_bat_for(@side) and not @has_batted(player.name)
 }
 
 // Whether the side still has a usual turn to play, now that it has reached `turn`.
 pub fn Innings.has_usual_turn_left(self, turn: Int) -> Bool {
-  turn - @catch_up_turns.size < @turn_count or @is_anyone_owed_a_turn()
+  turn - @catch_up_turns.size < @turn_count or @players.any(it => @is_owed_a_turn(it))
+}
+
+// Whether a usual turn will follow this one, which has begun, if `pair` finish it.
+pub fn Innings.has_usual_turn_after(self, turn: Int, pair: [Text]) -> Bool {
+  turn + 1 - @catch_up_turns.size < @turn_count
+    or @players.any(it => @is_owed_a_turn(it) and not pair.has(it.name))
 }
 
 // A turn that began as a catch-up stays one, whoever arrives during it.

@@ -143,7 +143,8 @@ fn next_batter(innings: Innings, turn: Int, pair: [Text]) -> Text? {
     result is some(name) and innings.balls_owed_to(name) > 0
   }
 
-  waiting = batters(innings).filter(name => not pair.has(name))
+  waiting =
+    batters(innings).filter(name => not pair.has(name) and not must_wait(innings, turn, pair, name))
   waiting.min_by(
     name => (
       not suits_turn(innings, turn, pair, name),
@@ -151,6 +152,16 @@ fn next_batter(innings: Innings, turn: Int, pair: [Text]) -> Text? {
       moves_down(innings, name),
     )
   )
+}
+
+// A child doesn't join a batter if that would lengthen the turn, while a usual one is still to
+// come.
+fn must_wait(innings: Innings, turn: Int, pair: [Text], name: Str) -> Bool {
+  [left_in] = pair else return false
+  innings.has_begun(turn)
+    and innings.balls_owed_to(name) + innings.balls_owed_to(left_in)
+      > balls_left(innings, turn, pair)
+    and innings.has_usual_turn_after(turn, pair)
 }
 
 // Those who play for both sides come last in the order, whenever they began to. Below even them is
