@@ -3,7 +3,7 @@ import json { Json }
 import test_tabs { BoundingBox, BrowserTab, css, open_tab, wait }
 import ./rules/scorebook { Entry, Scorebook }
 import ./rules/setup { Setup }
-import ./scorer { board, sides, start_game }
+import ./scorer { board, dots, next_ball, sides, start_game }
 
 with test_tabs
 
@@ -71,4 +71,32 @@ test "the spot where Undo is takes back each tap in turn, on any screen, scrolle
       expect tab.bounding_box("Undo") == spot
     }
   }
+}
+
+// Nothing of a name is cut off, or lies outside its own part of the card.
+fn shows_names_whole(tab: BrowserTab) -> Bool {
+  card = tab.bounding_box(css(".ground"))
+  cells = tab.bounding_boxes(css(".people > div"))
+  names = tab.bounding_boxes(css(".people strong"))
+  not tab.overflows_horizontally(css("html, .people strong"))
+    and [0, 1, 2].all(at => holds(cells[at], names[at]) and holds(card, names[at]))
+}
+
+fn holds(outer: BoundingBox, inner: BoundingBox) -> Bool {
+  outer.x <= inner.x
+    and outer.y <= inner.y
+    and inner.x + inner.width <= outer.x + outer.width
+    and inner.y + inner.height <= outer.y + outer.height
+}
+
+test "long names show whole on a small phone, and the keypad stays when they go" {
+  set_time_limit(120s)
+  tab = scorer.start_with(sides("Grandmother Jo, Grandmother Al, Mum, Nana", "Grandfather Ed, Dad"))
+  tab.resize(360, 740)
+  expect next_ball(tab) == "Grandfather Ed to Grandmother Jo, with Grandmother Al"
+  expect shows_names_whole(tab)
+  keypad = tab.bounding_box(css(".keypad"))
+  dots(tab, 12)
+  expect next_ball(tab) == "Grandfather Ed to Mum, with Nana"
+  expect tab.bounding_box(css(".keypad")) == keypad
 }
