@@ -1,6 +1,7 @@
 // What has to stay still under the scorer's thumb.
 import json { Json }
 import test_tabs { BoundingBox, BrowserTab, css, open_tab, wait }
+import ./rules/players
 import ./rules/scorebook { Entry, Scorebook }
 import ./rules/setup { Setup }
 import ./scorer { board, dots, next_ball, sides, start_game }
@@ -99,4 +100,43 @@ test "long names show whole on a small phone, and the keypad stays when they go"
   dots(tab, 12)
   expect next_ball(tab) == "Grandfather Ed to Mum, with Nana"
   expect tab.bounding_box(css(".keypad")) == keypad
+}
+
+// Names of the greatest length, in the widest letters, and with spaces where they waste most room.
+// Each player puts a letter of their own in place of the ?.
+fn awkward_names() -> List<Text> {
+  rest = players.max_name_length - 1
+  ["W", "🏏", "‱"].flat_map(wide => [
+    "?{wide.repeat(rest)}",
+    "? {wide.repeat(rest - 3)} {wide}",
+    "? {wide.repeat(7)} {wide.repeat(4)}",
+  ])
+}
+
+// Four children with the most help, in turns of two rows, give the names the most to stand beside.
+fn children_called(pattern: Str) -> Setup {
+  var setup = sides("A, B, C, D", "E, F", balls_per_turn: 24)
+  for edit player in setup.players {
+    player.name = pattern.replace("?", player.name)
+    player.allowance = players.Allowance { guaranteed_balls: 12, free_misses: 3 }
+  }
+
+  setup
+}
+
+test "any name shows whole, and moves no key, on any screen from 360 pixels wide" {
+  set_time_limit(120s)
+  tab = open_tab("/")
+  tab.resize(each(360, 390, 600, 900, 1280), 740)
+  load(tab, Scorebook { setup: children_called("?") })
+  keypad = tab.bounding_box(css(".keypad"))
+  for pattern in ["?", "Grandmother ?"] + awkward_names() {
+    // At the change of turn, the umpire names four people.
+    for bowled in [0, 24] {
+      entries = List.filled(bowled, Entry.ball(:out))
+      load(tab, Scorebook { setup: children_called(pattern), entries })
+      expect shows_names_whole(tab)
+      expect tab.bounding_box(css(".keypad")) == keypad
+    }
+  }
 }
