@@ -17,7 +17,6 @@ The brief doesn't settle these. Each says what the page does today, and what it 
 2. **Is standing at the other end a turn?** Jo joins with one ball of the first innings left, and is shown a turn of 12. If Mum then leaves, Jo fills in for that ball without facing it, and the innings ends. A latecomer could keep their turn until they've faced a ball.
 3. **May a new version change a game that's under way?** A game is replayed from its taps, so a new rule about who bats can move runs to another batter, and change the total. For now, publish between games. Saving who was in the middle with each ball would prevent it.
 4. **Should a player who's removed be recoverable?** The cross beside a name removes them and their allowances at once. It could offer Undo.
-5. **Should long names wrap?** On a small phone, Grandmother Jo and Grandmother Al both show as "Grandmot…" under Facing. Wrapping them would move the keypad when they come in.
 
 ## Using it
 
@@ -88,6 +87,7 @@ That's everything that the page draws, saving, the turns to come and Balls left,
 - **The chase's turns are settled when the first innings ends.** It gets as many balls as the first side used in its usual turns, even after End this innings, and plays them as turns of the usual length, with the last one shorter. Balls that were added for a child don't count. If the first side used none, it gets one turn. Its children still get their guaranteed balls. The question before End this innings says how long it will be. The chase never earns a turn for a grown-up, so if more are waiting than there are places, the last in the order miss out.
 - **The chase goes to its last ball,** since an out can take runs back. A total can be below zero.
 - **A result gives the balls** that each side used, as in "Galahs 42 off 36 balls", if the scorer ended either innings. So do its copy and past results. The higher total still wins.
+- **Names show whole** under Bowling, Partner and Facing, on any screen from 360 pixels wide. They wrap, and the picture shrinks to make room, so the keypad doesn't move.
 - There can be up to 22 players, with names of up to 14 letters. Names and house rules are fixed once a game starts.
 
 ## The code

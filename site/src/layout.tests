@@ -127,8 +127,10 @@ fn children_called(pattern: Str) -> Setup {
 test "any name shows whole, and moves no key, on any screen from 360 pixels wide" {
   set_time_limit(120s)
   tab = open_tab("/")
-  tab.resize(each(360, 390, 600, 900, 1280), 740)
+  (width, scroll) = each((360, 0.0), (390, 220.0), (600, 0.0), (900, 0.0), (1280, 0.0))
+  tab.resize(width, 740)
   load(tab, Scorebook { setup: children_called("?") })
+  tab.scroll_by(css(".scoreboard"), 0.0, scroll)
   keypad = tab.bounding_box(css(".keypad"))
   for pattern in ["?", "Grandmother ?"] + awkward_names() {
     // At the change of turn, the umpire names four people.
@@ -139,4 +141,13 @@ test "any name shows whole, and moves no key, on any screen from 360 pixels wide
       expect tab.bounding_box(css(".keypad")) == keypad
     }
   }
+}
+
+test "the picture gives up its room before the umpire's words are cut off" {
+  set_time_limit(120s)
+  tab = open_tab("/")
+  tab.resize(360, 740)
+  entries = List.filled(24, Entry.ball(:out))
+  load(tab, Scorebook { setup: children_called("Grandmother ?"), entries })
+  expect holds(tab.bounding_box(css(".umpire")), tab.bounding_box(css(".umpire strong")))
 }

@@ -14,15 +14,17 @@ pub view GameScreen(game: Game) {
 
   <main class="halves">
     <section class="scoring" aria-label="Scoring" tabindex="-1">
-      <div class="ground">
-        <Scoreboard game={game} forecast={@forecast}/>
-        <Middle game={game} forecast={@forecast}/>
+      <div class="outlook" class.in-play={game.stage is :playing(_, _)}>
+        <div class="ground">
+          <Scoreboard game={game} forecast={@forecast}/>
+          <Middle game={game} forecast={@forecast}/>
+        </div>
+        <p class="umpire" role="status">
+          <span>{words.latest(game)}</span>
+          " "
+          <strong>{words.heads_up(game)}</strong>
+        </p>
       </div>
-      <p class="umpire" role="status">
-        <span>{words.latest(game)}</span>
-        " "
-        <strong>{words.heads_up(game)}</strong>
-      </p>
       match game.stage {
         :playing(_, crease) => <Keypad game={game} crease={crease}/>
         :held_up(positions) => <HeldUp has_batter={not positions.pair.is_empty()}/>

@@ -1,14 +1,14 @@
 .people { display: grid; grid-template-columns: repeat(3, minmax(0, 1fr)); border-bottom: 1px solid var(--border) }
-.people > div { display: grid; align-content: start; padding: 0.4rem clamp(0.6rem, 2vw, 1.25rem); line-height: 1.3 }
+.people > div { display: grid; align-content: start; padding: 0.4rem 0.25rem 0.4rem clamp(0.6rem, 2vw, 1.25rem); line-height: 1.3 }
 .people small { color: inherit; font-size: 0.68rem; letter-spacing: 0.06em; opacity: 0.85; text-transform: uppercase }
-.people strong { overflow: hidden; font-size: clamp(1rem, 4vw, 1.25rem); text-overflow: ellipsis; white-space: nowrap }
+.people strong { font-size: clamp(0.9rem, 4.3cqi, 1.25rem); line-height: 1.2; overflow-wrap: anywhere }
 .people span { font-size: 0.82rem }
 .striker { background: var(--side); color: white }
 
 .turn { display: grid; gap: 0.35rem; padding: 0.5rem clamp(0.6rem, 2vw, 1.25rem) 0.65rem }
 .turn p { display: flex; justify-content: space-between; gap: 0.75rem; margin: 0; font-size: 0.82rem }
 .which { flex: none; color: var(--muted-foreground) }
-.owed { color: var(--primary-text); font-weight: 600; text-align: end }
+.owed { color: var(--primary-text); font-weight: 600; overflow-wrap: anywhere; text-align: end }
 
 .marks {
   display: grid;

@@ -118,5 +118,5 @@ view TurnSoFar(innings: Innings, turn: Turn, turn_count: Int, pair: [Text]) {
   </div>
 }
 
-// The marks are squeezed before they take another row, so a wide seldom pushes the keypad down.
+// The marks are squeezed before they take another row, so a wide seldom shrinks the picture.
 fn marks_per_row(count: Int) -> Int { count.ceil_div(max(1, count.ceil_div(17))) }
