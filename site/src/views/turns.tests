@@ -1,5 +1,5 @@
 import test_tabs { role }
-import ../scorer { start_game, tap, text_of }
+import ../scorer { dots, start_game, tap, text_of, under_players }
 
 with test_tabs
 
@@ -36,4 +36,16 @@ test "the ball can be handed to another fielder, which leaves the first one owed
   tab.click(role(:menuitem, "Dad"))
   expect text_of(tab, ".bowler strong") == "Dad"
   expect text_of(tab, ".bowlers li:has(.badge) strong") == "Priya | Uncle Raj"
+}
+
+test "no bowler's next over is shown while there's nobody to bat" {
+  tab = start_game()
+  dots(tab, 3)
+  for name in ["Mum", "Ivy", "Grandpa", "Ollie", "Nana"] { under_players(tab, "{name} leaves") }
+  tab.click("Turns")
+  expect text_of(tab, ".bowlers li")
+    == "Priya No balls yet | Dad No balls yet | Uncle Raj 3 balls bowled"
+  under_players(tab, "Mum returns")
+  tab.click("Turns")
+  expect text_of(tab, ".bowlers .when") == "Bowling | Over 2 | Over 3"
 }
