@@ -1,4 +1,7 @@
-import test_tabs { role }
+import test_tabs { css, role }
+import ../example
+import ../rules/players { Player }
+import ../rules/setup { Setup }
 import ../scorer { dots, start_game, tap, text_of, under_players }
 
 with test_tabs
@@ -48,4 +51,33 @@ test "no bowler's next over is shown while there's nobody to bat" {
   under_players(tab, "Mum returns")
   tab.click("Turns")
   expect text_of(tab, ".bowlers .when") == "Bowling | Over 2 | Over 3"
+}
+
+test "whoever has gone, a bowler has no over left only if the innings can be played to its end" {
+  set_time_limit(120s)
+
+  // Dad and Raj bat second, and then can't bowl, so play is held up without Priya.
+  everyone = [
+    Player { name: "Mum", team: :red, bowls: false },
+    Player { name: "Nana", team: :red, bowls: false },
+    Player { name: "Dad", team: :both },
+    Player { name: "Raj", team: :both },
+    Player { name: "Priya", team: :blue },
+  ]
+  tab = scorer.start_with(Setup { ..example.family(), players: everyone })
+  dots(tab, each(6, 12))
+  for gone in 0..1 << everyone.size {
+    for at, player in everyone {
+      if (gone >> at) & 1 == 1 { under_players(tab, "{player.name} leaves") }
+    }
+
+    tab.click("Turns")
+    is_known = scorer.balls_left(tab) != "?"
+    for row in tab.texts(css(".bowlers li")) {
+      has_over = row.ends_with("Bowling") or row.contains("Over ")
+      expect row.ends_with("No over left") == (is_known and not has_over)
+    }
+
+    for _ in 0..gone.count_ones() { tab.click("Undo") }
+  }
 }
