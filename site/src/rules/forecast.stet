@@ -16,7 +16,7 @@ pub data Turn {
   score: Int,
 }
 
-// `next_over` counts from 1, and is none if the innings will end first.
+// `next_over` counts from 1, and is none if the innings will end, or be held up, first.
 pub data Bowler { key name: Text, balls: Int, next_over: Int?, is_bowling: Bool, is_owed: Bool }
 
 // `is_complete` is false if play will be held up, so that there's no telling what comes after.

@@ -26,7 +26,9 @@ pub view Turns(game: Game, forecast: Forecast) {
       <ChangeBowler game={game}/>
     </header>
     <ol class="list bowlers side-{side.other().name}">
-      for bowler in forecast.bowlers { <BowlerRow bowler={bowler}/> }
+      for bowler in forecast.bowlers {
+        <BowlerRow bowler={bowler} is_end_known={forecast.is_complete}/>
+      }
     </ol>
     if forecast.bowlers.is_empty() {
       <p class="muted">"No fielder can bowl, so the batting side lends anyone who isn't in."</p>
@@ -63,7 +65,7 @@ view TurnRow(turn: Turn) {
   </li>
 }
 
-view BowlerRow(bowler: Bowler) {
+view BowlerRow(bowler: Bowler, is_end_known: Bool) {
   <li class.now={bowler.is_bowling}>
     <div>
       <strong>{bowler.name}</strong>
@@ -76,7 +78,7 @@ view BowlerRow(bowler: Bowler) {
       match bowler.next_over {
         _ if bowler.is_bowling => "Bowling"
         some(over) => "Over {over}"
-        none => "No over left"
+        none => if is_end_known { "No over left" }
       }
     </span>
   </li>
