@@ -82,3 +82,14 @@ test "Start the game, in a tab that hasn't heard that one has begun, joins that 
   tab.click("Start the game")
   expect board(tab) == "4 | 0 | 35"
 }
+
+test "a game that was saved with a longer chase opens, and one Undo takes back its last ball" {
+  setup = example.family()
+  first = List.filled(15, Entry.ball(:runs(1))) + [Entry.close_innings, :start_chase]
+  book = Scorebook { setup, entries: first + List.filled(36, Entry.ball(:runs(1))) }
+  tab = open_tab("/")
+  tab.store(:unsent, "backyard-cricket", json.encode(Saved { draft: setup, book }))
+  expect scorer.text_of(tab, ".totals") == "Galahs 16 off 15 balls, Blue Wrens 15 off 15 balls"
+  tab.click("Undo")
+  expect board(tab) == "14 | 0 | 1 | 17"
+}
