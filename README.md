@@ -15,8 +15,7 @@ The brief doesn't settle these. Each says what the page does today, and what it 
 
 1. **Should the chase make room for everyone?** With four a side, if Dad steps inside and is back one ball into the chase's last turn, he never bats. Nor does a fifth grown-up who joins at the break. The last turn's balls could be shared with them.
 2. **Is standing at the other end a turn?** Jo joins with one ball of the first innings left, and is shown a turn of 12. If Mum then leaves, Jo fills in for that ball without facing it, and the innings ends. A latecomer could keep their turn until they've faced a ball.
-3. **May a new version change a game that's under way?** A game is replayed from its taps, so a new rule about who bats can move runs to another batter, and change the total. For now, publish between games. Saving who was in the middle with each ball would prevent it.
-4. **Should a player who's removed be recoverable?** The cross beside a name removes them and their allowances at once. It could offer Undo.
+3. **Should a player who's removed be recoverable?** The cross beside a name removes them and their allowances at once. It could offer Undo.
 
 ## Using it
 
@@ -88,6 +87,7 @@ That's everything that the page draws, saving, the turns to come and Balls left,
 - **The chase goes to its last ball,** since an out can take runs back. A total can be below zero.
 - **A result gives the balls** that each side used, as in "Galahs 42 off 36 balls", if the scorer ended either innings. So do its copy and past results. The higher total still wins.
 - **Names show whole** under Bowling, Partner and Facing, on any screen from 360 pixels wide. They wrap, and the picture shrinks to make room, so the keypad doesn't move.
+- **A saved game still opens in a new version,** and is replayed by the new rules. That can move runs to another batter, change a total or end an innings at another ball, so publish between games. A tap that's now refused counts for nothing, and Undo skips it.
 - There can be up to 22 players, with names of up to 14 letters. Names and house rules are fixed once a game starts.
 
 ## The code

@@ -106,7 +106,11 @@ pub fn write(entry: Entry) {
 }
 
 pub fn undo() {
-  @store.change(saved => if edit saved.book is some(book) { book.undo() })
+  @store.change(saved => if edit saved.book is some(book) {
+    book.drop_refused_tail()
+    book.undo()
+  })
+
   @has_just_scored = false
 }
 

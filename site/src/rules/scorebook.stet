@@ -50,6 +50,16 @@ pub fn Scorebook.undo(edit self) {
   @entries.pop()
 }
 
+// A game that was saved under older rules may end with entries that are now refused.
+pub fn Scorebook.drop_refused_tail(edit self) {
+  var played = Game(@setup), kept = 0
+  for at, entry in @entries {
+    if apply(edit played, entry) { kept = at + 1 }
+  }
+
+  @entries.truncate(kept)
+}
+
 pub fn is_allowed(take played: Game, entry: Entry) -> Bool { apply(edit played, entry) }
 
 fn apply(edit played: Game, entry: Entry) -> Bool {

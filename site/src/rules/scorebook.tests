@@ -62,3 +62,15 @@ test "an evening of comings and goings is saved faithfully, and can be finished"
   for _ in 0..200 { rest.score(:runs(1)) }
   expect rest.stage is not :playing(_, _)
 }
+
+test "dropping refused entries leaves the same game, ending in one that was taken" (
+  steps: List<Step>,
+) {
+  saved = Scorebook { ..new_book(), entries: steps.flat_map(entries_for) }
+  var book = copy saved
+  book.drop_refused_tail()
+  expect book.replay() == saved.replay()
+  last = book.entries.last() else return
+  book.undo()
+  expect book.write(last)
+}
