@@ -44,7 +44,10 @@ These hold for any players, house rules and order of events. All but the last ar
 - **An innings never runs out on a child.** None begins closed, and no ball and no change of players ends one while a child on the batting side is here and still owed balls. Only the scorer can, by End this innings.
 - **The first innings never runs out on someone who hasn't been in.** No ball and no change of players ends it while anyone who's here on the batting side has yet to be in the middle, at either end, for a delivery. Only End this innings can.
 - **Both sides get the same number of turns of the usual length,** with none cut short, unless the scorer ends an innings. That's a turn in each round for every two on the larger side, and it rises only in the first innings, when a side grows or for someone who hasn't been in.
+- **The chase gets as many balls as the first side used in its usual turns,** even after End this innings, or one turn if that was none. Balls that were added for a child don't count. It plays them as turns of the usual length, with only the last one shorter, and has them all unless the scorer ends it.
+- **The chase never gets more balls than the first side used,** except for a child who's still owed them, or when the first side used none.
 - **A side gets extra balls only for a child.** Any ball beyond its usual turns is bowled to a child who's still owed one.
+- **Filling a gap adds no balls while a usual turn is still to come,** counting one that a latecomer has earned. Nobody joins the batter who's left if that would make the turn run on any longer. A batter is left alone only if it would for everyone who's waiting.
 - **Nobody is passed over for a turn that hasn't begun.** When its first ball is ready to be bowled, nobody who's waiting on the side has had less time in the middle than either batter. That leaves out a child's catch-up turn. Telling which turns those are, counting the time and the batting order are only tested.
 - **A first bat comes before a bat for both sides.** Nobody who batted in the first innings starts a usual turn of the chase while someone on that side is still waiting for their first bat of the game. Who fills a gap partway through a turn is only tested.
 - **The strike changes for odd runs and at the end of an over,** and the same pair stays in from one ball of a turn to the next. Someone who is out doesn't face next, unless they're batting alone. But a child takes the strike, and keeps it even if they're out, once they need all the rest of the turn and their partner is owed nothing. Who faces at the start of a turn, or after a change, is only tested.
@@ -58,7 +61,7 @@ These hold for any players, house rules and order of events. All but the last ar
 
 **The scorebook**
 
-- **The game is the scorer's taps, replayed in order.** Writing one down moves the game on by just that tap, so the rules above hold from each tap to the next. One that's refused isn't written, and Undo takes back just the last.
+- **The game is the scorer's taps, replayed in order.** Writing one down moves the game on by just that tap, so the rules above hold from each tap to the next. One that's refused isn't written, and Undo takes back just the last. That it first skips any taps of an older save that are now refused is only tested.
 - **The page asks first.** Nothing that's pressed calls for End this innings, puts a game away or removes everyone without a yes. That the yes is dropped, if another tab has saved something since the question, is only tested.
 
 ### Where the proofs stop

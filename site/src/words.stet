@@ -137,7 +137,12 @@ pub fn about_ending(game: Game) -> Text {
   if game.chased is not none { return cost }
   usual = game.innings.balls_for_chase()
   in_all = forecast.chase_after(game).balls_left
-  extra = if in_all > usual { ", and {in_all - usual} more for children: {balls(in_all)} in all" } else { "" }
+  extra = if in_all > usual {
+    ", and {in_all - usual} more for children: {balls(in_all)} in all"
+  } else {
+    ""
+  }
+
   "{cost} The chase will have {balls(usual)}{extra}."
 }
 

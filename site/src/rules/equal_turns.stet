@@ -24,6 +24,39 @@ pub spec fn is_full(innings: Innings, turn: Int) -> Bool {
     or innings.balls.count(it => it.turn == turn and it.counts()) >= length_of(innings, turn)
 }
 
+// How many usual balls a turn that has begun has yet to have.
+pub spec fn balls_to_go(innings: Innings, turn: Int) -> Int {
+  if is_full(innings, turn) { return 0 }
+  length_of(innings, turn) - innings.balls.count(it => it.turn == turn and it.counts())
+}
+
+// The balls that a side has used, leaving out those that were added for a child.
+pub spec fn usual_balls(innings: Innings) -> Int {
+  innings.balls.count(it => it.counts() and not it.is_added)
+}
+
+// The balls in all the usual turns that are planned.
+pub spec fn balls_due(innings: Innings) -> Int {
+  innings.turn_count * innings.rules.balls_per_turn - innings.last_turn_short_by
+}
+
+// The usual turns that have begun have had all their balls and no more, but for those still to go.
+pub spec fn balls_add_up(innings: Innings) -> Bool {
+  begun = turns_begun(innings)
+  to_go = if begun == 0 { 0 } else { balls_to_go(innings, begun - 1) }
+  short_by = if begun >= innings.turn_count { innings.last_turn_short_by } else { 0 }
+  usual_balls(innings) + to_go
+    == usual_turns_begun(innings) * innings.rules.balls_per_turn - short_by
+}
+
+// Only the chase has a short turn, and its catch-up turns come after that.
+pub spec fn is_short_only_at_the_end(innings: Innings) -> Bool {
+  if not innings.is_chase { return innings.last_turn_short_by == 0 }
+  0 <= innings.last_turn_short_by < innings.rules.balls_per_turn
+    and innings.catch_up_turns.size == max(0, turns_begun(innings) - innings.turn_count)
+    and every turn in innings.catch_up_turns { turn >= innings.turn_count }
+}
+
 // The side has had just the usual turns that were planned, and none of them was cut short.
 pub spec fn has_had_its_turns(innings: Innings) -> Bool {
   usual_turns_begun(innings) == innings.turn_count
@@ -64,6 +97,15 @@ pub spec fn runs_on_only_for_a_child(stage: Stage, innings: Innings) -> Bool {
 // Whether the side is due another usual turn, having reached this one.
 pub spec fn is_due(innings: Innings, turn: Int) -> Bool {
   turn - innings.catch_up_turns.size < innings.turn_count or has_latecomer(innings)
+}
+
+// Whether a usual turn will follow the one that has begun, if `left_in` finishes it alone.
+pub spec fn has_turn_to_come(innings: Innings, left_in: Str) -> Bool {
+  if usual_turns_begun(innings) < innings.turn_count { return true }
+  not innings.is_chase
+    and innings.players.any(
+      it => it.can_bat_for(innings.side) and it.name != left_in and not innings.has_batted(it.name)
+    )
 }
 
 pub spec fn has_latecomer(innings: Innings) -> Bool {

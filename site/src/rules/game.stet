@@ -30,18 +30,39 @@ pub type Game {
     }
   }
   claim rotation.waits_only_for_people(@stage, @innings)
+  claim rotation.is_alone_only_if_none_fits(@stage, @innings)
   // Each side bats once, in the order and by the house rules that were agreed.
   claim (@innings.side == @setup.bats_first) == (@chased is none) and @innings.rules == @setup.rules
   claim if @chased is some(first) {
     (first.side, first.rules) == (@setup.bats_first, @setup.rules)
   }
   claim every method { keeps_completed_play(old self, self) }
-  // The chase is due the usual balls that the first side used, and only the scorer can end an
-  // innings before it's had its turns.
-  claim @innings.turn_count >= 1
+  // The chase is due the usual balls that the first side used, or one turn if there were none.
+  // Unless the scorer ended the first innings, that's the same number of whole turns.
+  claim @innings.turn_count >= 1 and not @innings.catch_up_turns.has(0)
   claim if @chased is some(first) {
-    @innings.turn_count * @innings.rules.balls_per_turn - @innings.last_turn_short_by
-      == first.balls_for_chase()
+    used = equal_turns.usual_balls(first)
+    equal_turns.balls_due(@innings)
+      == if used == 0 { Int(first.rules.balls_per_turn) } else { used }
+  }
+  claim if @chased is some(first) and not first.was_ended_early {
+    @innings.turn_count == first.turn_count and @innings.last_turn_short_by == 0
+  }
+  // Balls for a child apart, the chase never has more than the first side did, unless that was
+  // none.
+  claim if @chased is some(first) and first.balls_used() > 0 {
+    equal_turns.usual_balls(@innings) <= first.balls_used()
+  }
+  claim if @chased is some(first) and first.balls_used() > 0 { equal_turns.usual_balls(first) > 0 }
+  claim if @innings.balls_used() > 0 { equal_turns.usual_balls(@innings) > 0 }
+  claim equal_turns.balls_add_up(@innings) and equal_turns.is_short_only_at_the_end(@innings)
+  // Only the scorer can end an innings before it's had its turns, and all their balls.
+  claim if @innings.was_ended_early { @stage is :closed }
+  claim if @stage is :closed and not @innings.was_ended_early {
+    equal_turns.usual_balls(@innings) == equal_turns.balls_due(@innings)
+  }
+  claim every method except [close_innings] {
+    if @innings.was_ended_early { old @innings.was_ended_early }
   }
   claim equal_turns.are_counted(@innings) and equal_turns.none_is_skipped(@stage, @innings)
   claim equal_turns.runs_on_only_for_a_child(@stage, @innings)
@@ -138,6 +159,14 @@ pub fn Game.score(edit self, call: Call) -> ignorable Bool {
       and @innings.catch_up_turns == old @innings.catch_up_turns + [turn]
   }
 
+  // A ball is marked as added just when it's beyond the usual ones, and is then a child's due.
+  claim if result and @innings.balls.last() is some(ball) {
+    is_usual = equal_turns.is_due(old @innings, ball.turn)
+      and not equal_turns.is_full(old @innings, ball.turn)
+    ball.is_added != is_usual
+      and (is_usual or (old @innings).balls_owed_to(ball.crease.striker) > 0)
+  }
+
   // No wide uses up anyone's guaranteed balls, whoever it's bowled to.
   claim if call is :wide {
     every name: Text {
@@ -161,6 +190,8 @@ pub fn Game.score(edit self, call: Call) -> ignorable Bool {
   @innings.settle_turn(turn)
   ball = @innings.add_ball(turn, crease, call)
   if ball.counts() {
+    prove equal_turns.balls_add_up(@innings)
+    prove equal_turns.usual_balls(@innings) > 0
     @stage = rotation.arrange(@innings, positions_after(ball, @innings.over() > ball.over))
   }
 
@@ -214,6 +245,11 @@ pub fn Game.rearrange(edit self, change: Change) -> ignorable Bool {
 
   claim if result and have_own_names(@setup.players) and @stage is :playing(_, crease) {
     if change is :leave(name) { not crease.has_batter(name) and crease.bowler != name }
+  }
+
+  // While a usual turn is to come, filling a gap doesn't make this one any longer.
+  claim if result and (old @stage).positions() is some(was) {
+    rotation.fills_gap_without_extra_balls(@stage, was, @innings)
   }
 
   // A side that grows during the first innings earns turns, and no change takes one away.

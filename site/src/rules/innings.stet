@@ -156,6 +156,7 @@ pub fn Innings.add_ball(edit self, turn: Int, crease: Crease, call: Call) -> ign
   claim @balls == old @balls + [result] and result.crease == crease
   claim result.turn == turn and result.over == (old self).over()
   claim is_judged_fairly(result, call, old self)
+  claim result.is_added == ((old self).balls_used_in(turn) >= (old self).usual_length(turn))
 
   // A wide never uses up anyone's guaranteed balls.
   claim if call is :wide {

@@ -52,13 +52,15 @@ pub fn must_face(innings: Innings, turn: Int, child: Str, other: Str) -> Bool {
 // Chooses the pair afresh until their turn begins. Otherwise it leaves people where they are as far
 // as the rules allow, and fills the gaps.
 pub fn arrange(innings: Innings, positions: Positions) -> Stage {
-  proved require positions.pair.size <= 2
+  proved require is_pair(positions.pair) and equal_turns.is_short_only_at_the_end(innings)
   proved require equal_turns.are_counted(innings)
     and equal_turns.has_reached(innings, positions.turn)
   claim is_in_order(result, innings)
   claim nobody_is_passed_over(result, innings)
   claim waits_only_for_people(result, innings)
   claim keeps_its_pair(result, positions, innings)
+  claim fills_gap_without_extra_balls(result, positions, innings)
+  claim is_alone_only_if_none_fits(result, innings)
   claim equal_turns.none_is_skipped(result, innings)
   claim equal_turns.runs_on_only_for_a_child(result, innings)
   claim if result is :closed { equal_turns.has_had_its_turns(innings) }
@@ -66,7 +68,7 @@ pub fn arrange(innings: Innings, positions: Positions) -> Stage {
   claim if result is :closed and not innings.is_chase { everyone_has_been_in(innings) }
 
   var turn = positions.turn
-  var staying = positions.pair.filter(name => batters(innings).has(name))
+  var staying = still_able_to_bat(innings, positions.pair)
   if innings.has_begun(turn) and balls_left(innings, turn, staying) == 0 {
     turn += 1
     staying = []
@@ -76,6 +78,7 @@ pub fn arrange(innings: Innings, positions: Positions) -> Stage {
   if not innings.has_usual_turn_left(turn) and not is_any_child_owed { return :closed }
 
   has_begun = innings.has_begun(turn)
+  prove equal_turns.has_reached(innings, turn)
   prove if has_begun { turn == positions.turn }
   prove if has_begun and usual_balls_left(innings, turn) == 0 { is_any_owed(innings, staying) }
   pair = if has_begun {
@@ -84,7 +87,12 @@ pub fn arrange(innings: Innings, positions: Positions) -> Stage {
     choose_pair(innings, turn, staying)
   }
 
-  prove is_whole_pair(innings, pair)
+  prove is_pair(pair) and is_whole_pair(innings, turn, pair)
+  prove if pair is [first, second] and positions.pair.has(first) != positions.pair.has(second) {
+    not has_begun
+      or (positions.pair.has(first) and not would_add_balls(second, first, innings, turn))
+  }
+
   prove every name in pair { is_free_to_bat(innings, name) }
   prove if is_open(innings, turn) {
     every name in pair { has_batted_least(innings, name, pair) }
@@ -98,11 +106,24 @@ pub fn arrange(innings: Innings, positions: Positions) -> Stage {
   :held_up(Positions { turn, pair, bowler: if has_begun { none } else { bowler } })
 }
 
+fn still_able_to_bat(innings: Innings, pair: [Text]) -> List<Text> {
+  proved require is_pair(pair)
+  claim is_pair(result)
+  claim every name: Text {
+    result.has(name) == (pair.has(name) and is_free_to_bat(innings, name))
+  }
+
+  claim if pair.all(name => is_free_to_bat(innings, name)) { result == pair }
+
+  pair.filter(name => batters(innings).has(name))
+}
+
 // If the choice falls on the two who are standing there already, they keep their ends.
 fn choose_pair(innings: Innings, turn: Int, standing: [Text]) -> List<Text> {
-  proved require turn >= 0
+  proved require equal_turns.are_counted(innings) and equal_turns.has_reached(innings, turn)
+  proved require not innings.has_begun(turn)
   claim every name in result { is_free_to_bat(innings, name) }
-  claim is_whole_pair(innings, result)
+  claim is_whole_pair(innings, turn, result)
   claim if result is [first, second] { first != second }
   claim if is_open(innings, turn) {
     every name in result { has_batted_least(innings, name, result) }
@@ -118,13 +139,17 @@ fn choose_pair(innings: Innings, turn: Int, standing: [Text]) -> List<Text> {
 }
 
 fn fill_pair(innings: Innings, turn: Int, take pair: List<Text>) -> List<Text> {
-  proved require turn >= 0
+  proved require equal_turns.are_counted(innings) and equal_turns.has_reached(innings, turn)
   proved require every name in pair { is_free_to_bat(innings, name) }
-  proved require pair.size <= 2
+  proved require is_pair(pair)
+  claim is_pair(result)
   claim every name in result { is_free_to_bat(innings, name) }
-  claim is_whole_pair(innings, result)
+  claim is_whole_pair(innings, turn, result)
   claim every name in old pair { result.has(name) }
   claim if old pair.size == 2 { result == old pair }
+  claim if result is [first, second] and old pair.size < 2 {
+    not would_add_balls(second, first, innings, turn) and (old pair).all(name => name == first)
+  }
 
   while pair.size < 2 { pair.push(next_batter(innings, turn, pair) else break) }
 
@@ -133,10 +158,15 @@ fn fill_pair(innings: Innings, turn: Int, take pair: List<Text>) -> List<Text> {
 
 // The next in is whoever has had the least time in the middle. Ties go by the batting order.
 fn next_batter(innings: Innings, turn: Int, pair: [Text]) -> Text? {
-  proved require turn >= 0
+  proved require equal_turns.are_counted(innings) and equal_turns.has_reached(innings, turn)
   claim if result is some(name) { is_free_to_bat(innings, name) }
   claim if result is some(name) and is_open(innings, turn) { has_batted_least(innings, name, pair) }
-  claim if result is some(name) { not pair.has(name) } else { has_every_batter(innings, pair) }
+  claim if result is some(name) {
+    not pair.has(name) and not (pair is [left_in] and would_add_balls(name, left_in, innings, turn))
+  } else {
+    has_all_who_may_go_in(innings, turn, pair)
+  }
+
   claim if pair.is_empty()
       and innings.is_catch_up(turn)
       and is_any_owed(innings, batters(innings)) {
@@ -157,6 +187,11 @@ fn next_batter(innings: Innings, turn: Int, pair: [Text]) -> Text? {
 // A child doesn't join a batter if that would lengthen the turn, while a usual one is still to
 // come.
 fn must_wait(innings: Innings, turn: Int, pair: [Text], name: Str) -> Bool {
+  claim if result { pair.size == 1 and innings.has_begun(turn) }
+  claim if equal_turns.are_counted(innings) and equal_turns.has_reached(innings, turn) {
+    result == (pair is [left_in] and would_add_balls(name, left_in, innings, turn))
+  }
+
   [left_in] = pair else return false
   innings.has_begun(turn)
     and innings.balls_owed_to(name) + innings.balls_owed_to(left_in)
@@ -223,14 +258,21 @@ spec fn is_free_to_bat(innings: Innings, name: Str) -> Bool {
   innings.players.any(p => p.name == name and p.is_here and p.team.includes(innings.side))
 }
 
-spec fn has_every_batter(innings: Innings, pair: [Text]) -> Bool {
+spec fn has_all_who_may_go_in(innings: Innings, turn: Int, pair: [Text]) -> Bool {
   every player in innings.players {
-    if player.can_bat_for(innings.side) { pair.has(player.name) }
+    if player.can_bat_for(innings.side) {
+      pair.has(player.name)
+        or (pair is [left_in] and would_add_balls(player.name, left_in, innings, turn))
+    }
   }
 }
 
-spec fn is_whole_pair(innings: Innings, pair: [Text]) -> Bool {
-  pair.size == 2 or (pair.size < 2 and has_every_batter(innings, pair))
+spec fn is_pair(names: [Text]) -> Bool {
+  names.size < 2 or (names is [first, second] and first != second)
+}
+
+spec fn is_whole_pair(innings: Innings, turn: Int, pair: [Text]) -> Bool {
+  pair.size == 2 or (pair.size < 2 and has_all_who_may_go_in(innings, turn, pair))
 }
 
 spec fn is_any_owed(innings: Innings, names: [Text]) -> Bool {
@@ -260,7 +302,7 @@ pub spec fn waits_only_for_people(stage: Stage, innings: Innings) -> Bool {
     return not innings.players.any(p => p.is_here and p.team.includes(innings.side))
   }
 
-  waiting.pair.size <= 2
+  is_pair(waiting.pair)
     and (every name in waiting.pair { is_free_to_bat(innings, name) })
     and nobody_can_bowl_to(waiting.pair, innings)
 }
@@ -294,6 +336,42 @@ spec fn keeps_its_pair(stage: Stage, was: Positions, innings: Innings) -> Bool {
   if turn != was.turn or not innings.has_begun(turn) or first == second { return true }
   if not is_free_to_bat(innings, first) or not is_free_to_bat(innings, second) { return true }
   is_facing(first, second, crease, innings, turn)
+}
+
+// With a usual turn to come, the turn that's under way would have to run on for `name` to join in.
+spec fn would_add_balls(name: Str, left_in: Str, innings: Innings, turn: Int) -> Bool {
+  opaque
+
+  claim if result { innings.has_begun(turn) }
+
+  owed = innings.balls_owed_to(name)
+  innings.has_begun(turn)
+    and equal_turns.has_turn_to_come(innings, left_in)
+    and owed > 0
+    and owed + innings.balls_owed_to(left_in) > equal_turns.balls_to_go(innings, turn)
+}
+
+// Nobody who would add balls joins a batter who was already in.
+pub spec fn fills_gap_without_extra_balls(stage: Stage, was: Positions, innings: Innings) -> Bool {
+  now = stage.positions() else return true
+  [first, second] = now.pair else return true
+  if was.pair.has(first) == was.pair.has(second) { return true }
+  if was.pair.has(first) {
+    not would_add_balls(second, first, innings, now.turn)
+  } else {
+    not would_add_balls(first, second, innings, now.turn)
+  }
+}
+
+// A batter has no partner only if everyone else who's here on the side would add balls.
+pub spec fn is_alone_only_if_none_fits(stage: Stage, innings: Innings) -> Bool {
+  :playing(turn, crease) = stage else return true
+  if crease.partner is not none { return true }
+  every player in innings.players {
+    if player.can_bat_for(innings.side) and player.name != crease.striker {
+      would_add_balls(player.name, crease.striker, innings, turn)
+    }
+  }
 }
 
 // A turn that hasn't had its first delivery. A catch-up turn goes by who is owed balls instead.

@@ -34,8 +34,8 @@ pub fn Scorebook.write(edit self, entry: Entry) -> ignorable Bool {
   spec before = (old self).replay()
   claim tapped(before, entry) is some((after, is_taken))
     and result == is_taken
-    and identical(@replay(), after)
-  claim keeps_completed_play(before, @replay())
+    and if @replay() returns now { identical(now, after) }
+  claim if @replay() returns now { keeps_completed_play(before, now) }
 
   if not is_allowed(@replay(), entry) { return false }
   @entries.push(entry)
