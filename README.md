@@ -9,14 +9,6 @@ It's written in Stet, whose pages are experimental. It has been tried only in Ch
     stet prove          # proves the claims
     stet release        # writes the site to site/dist
 
-## Open questions for the owner
-
-The brief doesn't settle these. Each says what the page does today, and what it could do instead.
-
-1. **Should the chase make room for everyone?** With four a side, if Dad steps inside and is back one ball into the chase's last turn, he never bats. Nor does a fifth grown-up who joins at the break. The last turn's balls could be shared with them.
-2. **Is standing at the other end a turn?** Jo joins with one ball of the first innings left, and is shown a turn of 12. If Mum then leaves, Jo fills in for that ball without facing it, and the innings ends. A latecomer could keep their turn until they've faced a ball.
-3. **Should a player who's removed be recoverable?** The cross beside a name removes them and their allowances at once. It could offer Undo.
-
 ## Using it
 
 1. **Pick the sides.** Start with the example family, or put in your own. Drag people into batting order, and press a pencil for someone's allowances: guaranteed balls, free misses, double runs, and what an out costs them.
@@ -77,21 +69,22 @@ The limits on runs, allowances and house rules are checked as a save is read. If
 
 ### Only tested
 
-That's everything that the page draws, saving, the turns to come and Balls left, the awards, past results, and the rest of these rules, which the brief left open. The pairs, the bowler and the turns to come are also checked after every tap of randomly drawn games.
+That's everything that the page draws, saving, the turns to come and Balls left, the awards, past results, and the rest of these rules and limits. The pairs, the bowler and the turns to come are also checked after every tap of randomly drawn games.
 
 - **The next in** is whoever has had the least time in the middle. Ties go by the batting order. Someone who plays for both sides comes last in each order, even if they began to during the game, and in the chase anyone who batted for the other side comes after everyone else. The last one left on a side bats alone.
 - **A turn begins with its first delivery,** even a wide. Until then, in either innings, its pair is chosen from whoever is on the side now, including anyone who has just returned, joined or changed sides. If that gives the same two, they keep their ends, and the bowler stays if still allowed to bowl. Once a turn has begun, nobody loses their place to someone who arrives.
 - **A child** is anyone with guaranteed balls, which are for each innings. If their balls don't fit, the turn runs on, and a child who's still owed balls after the last turn gets a catch-up turn, which the other side doesn't get. Either can give their side more balls than the other.
 - **A child doesn't fill a gap** if the pair's owed balls wouldn't fit in what's left of the turn, while a usual turn is still to come. That counts a turn that a latecomer has earned, even if it's that child. If nobody else can go in, the batter who's left finishes the turn alone. If no usual turn is to come, or nobody is left in the middle, the child goes in and the turn runs on. A second child then fills the other end only by the same rule.
 - **The next bowler** is whoever has bowled least, but not for two overs running if there's a choice. Someone is *owed a bowl* if they'll end this over more than half an over behind the busiest fielder. If no fielder can bowl, the batting side lends someone, and failing that, play waits. While it waits, no next over is shown, and "No over left" shows only when the innings can be played to its end.
-- **A latecomer to the first side gets a turn, if it's still batting.** If its turns would run out while someone who's here on that side hasn't been in the middle, both sides get one more of the usual length, as often as that's needed. It's the same whether they came late, came back or changed sides, and for a child too. Turns and Balls left show it as soon as they arrive. If they go again before that turn begins, neither side gets it.
-- **A side that grows** during the first innings earns both sides the turns that its new size needs, and those stay even if someone goes again. A turn that's earned during a catch-up turn comes after it.
-- **The chase's turns are settled when the first innings ends.** It gets as many balls as the first side used in its usual turns, even after End this innings, and plays them as turns of the usual length, with the last one shorter. Balls that were added for a child don't count. If the first side used none, it gets one turn. Its children still get their guaranteed balls. The question before End this innings says how long it will be. The chase never earns a turn for a grown-up, so if more are waiting than there are places, the last in the order miss out.
+- **A latecomer to the first side gets a turn, if it's still batting.** If its turns would run out while someone who's here on that side hasn't been in the middle, both sides get one more of the usual length, as often as that's needed. It's the same whether they came late, came back or changed sides, and a child earns a whole turn too. One delivery at either end counts as having been in, so filling a gap can use up that right. Turns and Balls left show it as soon as they arrive. If they go again before that turn begins, neither side gets it.
+- **A side that grows** during the first innings earns both sides the turns that its new size needs, and those stay even if the newcomer leaves. A turn that's earned during a catch-up turn comes after it.
+- **The chase's length is settled when the first innings ends,** and the question before End this innings says what it will be. The chase makes no room for a late grown-up, so if more are waiting than there are places, the last in the order miss out.
 - **The chase goes to its last ball,** since an out can take runs back. A total can be below zero.
 - **A result gives the balls** that each side used, as in "Galahs 42 off 36 balls", if the scorer ended either innings. So do its copy and past results. The higher total still wins.
 - **Names show whole** under Bowling, Partner and Facing, on any screen from 360 pixels wide. They wrap, and the picture shrinks to make room, so the keypad doesn't move.
 - **A saved game still opens in a new version,** and is replayed by the new rules. That can move runs to another batter, change a total or end an innings at another ball, so publish between games. A tap that's now refused counts for nothing, and Undo skips it.
-- There can be up to 22 players, with names of up to 14 letters. Names and house rules are fixed once a game starts.
+- **Undo is in one place** at every stage of a game, however the page is scrolled, so pressing that spot again never scores a ball. Removing a player from the sides has no Undo.
+- There can be up to 22 players, with names of up to 14 letters, counted as Unicode code points. Names and house rules are fixed once a game starts.
 
 ## The code
 
