@@ -37,9 +37,12 @@ pub type Game {
     (first.side, first.rules) == (@setup.bats_first, @setup.rules)
   }
   claim every method { keeps_completed_play(old self, self) }
+  // An innings opens with a usual turn, so a side that has used a ball has used a usual one.
+  claim @innings.turn_count >= 1 and not @innings.catch_up_turns.has(0)
+  claim if @innings.balls_used() > 0 { equal_turns.usual_balls(@innings) > 0 }
+  claim if @chased is some(first) and first.balls_used() > 0 { equal_turns.usual_balls(first) > 0 }
   // The chase is due the usual balls that the first side used, or one turn if there were none.
   // Unless the scorer ended the first innings, that's the same number of whole turns.
-  claim @innings.turn_count >= 1 and not @innings.catch_up_turns.has(0)
   claim if @chased is some(first) {
     used = equal_turns.usual_balls(first)
     equal_turns.balls_due(@innings)
@@ -48,13 +51,10 @@ pub type Game {
   claim if @chased is some(first) and not first.was_ended_early {
     @innings.turn_count == first.turn_count and @innings.last_turn_short_by == 0
   }
-  // Balls for a child apart, the chase never has more than the first side did, unless that was
-  // none.
+  // Balls for a child apart, the chase never has more than the first side, if that had any.
   claim if @chased is some(first) and first.balls_used() > 0 {
     equal_turns.usual_balls(@innings) <= first.balls_used()
   }
-  claim if @chased is some(first) and first.balls_used() > 0 { equal_turns.usual_balls(first) > 0 }
-  claim if @innings.balls_used() > 0 { equal_turns.usual_balls(@innings) > 0 }
   claim equal_turns.balls_add_up(@innings) and equal_turns.is_short_only_at_the_end(@innings)
   // Only the scorer can end an innings before it's had its turns, and all their balls.
   claim if @innings.was_ended_early { @stage is :closed }

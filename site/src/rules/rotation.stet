@@ -184,8 +184,7 @@ fn next_batter(innings: Innings, turn: Int, pair: [Text]) -> Text? {
   )
 }
 
-// A child doesn't join a batter if that would lengthen the turn, while a usual one is still to
-// come.
+// While a usual turn is to come, a child doesn't join a batter if that would lengthen this one.
 fn must_wait(innings: Innings, turn: Int, pair: [Text], name: Str) -> Bool {
   claim if result { pair.size == 1 and innings.has_begun(turn) }
   claim if equal_turns.are_counted(innings) and equal_turns.has_reached(innings, turn) {
