@@ -15,6 +15,7 @@ It's written in Stet, whose pages are experimental. It has been tried only in Ch
 2. **Tap each ball** as runs, a wide or an out. The page says who bowls and who faces next. Undo stays in one place, at the top of the screen, and goes back as far as the first ball, even after a reload. On a keyboard, use 0 to 6, W, X and U.
 3. **When someone goes in for dinner,** press Leaves, under Players. People can also return, join late or change sides there.
 4. **Settle the dispute.** Turns has the pairs to come and who's owed a bowl, Scores has everyone's card and the working for the total, and Balls has every delivery. The last ten results are kept.
+5. **Put a ball right.** Under Balls, press Correct beside any delivery of either innings, until the game is put away. Choose what it should have been, and the page shows what that will change before you say yes.
 
 ## The rules that it keeps
 
@@ -81,6 +82,11 @@ That's everything that the page draws, saving, the turns to come and Balls left,
 - **The chase's length is settled when the first innings ends,** and the question before End this innings says what it will be. The chase makes no room for a late grown-up, so if more are waiting than there are places, the last in the order miss out.
 - **The chase goes to its last ball,** since an out can take runs back. A total can be below zero.
 - **A result gives the balls** that each side used, as in "Galahs 42 off 36 balls", if the scorer ended either innings. So do its copy and past results. The higher total still wins.
+- **A correction goes by the allowances that the batter had when that ball was bowled,** even if they've changed since or the batter has left. Free misses still go to a batter's earliest dismissals in the innings, each by the allowance of its own time, so a correction can move one.
+- **A correction leaves people where they stood.** Every ball keeps its bowler, striker, partner, turn and over. Whoever is facing still faces, even if the correction completes the over, unless a child now needs the strike. It never reopens an innings or changes the chase's usual length.
+- **A wide that's bowled again can be put in or taken out only while its over and its turn are both under way,** and the turn has usual balls left, since that alters the count of balls. The over, the turn and a child's guaranteed balls then get that ball back, or use it up. At other times the page says why those calls can't be chosen, and Undo can still go back there. A wide that uses up a ball can be put in or taken out at any time.
+- **No correction is quiet.** Balls marks the ball with what was first tapped, until it's put back, and has a note at the point when the correction was made. The umpire announces it, and Undo takes it back as one step. A ball that only gains or loses a free miss isn't marked.
+- **While a ball is being corrected,** no key scores, swaps ends or undoes. If another tab has saved since Correct was pressed, nothing is done.
 - **Names show whole** under Bowling, Partner and Facing, on any screen from 360 pixels wide. They wrap, and the picture shrinks to make room, so the keypad doesn't move.
 - **A saved game still opens in a new version,** and is replayed by the new rules. That can move runs to another batter, change a total or end an innings at another ball, so publish between games. A tap that's now refused counts for nothing, and Undo skips it.
 - **Undo is in one place** at every stage of a game, however the page is scrolled, so pressing that spot again never scores a ball. Removing a player from the sides has no Undo.
