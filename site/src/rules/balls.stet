@@ -1,5 +1,6 @@
 // One delivery: who was in the middle, what the scorer tapped, and what that was worth.
 import json { Json }
+import ./players { Allowance }
 
 // The people in the middle. A batter has no partner when nobody else on the side may go in.
 pub type Crease {
@@ -23,6 +24,14 @@ pub fn Crease.pair(self) -> List<Text> {
 
 pub fn Crease.has_batter(self, name: Str) -> Bool { @striker == name or @partner == name }
 
+// Nobody can be run out at an empty end.
+pub fn Crease.allows(self, call: Call) -> Bool { call is not :partner_run_out or @partner is not none }
+
+// Whose card a call goes on.
+pub fn Crease.batter_for(self, call: Call) -> Text {
+  if call is :partner_run_out { @partner else @striker } else { @striker }
+}
+
 pub type Runs = Int where 0 <= it <= 6
 
 // What the scorer taps.
@@ -38,7 +47,7 @@ pub type Outcome =
 
 // `batter` is whose scorecard the outcome goes on. That's the striker, unless the partner was run
 // out. Turns and overs count from 0. A ball `is_added` for a child once its turn has had all its
-// usual balls.
+// usual balls. It keeps the allowances of its own time, by which any correction is judged.
 pub data Ball {
   turn: Int,
   over: Int,
@@ -46,6 +55,18 @@ pub data Ball {
   batter: Text,
   outcome: Outcome,
   is_added: Bool,
+  first_call: Call,
+  striker_allowance: Allowance,
+  partner_allowance: Allowance,
+}
+
+// The call that stands, which is `first_call` unless the ball has been corrected.
+pub fn Ball.call(self) -> Call {
+  match @outcome {
+    :hit(runs, _) => :runs(runs)
+    :wide(_, _) => :wide
+    :out(_) | :free_miss => if @batter == @crease.striker { :out } else { :partner_run_out }
+  }
 }
 
 pub fn Ball.runs(self) -> Int {

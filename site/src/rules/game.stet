@@ -186,7 +186,7 @@ pub fn Game.score(edit self, call: Call) -> ignorable Bool {
   claim if result and @is_at_break() { rotation.everyone_has_been_in(@innings) }
 
   :playing(turn, crease) = @stage else return false
-  if call is :partner_run_out and crease.partner is none { return false }
+  if not crease.allows(call) { return false }
   @innings.settle_turn(turn)
   ball = @innings.add_ball(turn, crease, call)
   if ball.counts() {

@@ -131,8 +131,11 @@ pub fn Innings.balls_owed_to(self, name: Str) -> Int {
 }
 
 pub fn Innings.free_misses_left(self, name: Str) -> Int {
-  used = @balls.count(ball => ball.outcome is :free_miss and ball.batter == name)
-  max(0, @allowance_of(name).free_misses - used)
+  max(0, @allowance_of(name).free_misses - free_misses_used(@balls, name))
+}
+
+fn free_misses_used(played: [Ball], name: Str) -> Int {
+  played.count(ball => ball.outcome is :free_miss and ball.batter == name)
 }
 
 // Applies the house rules, and this batter's allowance, to what the scorer tapped.
@@ -141,12 +144,23 @@ pub fn Innings.judge(self, call: Call, batter: Str) -> Outcome {
   claim (result is :free_miss) == (is_dismissal and @free_misses_left(batter) > 0)
   claim (result is :out(_)) == (is_dismissal and @free_misses_left(batter) == 0)
 
-  allowance = @allowance_of(batter)
+  outcome_of(call, batter, @allowance_of(batter), @rules, @balls)
+}
+
+// What a call comes to for a batter who has this allowance, after the `earlier` balls.
+pub fn outcome_of(
+  call: Call,
+  batter: Str,
+  allowance: Allowance,
+  rules: HouseRules,
+  earlier: [Ball],
+) -> Outcome {
   match call {
     :runs(runs) => :hit(runs, allowance.doubles_runs)
-    :wide => :wide(u8(@rules.wide_runs), @rules.rebowls_every_wide or allowance.is_for_child())
-    :out | :partner_run_out if @free_misses_left(batter) > 0 => :free_miss
-    :out | :partner_run_out => :out(u8(@rules.out_penalty) * allowance.out_cost.times)
+    :wide => :wide(u8(rules.wide_runs), rules.rebowls_every_wide or allowance.is_for_child())
+    :out | :partner_run_out if free_misses_used(earlier, batter) < allowance.free_misses =>
+      :free_miss
+    :out | :partner_run_out => :out(u8(rules.out_penalty) * allowance.out_cost.times)
   }
 }
 
@@ -163,14 +177,19 @@ pub fn Innings.add_ball(edit self, turn: Int, crease: Crease, call: Call) -> ign
     every name: Text { @balls_owed_to(name) == (old self).balls_owed_to(name) }
   }
 
-  batter = if call is :partner_run_out {
-    crease.partner else crease.striker
-  } else {
-    crease.striker
+  batter = crease.batter_for(call)
+  ball = Ball {
+    turn,
+    over: @over(),
+    crease,
+    batter,
+    outcome: @judge(call, batter),
+    is_added: @balls_used_in(turn) >= @usual_length(turn),
+    first_call: call,
+    striker_allowance: @allowance_of(crease.striker),
+    partner_allowance: @allowance_of(crease.batter_for(:partner_run_out)),
   }
 
-  is_added = @balls_used_in(turn) >= @usual_length(turn)
-  ball = Ball { turn, over: @over(), crease, batter, outcome: @judge(call, batter), is_added }
   @balls.push(ball)
   ball
 }

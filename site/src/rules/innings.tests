@@ -54,3 +54,13 @@ test "a house rule has every wide bowled again" {
   innings.add_ball(0, ann_facing, :wide)
   expect innings.balls_used() == 0
 }
+
+test "a ball keeps its call, and the allowances that both batters had at the time" (call: Call) {
+  allowance = Allowance { free_misses: 1, doubles_runs: true }
+  var innings = innings_with(allowance)
+  for crease in [kit_facing, ann_facing] { innings.add_ball(0, crease, call) }
+  innings.players[1].allowance = Allowance {}
+  expect innings.balls.all(ball => ball.call() == call and ball.first_call == call)
+  expect innings.balls.map(ball => (ball.striker_allowance, ball.partner_allowance))
+    == [(allowance, Allowance {}), (Allowance {}, allowance)]
+}
