@@ -1,8 +1,9 @@
 // What the page says about a game, in the umpire's words.
-import ./rules/balls { Ball }
+import ./rules/balls { Ball, Call }
 import ./rules/changes { Change }
+import ./rules/corrections { Delivery }
 import ./rules/forecast
-import ./rules/game { Game }
+import ./rules/game { Game, Note }
 import ./rules/innings { Innings }
 import ./rules/players { Player, Team }
 import ./rules/rotation
@@ -81,7 +82,7 @@ pub fn help_left(innings: Innings, name: Str) -> Text? {
   if parts.is_empty() { none } else { "{name}: {parts.join(", ")}" }
 }
 
-pub fn about_change(change: Change) -> Text {
+fn about_change(change: Change) -> Text {
   match change {
     :leave(name) => "{name} has left."
     :come_back(name) => "{name} is back."
@@ -92,12 +93,34 @@ pub fn about_change(change: Change) -> Text {
   }
 }
 
+// A call, as it's written on its key.
+pub fn call(tapped: Call) -> Text {
+  match tapped {
+    :runs(ran) => "{ran}"
+    :wide => "Wide"
+    :out => "Out"
+    :partner_run_out => "Partner run out"
+  }
+}
+
+pub fn delivery(setup: Setup, which: Delivery) -> Text {
+  "delivery {which.at + 1} to {setup.name_of(which.side)}"
+}
+
+pub fn about_note(setup: Setup, note: Note) -> Text {
+  match note.event {
+    :change(change) => about_change(change)
+    :correction(it, was) =>
+      "Correction: {delivery(setup, it.delivery)} was {call(was)}, and is now {call(it.call)}."
+  }
+}
+
 // The last thing that happened in this innings.
 pub fn latest(game: Game) -> Text {
   innings = game.innings
   note =
     game.notes.last_where(it => it.side == innings.side and it.after_balls == innings.balls.size)
-  if note is some(found) { return about_change(found.change) }
+  if note is some(found) { return about_note(game.setup, found) }
   about_ball(innings.balls.last() else return "Tap what happens to each ball.")
 }
 

@@ -69,6 +69,7 @@ fn any_game(seed: u32) -> List<Step> {
       :change(change) => game.rearrange(change)
       :close_innings => game.close_innings()
       :start_chase => game.start_chase()
+      :correct(correction) => game.correct(correction)
     }
 
     if is_taken { steps.push(Step { before, entry, after: game }) }

@@ -1,14 +1,17 @@
 // A game of two innings, from its first ball to its result.
 import ./balls { Ball, Call }
 import ./changes { Change }
+import ./corrections { Correction, Delivery, Obstacle }
 import ./equal_turns
 import ./innings { Innings, is_judged_fairly }
 import ./players { Side, Team, have_own_names }
 import ./rotation { Positions, Stage }
 import ./setup { Setup }
 
-// A change, and how many balls of which side's innings came before it.
-pub data Note { side: Side, after_balls: Int, change: Change }
+pub type Event = change(Change) | correction(Correction, was: Call)
+
+// What happened between two balls, and how many balls of which side's innings came before it.
+pub data Note { side: Side, after_balls: Int, event: Event }
 
 pub type Game {
   pub readonly setup: Setup,
@@ -36,7 +39,7 @@ pub type Game {
   claim if @chased is some(first) {
     (first.side, first.rules) == (@setup.bats_first, @setup.rules)
   }
-  claim every method { keeps_completed_play(old self, self) }
+  claim every method except [correct] { keeps_completed_play(old self, self) }
   // An innings opens with a usual turn, so a side that has used a ball has used a usual one.
   claim @innings.turn_count >= 1 and not @innings.catch_up_turns.has(0)
   claim if @innings.balls_used() > 0 { equal_turns.usual_balls(@innings) > 0 }
@@ -288,7 +291,7 @@ pub fn Game.rearrange(edit self, change: Change) -> ignorable Bool {
   }
 
   if not is_carried_out(change, @stage, stage) { return false }
-  @notes.push(Note { side: innings.side, after_balls: innings.balls.size, change })
+  @notes.push(Note { side: innings.side, after_balls: innings.balls.size, event: :change(change) })
   (@innings, @stage) = (innings, stage)
   true
 }
@@ -308,6 +311,39 @@ fn is_carried_out(change: Change, before: Stage, after: Stage) -> Bool {
     :swap_ends => after != before
     else => true
   }
+}
+
+// Changes the call of an earlier ball. Returns false if it can't be, or if that's its call already.
+pub fn Game.correct(edit self, correction: Correction) -> ignorable Bool {
+  (delivery, call) = (correction.delivery, correction.call)
+  played = @innings_of(delivery.side) else return false
+  was = played.balls.get(delivery.at) else return false
+  if call == was.call() or not was.crease.allows(call) { return false }
+  innings = corrections.with_call(played, delivery.at, call)
+  is_recount = innings.balls[delivery.at].counts() != was.counts()
+  if is_recount and @obstacle_to_recount(delivery) is not none { return false }
+
+  event = Event.correction(correction, was.call())
+  @notes.push(Note { side: @innings.side, after_balls: @innings.balls.size, event })
+  if delivery.side != @innings.side {
+    @chased = innings
+    return true
+  }
+
+  // The batters don't change ends, even if this completes the over.
+  if @stage.positions() is some(now) {
+    bowler = if innings.over() > @innings.over() { none } else { now.bowler }
+    @stage = rotation.arrange(innings, Positions { ..now, bowler })
+  }
+
+  @innings = innings
+  true
+}
+
+// Why a ball can no longer be changed to or from a wide that's bowled again, if it can't.
+pub fn Game.obstacle_to_recount(self, delivery: Delivery) -> Obstacle? {
+  if delivery.side != @innings.side { return :innings_ended }
+  corrections.obstacle_to_recount(@innings.balls[delivery.at], @innings, @stage)
 }
 
 // Gives up the rest of the innings, as when it gets dark.
@@ -363,6 +399,12 @@ pub fn Game.is_over(self) -> Bool { @stage is :closed and @chased is not none }
 // The innings that have begun, in order.
 pub fn Game.all_innings(self) -> List<Innings> {
   if @chased is some(first) { [first, @innings] } else { [@innings] }
+}
+
+// It's none for a side that has yet to bat.
+pub fn Game.innings_of(self, side: Side) -> read Innings? {
+  if @innings.side == side { return @innings }
+  try @chased
 }
 
 // What the second side has to finish on to win. It's known once the first innings is over.

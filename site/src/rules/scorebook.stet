@@ -3,10 +3,11 @@
 import json { Json }
 import ./balls { Call }
 import ./changes { Change }
+import ./corrections { Correction }
 import ./game { Game, keeps_completed_play }
 import ./setup { Setup }
 
-pub type Entry = ball(Call) | change(Change) | close_innings | start_chase
+pub type Entry = ball(Call) | change(Change) | close_innings | start_chase | correct(Correction)
 pub Entry is Json
 
 pub data Scorebook { setup: Setup, entries: List<Entry> = [] }
@@ -35,7 +36,7 @@ pub fn Scorebook.write(edit self, entry: Entry) -> ignorable Bool {
   claim tapped(before, entry) is some((after, is_taken))
     and result == is_taken
     and if @replay() returns now { identical(now, after) }
-  claim if @replay() returns now { keeps_completed_play(before, now) }
+  claim if entry is not :correct(_) and @replay() returns now { keeps_completed_play(before, now) }
 
   if not is_allowed(@replay(), entry) { return false }
   @entries.push(entry)
@@ -72,6 +73,7 @@ fn apply(edit played: Game, entry: Entry) -> Bool {
     :change(change) => played.rearrange(change)
     :close_innings => played.close_innings()
     :start_chase => played.start_chase()
+    :correct(correction) => played.correct(correction)
   }
 }
 
@@ -93,6 +95,7 @@ fn tapped(take played: Game, entry: Entry) -> (Game, Bool)? {
     :change(change) => played.rearrange(change)
     :close_innings => played.close_innings()
     :start_chase => played.start_chase()
+    :correct(correction) => played.correct(correction)
   }
 
   (played, is_taken)
