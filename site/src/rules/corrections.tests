@@ -93,6 +93,15 @@ test "a correction that completes the turn brings on the next pair, or ends the 
   expect obstacle(game, 4) == :innings_ended and not correct(edit game, 4, "w")
 }
 
+test "when a correction completes the over, whoever bowled its last delivery rests" {
+  rules = HouseRules { balls_per_over: 2, rebowls_every_wide: true }
+  var game = game_after("w 0", adults(:red, "Ann Bob"), rules: rules)
+  game.rearrange(:give_ball("Yas"))
+  tap(edit game, "w")
+  expect correct(edit game, 1, "0") and next_ball(game) == "Xan to Ann, with Bob"
+  expect obstacle(game, 3) == :over_ended and not correct(edit game, 3, "0")
+}
+
 test "a child takes the strike when a correction leaves just the balls that they're owed" {
   rules = HouseRules { balls_per_turn: 4, rebowls_every_wide: true }
   var game = game_after("w 0", adults(:red, "Ann") + child(:red, "Kit", 2), rules: rules)

@@ -1,5 +1,7 @@
 // Whole games in which people keep coming, going and changing sides, checked after every tap.
 import random { Rng }
+import ./balls { Call }
+import ./corrections { Correction, Delivery }
 import ./forecast { Forecast }
 import ./game { Game }
 import ./house_rules { HouseRules }
@@ -9,7 +11,7 @@ import ./rotation
 import ./scorebook { Entry }
 import ./setup { Setup }
 
-data Step { before: Game, entry: Entry, after: Game }
+pub data Step { before: Game, entry: Entry, after: Game }
 
 fn any_player(edit rng: Rng, number: Int) -> Player {
   Player {
@@ -40,9 +42,20 @@ fn any_entry(edit rng: Rng) -> Entry {
   }
 }
 
+// Half of them are to one of an innings' last three balls, whose over may still be under way.
+pub fn any_correction(edit rng: Rng, game: Game) -> Correction {
+  innings = if rng.chance(0.2) { game.chased else game.innings } else { game.innings }
+  back = rng.below(if rng.chance(0.5) { 3 } else { innings.balls.size + 1 })
+  calls = [Call.runs(rng.below(7)), :wide, :out, :partner_run_out]
+  Correction {
+    delivery: Delivery { side: innings.side, at: innings.balls.size - 1 - back },
+    call: calls[rng.below(4)],
+  }
+}
+
 // The turns are short, so that many of the changes come between two of them. The scorer may end the
-// first innings, at any point.
-fn any_game(seed: u32) -> List<Step> {
+// first innings, at any point. A tap is sometimes followed by a correction.
+pub fn any_game(seed: u32) -> List<Step> {
   var rng = random.new(seed)
   players = List.filled_by(3 + rng.below(6), number => any_player(edit rng, number))
   rules = HouseRules {
@@ -72,7 +85,14 @@ fn any_game(seed: u32) -> List<Step> {
       :correct(correction) => game.correct(correction)
     }
 
-    if is_taken { steps.push(Step { before, entry, after: game }) }
+    if not is_taken { continue }
+    steps.push(Step { before, entry, after: game })
+    if rng.chance(0.4) {
+      (tapped, correction) = (copy game, any_correction(edit rng, game))
+      if game.correct(correction) {
+        steps.push(Step { before: tapped, entry: :correct(correction), after: game })
+      }
+    }
   }
 
   steps
@@ -204,13 +224,17 @@ test "the first side gets just the turns that it needs, and the chase the balls 
 }
 
 test "the chase has no more balls than the first side had, but for a child's" (seed: u32) {
-  var owed_to_nobody = 0
+  // A correction can change whether one of these deliveries counts.
+  var owed_to_nobody = List<Int>()
   for step in any_game(seed) {
     first = step.before.chased else continue
-    :playing(_, crease) = step.before.stage else continue
-    if step.before.innings.balls_owed_to(crease.striker) > 0 { continue }
-    owed_to_nobody += step.after.innings.balls_used() - step.before.innings.balls_used()
-    expect owed_to_nobody <= first.balls_used() or first.balls_used() == 0
+    (earlier, chase) = (step.before.innings, step.after.innings)
+    if step.entry is :ball(_) and step.before.stage is :playing(_, crease) {
+      if earlier.balls_owed_to(crease.striker) == 0 { owed_to_nobody.push(earlier.balls.size) }
+    }
+
+    used = owed_to_nobody.count(at => chase.balls[at].counts())
+    expect used <= first.balls_used() or first.balls_used() == 0
   }
 }
 
@@ -242,7 +266,9 @@ test "a bowler finishes the over, and the next is whoever is rested and has bowl
       continue
     }
 
-    resting = bowled.get(bowled.size - into_over - 1)
+    // After a correction, an over's last delivery may be a wide that didn't count.
+    overs_done = bowled.size / innings.rules.balls_per_over
+    resting = innings.balls.filter(it => it.over == overs_done - 1).last()?.crease.bowler
     rested = choices.filter(name => resting != name or choices.size == 1)
     expect crease.bowler == rested.sorted_by(name => bowled.count(it => it == name))[0]
   }
