@@ -3,6 +3,7 @@ import widgets/dialog
 import widgets/toasts
 import ./evening
 import ./keys
+import ./views/correction_dialog { CorrectionDialog }
 import ./views/game_menu { GameMenu }
 import ./views/game_screen { GameScreen }
 import ./views/setup_screen { SetupScreen }
@@ -36,6 +37,9 @@ view Page() {
       <GameScreen game={game}/>
     } else {
       <SetupScreen setup={evening.draft}/>
+    }
+    if evening.dispute is some(dispute) {
+      <CorrectionDialog game={dispute.game} delivery={dispute.delivery}/>
     }
     <dialog.ConfirmDialog/>
     <toasts.ToastList/>

@@ -7,6 +7,9 @@ import extra/sortable
 import widgets/dialog
 import widgets/toasts
 import ./example
+import ./rules/balls { Call }
+import ./rules/corrections { Correction, Delivery }
+import ./rules/game { Game }
 import ./rules/house_rules { HouseRules }
 import ./rules/players { Player, Side, Team }
 import ./rules/scorebook { Entry, Scorebook }
@@ -44,15 +47,24 @@ pub live can_undo = @store.value.book is some(book) and not book.entries.is_empt
 // Whether this tab's last tap added a ball, and the game hasn't moved since.
 pub var has_just_scored = false
 
-// Asks before something is given up. The question may stay open while another tab plays on, so a
-// yes counts only if what's saved is still what was asked about.
+// A ball that's being corrected, and how things stood when Correct was pressed.
+pub type Dispute { pub readonly delivery: Delivery, pub readonly game: Game, asked_about: Saved }
+
+pub var dispute: Dispute? = none
+
+// Asks before something is given up.
 pub fn confirm(title: Str, detail: Str = "", accept: Str, is_destructive: Bool = false) -> Bool {
   claim if result { dialog.confirm returned true }
 
   asked_about = @store.value
   is_sure =
     await dialog.confirm(title, detail: detail, accept: accept, is_destructive: is_destructive)
-  if not is_sure { return false }
+  is_sure and is_still_saved(asked_about)
+}
+
+// A question may stay open while another tab plays on, so a yes counts only if what's saved is
+// still what was asked about.
+pub fn is_still_saved(asked_about: Saved) -> Bool {
   @store.read_again()
   if @store.value == asked_about { return true }
   toasts.show("Nothing was done, since things have changed in another tab.", kind: :warning)
@@ -103,6 +115,19 @@ pub fn write(entry: Entry) {
   is_taken =
     @store.change(saved => if edit saved.book is some(book) { book.write(entry) } else { false })
   @has_just_scored = is_taken and entry is :ball(_)
+}
+
+pub fn open_dispute(delivery: Delivery) {
+  @dispute = Dispute { delivery, game: @game else return, asked_about: @store.value }
+}
+
+pub fn drop_dispute() { @dispute = none }
+
+pub fn settle_dispute(call: Call) {
+  settled = @dispute.take() else return
+  if is_still_saved(settled.asked_about) {
+    write(:correct(Correction { delivery: settled.delivery, call }))
+  }
 }
 
 pub fn undo() {

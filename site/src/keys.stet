@@ -23,8 +23,10 @@ fn key(keys: Text, label: Text, entry: Entry) -> Command<Action> {
 var listener = shortcuts.Listener()
 
 pub fn press(event: KeyEvent) {
+  if evening.game is none or evening.dispute is not none { return }
+
   // A key that's held down would otherwise score a whole over.
-  if evening.game is none or event.repeat { return }
+  if event.repeat { return }
   match @listener.press(event, commands()) {
     some(:write(entry)) => evening.write(entry)
     some(:undo) => evening.undo()

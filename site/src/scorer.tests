@@ -35,15 +35,34 @@ pub fn sides(galahs: Str, wrens: Str, balls_per_turn: Int = 12) -> Setup {
 
 // Taps a key for each word, where "w" is a wide, "x" is an out and "r" runs the partner out.
 pub fn tap(tab: BrowserTab, calls: Str) {
-  for call in calls.words() {
-    tab.click(match call {
-      "w" => "Wide"
-      "x" => "Out"
-      "r" => "Partner run out"
-      "1" => "1 run"
-      else => "{call} runs"
-    })
+  for call in calls.words() { tab.click(key_for(call)) }
+}
+
+fn key_for(call: Str) -> Text {
+  match call {
+    "w" => "Wide"
+    "x" => "Out"
+    "r" => "Partner run out"
+    "1" => "1 run"
+    else => "{call} runs"
   }
+}
+
+// Deliveries count from 1.
+pub fn press_correct(tab: BrowserTab, number: Int, side: Str = "Galahs") {
+  tab.click("Balls")
+  tab.click("Correct delivery {number} to {side}")
+}
+
+// Chooses a new call, and stops before the yes.
+pub fn propose(tab: BrowserTab, number: Int, call: Str, side: Str = "Galahs") {
+  press_correct(tab, number, side: side)
+  tap(tab, call)
+}
+
+pub fn correct(tab: BrowserTab, number: Int, call: Str, side: Str = "Galahs") {
+  propose(tab, number, call, side: side)
+  tab.click("Correct it")
 }
 
 pub fn dots(tab: BrowserTab, count: Int) { tap(tab, "0 ".repeat(count)) }

@@ -1,7 +1,7 @@
 // What the page says about a game, in the umpire's words.
 import ./rules/balls { Ball, Call }
 import ./rules/changes { Change }
-import ./rules/corrections { Delivery }
+import ./rules/corrections { Delivery, Obstacle }
 import ./rules/forecast
 import ./rules/game { Game, Note }
 import ./rules/innings { Innings }
@@ -60,6 +60,10 @@ pub fn about_ball(ball: Ball) -> Text {
   }
 }
 
+pub fn where_bowled(ball: Ball) -> Text {
+  "Over {ball.over + 1}, {ball.crease.bowler} to {ball.crease.striker}"
+}
+
 pub fn shout(ball: Ball) -> Text {
   match ball.outcome {
     :hit(0, _) => "No run"
@@ -113,6 +117,17 @@ pub fn about_note(setup: Setup, note: Note) -> Text {
     :correction(it, was) =>
       "Correction: {delivery(setup, it.delivery)} was {call(was)}, and is now {call(it.call)}."
   }
+}
+
+// Why some calls can't be chosen for this ball.
+pub fn about_obstacle(ball: Ball, obstacle: Obstacle) -> Text {
+  change = if ball.counts() {
+    "A wide here would be bowled again, which alters the count of balls."
+  } else {
+    "This wide was bowled again, so any other call alters the count of balls."
+  }
+
+  "{change} It's too late for that, since {obstacle.reason}. Undo can still go back there."
 }
 
 // The last thing that happened in this innings.

@@ -1,7 +1,10 @@
-// Every ball and every change, with the newest first. This is what settles a dispute.
+// Every ball, change and correction, with the newest first. This is what settles a dispute.
+import ../evening
 import ../rules/balls { Ball }
+import ../rules/corrections { Delivery }
 import ../rules/game { Game }
 import ../rules/innings { Innings }
+import ../rules/setup { Setup }
 import ../words
 import ./ball_mark { BallMark }
 
@@ -25,19 +28,33 @@ view Log(game: Game, innings: Innings) {
         <li class="note">{words.about_note(game.setup, note)}</li>
       }
       if innings.balls.get(count - 1) is some(ball) {
-        <BallRow ball={ball} total={@totals[count]}/>
+        delivery = Delivery { side: innings.side, at: count - 1 }
+        <BallRow setup={game.setup} delivery={delivery} ball={ball} total={@totals[count]}/>
       }
     }
   </ol>
 }
 
-view BallRow(ball: Ball, total: Int) {
+view BallRow(setup: Setup, delivery: Delivery, ball: Ball, total: Int) {
   <li>
-    <BallMark ball={ball}/>
+    <span class="numbered">
+      <span class="place"><span class="sr-only">"Delivery "</span>"{delivery.at + 1}"</span>
+      <BallMark ball={ball}/>
+    </span>
     <div>
       <span class="what">{words.about_ball(ball)}</span>
-      <small>"Over {ball.over + 1}, {ball.crease.bowler} to {ball.crease.striker}"</small>
+      <small>{words.where_bowled(ball)}</small>
+      if ball.call() != ball.first_call {
+        <span class="corrected">"Corrected, was {words.call(ball.first_call)}"</span>
+      }
     </div>
     <b><span class="sr-only">"Total "</span>{words.number(total)}</b>
+    <button
+      class="small"
+      aria-label="Correct {words.delivery(setup, delivery)}"
+      on.click={evening.open_dispute(delivery)}
+    >
+      "Correct"
+    </button>
   </li>
 }

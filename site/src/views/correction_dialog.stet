@@ -1,0 +1,65 @@
+// Asks what an earlier ball should have been. Nothing changes until the scorer says yes.
+import widgets/dialog
+import ../evening
+import ../rules/balls { Ball, Call }
+import ../rules/corrections { Correction, Delivery }
+import ../rules/game { Game }
+import ../rules/scorebook
+import ../words
+
+pub view CorrectionDialog(game: Game, delivery: Delivery) {
+  var chosen = ball_at(game, delivery).call()
+  live ball = ball_at(game, delivery)
+  live calls = keypad_calls().filter(call => @ball.crease.allows(call))
+  live barred = @calls.filter(call => call != @ball.call() and not can_be(call, game, delivery))
+
+  title = "Correct {words.delivery(game.setup, delivery)}"
+
+  <dialog.Dialog class="correction" aria-label={title} on.close={evening.drop_dispute()}>
+    <hgroup>
+      <h2>{title}</h2>
+      <p class="named">"{words.where_bowled(@ball)}. {words.about_ball(@ball)}"</p>
+    </hgroup>
+    <div class="calls" role="group" aria-label="What it should have been">
+      for call in @calls key words.call(call) {
+        <button
+          type="button"
+          class.long={call is :partner_run_out}
+          aria-label={if call is :runs(runs) { words.runs(runs) } else { words.call(call) }}
+          aria-pressed={call == @chosen}
+          autofocus={call == @ball.call()}
+          disabled={@barred.has(call)}
+          on.click={@chosen = call}
+        >
+          {words.call(call)}
+        </button>
+      }
+    </div>
+    if not @barred.is_empty() and game.obstacle_to_recount(delivery) is some(obstacle) {
+      <p class="why muted">{words.about_obstacle(@ball, obstacle)}</p>
+    }
+    <footer>
+      <button type="button" on.click={evening.drop_dispute()}>"Cancel"</button>
+      <button
+        type="button"
+        class="primary"
+        disabled={@chosen == @ball.call()}
+        on.click={evening.settle_dispute(@chosen)}
+      >
+        "Correct it"
+      </button>
+    </footer>
+  </dialog.Dialog>
+}
+
+fn ball_at(game: Game, delivery: Delivery) -> Ball {
+  (game.innings_of(delivery.side) else panic("that side hasn't batted")).balls[delivery.at]
+}
+
+fn keypad_calls() -> List<Call> {
+  List.filled_by(7, runs => Call.runs(runs)) + [Call.wide, :out, :partner_run_out]
+}
+
+fn can_be(call: Call, game: Game, delivery: Delivery) -> Bool {
+  scorebook.is_allowed(game, :correct(Correction { delivery, call }))
+}
