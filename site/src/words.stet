@@ -1,7 +1,7 @@
 // What the page says about a game, in the umpire's words.
 import ./rules/balls { Ball, Call }
 import ./rules/changes { Change }
-import ./rules/corrections { Delivery, Obstacle }
+import ./rules/corrections { Correction, Delivery, Obstacle }
 import ./rules/forecast
 import ./rules/game { Game, Note }
 import ./rules/innings { Innings }
@@ -117,6 +117,44 @@ pub fn about_note(setup: Setup, note: Note) -> Text {
     :correction(it, was) =>
       "Correction: {delivery(setup, it.delivery)} was {call(was)}, and is now {call(it.call)}."
   }
+}
+
+// What a correction will do, which is found by making it on a copy of the game.
+pub fn about_correction(game: Game, correction: Correction) -> List<Text> {
+  var after = copy game
+  if not after.correct(correction) { return ["That's its call now. Choose what it should have been."] }
+  which = correction.delivery
+  (was, now) = (game.innings_with(which), after.innings_with(which))
+  var lines: List<Text> = [
+    about_ball(now.balls[which.at]),
+    "The total for {game.setup.name_of(which.side)} {moves(was.total(), now.total())}.",
+  ]
+
+  for at, ball in now.balls {
+    if at == which.at or ball.outcome == was.balls[at].outcome { continue }
+    lines.push(if ball.is_out() {
+      "Delivery {at + 1} becomes an out, and costs {ball.batter} {runs(ball.penalty())}."
+    } else {
+      "Delivery {at + 1} becomes a free miss for {ball.batter}."
+    })
+  }
+
+  match (game.target(), after.target()) {
+    (none, some(target)) => lines.push("The innings ends, and the target is {number(target)}.")
+    (some(from), some(to)) if from != to => lines.push("The target {moves(from, to)}.")
+    else => {}
+  }
+
+  if after.is_over() {
+    verb = if after.verdict() == game.verdict() { "stays" } else { "becomes" }
+    lines.push("The result {verb}: {situation(after)}.")
+  }
+
+  lines
+}
+
+fn moves(from: Int, to: Int) -> Text {
+  if from == to { "stays {number(from)}" } else { "goes from {number(from)} to {number(to)}" }
 }
 
 // Why some calls can't be chosen for this ball.

@@ -122,13 +122,12 @@ test "putting a call back leaves every ball as it was" (seed: u32) {
   for step in any_game(seed) {
     :correct(correction) = step.entry else continue
     delivery = correction.delivery
-    was = step.before.innings_of(delivery.side) else panic("that side hasn't batted")
     var game = copy step.after
-    if game.correct(Correction { delivery, call: was.balls[delivery.at].call() }) {
+    if game.correct(Correction { delivery, call: step.before.ball(delivery).call() }) {
       expect game.all_innings() == step.before.all_innings()
     } else {
       // It used up the last ball of its over or its turn.
-      expect step.after.innings.balls_used() == was.balls_used() + 1
+      expect step.after.innings.balls_used() == step.before.innings.balls_used() + 1
         or step.after.stage.positions()?.turn != step.before.stage.positions()?.turn
     }
   }

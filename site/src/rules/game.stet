@@ -343,7 +343,7 @@ pub fn Game.correct(edit self, correction: Correction) -> ignorable Bool {
 // Why a ball can no longer be changed to or from a wide that's bowled again, if it can't.
 pub fn Game.obstacle_to_recount(self, delivery: Delivery) -> Obstacle? {
   if delivery.side != @innings.side { return :innings_ended }
-  corrections.obstacle_to_recount(@innings.balls[delivery.at], @innings, @stage)
+  corrections.obstacle_to_recount(@ball(delivery), @innings, @stage)
 }
 
 // Gives up the rest of the innings, as when it gets dark.
@@ -406,6 +406,13 @@ pub fn Game.innings_of(self, side: Side) -> read Innings? {
   if @innings.side == side { return @innings }
   try @chased
 }
+
+// The innings of a delivery that has been bowled.
+pub fn Game.innings_with(self, delivery: Delivery) -> read Innings {
+  @innings_of(delivery.side) else panic("that side hasn't batted")
+}
+
+pub fn Game.ball(self, delivery: Delivery) -> Ball { @innings_with(delivery).balls[delivery.at] }
 
 // What the second side has to finish on to win. It's known once the first innings is over.
 pub fn Game.target(self) -> Int? {

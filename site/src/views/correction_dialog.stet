@@ -8,10 +8,11 @@ import ../rules/scorebook
 import ../words
 
 pub view CorrectionDialog(game: Game, delivery: Delivery) {
-  var chosen = ball_at(game, delivery).call()
-  live ball = ball_at(game, delivery)
+  var chosen = game.ball(delivery).call()
+  live ball = game.ball(delivery)
   live calls = keypad_calls().filter(call => @ball.crease.allows(call))
   live barred = @calls.filter(call => call != @ball.call() and not can_be(call, game, delivery))
+  live effects = words.about_correction(game, Correction { delivery, call: @chosen })
 
   title = "Correct {words.delivery(game.setup, delivery)}"
 
@@ -38,6 +39,9 @@ pub view CorrectionDialog(game: Game, delivery: Delivery) {
     if not @barred.is_empty() and game.obstacle_to_recount(delivery) is some(obstacle) {
       <p class="why muted">{words.about_obstacle(@ball, obstacle)}</p>
     }
+    <div class="effects" role="status">
+      for line in @effects { <p>{line}</p> }
+    </div>
     <footer>
       <button type="button" on.click={evening.drop_dispute()}>"Cancel"</button>
       <button
@@ -50,10 +54,6 @@ pub view CorrectionDialog(game: Game, delivery: Delivery) {
       </button>
     </footer>
   </dialog.Dialog>
-}
-
-fn ball_at(game: Game, delivery: Delivery) -> Ball {
-  (game.innings_of(delivery.side) else panic("that side hasn't batted")).balls[delivery.at]
 }
 
 fn keypad_calls() -> List<Call> {

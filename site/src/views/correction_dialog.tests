@@ -111,3 +111,24 @@ test "the page says why a wide that's bowled again can't be put in" {
     == "A wide here would be bowled again, which alters the count of balls. "
       + "It's too late for that, since {reason}. Undo can still go back there."
 }
+
+test "it says when a correction will end the innings, or the game" {
+  tab = scorer.start_with(scorer.sides("Ivy*", "Priya*", balls_per_turn: 6))
+  tap(tab, "w 0 0 0 0 0")
+  propose(tab, 1, "4")
+  expect text_of(tab, ".effects p")
+    == "Ivy scores 4. | The total for Galahs goes from 1 to 4. | The innings ends, and the target is 5."
+  tab.click("Correct it")
+  tab.click("Start the chase")
+  tap(tab, "w 0 0 0 0 0")
+  propose(tab, 1, "0", side: "Blue Wrens")
+  expect text_of(tab, ".effects p:last-child") == "The result becomes: Galahs win by 4 runs."
+  tab.click("Correct it")
+  propose(tab, 2, "x")
+  expect text_of(tab, ".effects p")
+    == [
+      "Not out! Ivy uses a free miss.",
+      "The total for Galahs stays 4.",
+      "The result stays: Galahs win by 4 runs.",
+    ].join(" | ")
+}
