@@ -151,3 +151,29 @@ test "the picture gives up its room before the umpire's words are cut off" {
   load(tab, Scorebook { setup: children_called("Grandmother ?"), entries })
   expect holds(tab.bounding_box(css(".umpire")), tab.bounding_box(css(".umpire strong")))
 }
+
+test "a correction fits a small phone, and its calls stay still as the effects are listed" {
+  set_time_limit(120s)
+  tab = open_tab("/")
+  tab.resize(360, 740)
+  side = each("Galahs", "W".repeat(20))
+  setup = Setup {
+    ..children_called(if side == "Galahs" { "?" } else { awkward_names()[0] }),
+    red_name: side,
+  }
+
+  ending: List<Entry> = [:close_innings, :start_chase, :close_innings]
+  load(tab, Scorebook { setup, entries: List.filled(12, Entry.ball(:out)) + ending })
+  scorer.press_correct(tab, 1, side: side)
+  calls = tab.bounding_box(css(".calls"))
+  scorer.tap(tab, "r")
+  expect tab.count(css(".effects p")) == 5 and tab.bounding_box(css(".calls")) == calls
+  expect holds(
+    BoundingBox { x: 0.0, y: 0.0, width: 360.0, height: 740.0 },
+    tab.bounding_box(css("dialog")),
+  )
+  expect not tab.overflows_horizontally(css("dialog, dialog button"))
+  tab.click("Correct it")
+  expect tab.is_visible("Corrected, was Out")
+  expect not tab.overflows_horizontally(css("html, .commentary li, .umpire"))
+}

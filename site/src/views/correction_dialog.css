@@ -4,5 +4,8 @@ h2, p { overflow-wrap: anywhere }
 .calls .long { grid-column: span 3 }
 .calls [aria-pressed="true"] { border-color: #0000; background: var(--primary); color: var(--primary-foreground) }
 .why { font-size: 0.85rem }
-.effects { min-height: 5.5rem; padding: 0.6rem 0.75rem; border-radius: var(--radius); background: var(--accent) }
+.effects { padding: 0.6rem 0.75rem; border-radius: var(--radius); background: var(--accent) }
 .effects p { margin: 0 }
+
+/* It hangs from the top, so that the calls stay still under the thumb as the effects grow. */
+:global(dialog.correction) { max-height: calc(100dvh - 2rem); margin-top: 1rem }

@@ -8,7 +8,7 @@
   box-shadow: 0 0 0 1px var(--border), 0 8px 20px -12px #0007;
 }
 
-.umpire { min-height: 3em; margin: 0; align-content: center; line-height: 1.3; text-align: center }
+.umpire { min-height: 3em; margin: 0; align-content: center; line-height: 1.3; text-align: center; overflow-wrap: anywhere }
 .umpire strong { color: var(--primary-text) }
 
 /* All that's above the keypad has one height, so that the keys stay still under the scorer's thumb.
