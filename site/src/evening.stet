@@ -124,7 +124,9 @@ pub fn open_dispute(delivery: Delivery) {
 pub fn drop_dispute() { @dispute = none }
 
 pub fn settle_dispute(call: Call) {
-  settled = @dispute.take() else return
+  // With `@dispute.take()` here, every tap of a long game measured a third slower.
+  settled = @dispute else return
+  @dispute = none
   if is_still_saved(settled.asked_about) {
     write(:correct(Correction { delivery: settled.delivery, call }))
   }

@@ -122,7 +122,10 @@ pub fn about_note(setup: Setup, note: Note) -> Text {
 // What a correction will do, which is found by making it on a copy of the game.
 pub fn about_correction(game: Game, correction: Correction) -> List<Text> {
   var after = copy game
-  if not after.correct(correction) { return ["That's its call now. Choose what it should have been."] }
+  if not after.correct(correction) {
+    return ["That's its call now. Choose what it should have been."]
+  }
+
   which = correction.delivery
   (was, now) = (game.innings_with(which), after.innings_with(which))
   var lines: List<Text> = [
@@ -132,11 +135,13 @@ pub fn about_correction(game: Game, correction: Correction) -> List<Text> {
 
   for at, ball in now.balls {
     if at == which.at or ball.outcome == was.balls[at].outcome { continue }
-    lines.push(if ball.is_out() {
-      "Delivery {at + 1} becomes an out, and costs {ball.batter} {runs(ball.penalty())}."
-    } else {
-      "Delivery {at + 1} becomes a free miss for {ball.batter}."
-    })
+    lines.push(
+      if ball.is_out() {
+        "Delivery {at + 1} becomes an out, and costs {ball.batter} {runs(ball.penalty())}."
+      } else {
+        "Delivery {at + 1} becomes a free miss for {ball.batter}."
+      }
+    )
   }
 
   match (game.target(), after.target()) {

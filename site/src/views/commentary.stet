@@ -4,7 +4,6 @@ import ../rules/balls { Ball }
 import ../rules/corrections { Delivery }
 import ../rules/game { Game }
 import ../rules/innings { Innings }
-import ../rules/setup { Setup }
 import ../words
 import ./ball_mark { BallMark }
 
@@ -29,13 +28,18 @@ view Log(game: Game, innings: Innings) {
       }
       if innings.balls.get(count - 1) is some(ball) {
         delivery = Delivery { side: innings.side, at: count - 1 }
-        <BallRow setup={game.setup} delivery={delivery} ball={ball} total={@totals[count]}/>
+        <BallRow
+          delivery={delivery}
+          label={words.delivery(game.setup, delivery)}
+          ball={ball}
+          total={@totals[count]}
+        />
       }
     }
   </ol>
 }
 
-view BallRow(setup: Setup, delivery: Delivery, ball: Ball, total: Int) {
+view BallRow(delivery: Delivery, label: Str, ball: Ball, total: Int) {
   <li>
     <span class="numbered">
       <span class="place"><span class="sr-only">"Delivery "</span>"{delivery.at + 1}"</span>
@@ -49,11 +53,7 @@ view BallRow(setup: Setup, delivery: Delivery, ball: Ball, total: Int) {
       }
     </div>
     <b><span class="sr-only">"Total "</span>{words.number(total)}</b>
-    <button
-      class="small"
-      aria-label="Correct {words.delivery(setup, delivery)}"
-      on.click={evening.open_dispute(delivery)}
-    >
+    <button class="small" aria-label="Correct {label}" on.click={evening.open_dispute(delivery)}>
       "Correct"
     </button>
   </li>
