@@ -17,6 +17,11 @@ claim before evening.write(entry) {
   if entry is :close_innings { evening.confirm returned true }
 }
 
+// Nor is a ball corrected without a check that no other tab has saved meanwhile.
+claim before evening.write(entry) {
+  if entry is :correct(_) { evening.is_still_saved returned true }
+}
+
 // Any other way of asking would take a yes that has gone stale.
 claim never uses dialog.confirm except [evening.confirm]
 

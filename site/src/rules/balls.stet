@@ -25,7 +25,9 @@ pub fn Crease.pair(self) -> List<Text> {
 pub fn Crease.has_batter(self, name: Str) -> Bool { @striker == name or @partner == name }
 
 // Nobody can be run out at an empty end.
-pub fn Crease.allows(self, call: Call) -> Bool { call is not :partner_run_out or @partner is not none }
+pub fn Crease.allows(self, call: Call) -> Bool {
+  call is not :partner_run_out or @partner is not none
+}
 
 // Whose card a call goes on.
 pub fn Crease.batter_for(self, call: Call) -> Text {

@@ -49,6 +49,13 @@ pub spec fn balls_add_up(innings: Innings) -> Bool {
     == usual_turns_begun(innings) * innings.rules.balls_per_turn - short_by
 }
 
+// No ball is added for a child until its turn has had all the usual ones.
+pub spec fn adds_only_to_full_turns(innings: Innings) -> Bool {
+  every ball in innings.balls {
+    if ball.is_added { is_full(innings, ball.turn) }
+  }
+}
+
 // Only the chase has a short turn, and its catch-up turns come after that.
 pub spec fn is_short_only_at_the_end(innings: Innings) -> Bool {
   if not innings.is_chase { return innings.last_turn_short_by == 0 }
@@ -119,4 +126,15 @@ pub spec fn for_larger_side(first: Innings) -> Int {
   )
   fielding = first.players.count(it => it.is_here and it.team.includes(first.side.other()))
   (max(1, max(batting, fielding)) + 1) / 2 * first.rules.rounds
+}
+
+// While a usual turn is under way, either it's the opening one or that has had all its balls.
+pub proof fn has_used_a_usual_ball(innings: Innings) {
+  require are_counted(innings) and balls_add_up(innings) and is_short_only_at_the_end(innings)
+  require not innings.catch_up_turns.has(0)
+    and not innings.catch_up_turns.has(turns_begun(innings) - 1)
+  claim if innings.balls_used() > 0 { usual_balls(innings) > 0 }
+
+  prove every at, turn in innings.catch_up_turns { turn > at }
+  prove if turns_begun(innings) > 1 { usual_turns_begun(innings) > 1 }
 }

@@ -3,7 +3,7 @@ import ./balls { Ball, Call }
 import ./changes { Change }
 import ./corrections { Correction, Delivery, Obstacle }
 import ./equal_turns
-import ./innings { Innings, is_judged_fairly }
+import ./innings { Innings, are_all_fair, is_judged_fairly, keeps_its_moment }
 import ./players { Side, Team, have_own_names }
 import ./rotation { Positions, Stage }
 import ./setup { Setup }
@@ -40,6 +40,9 @@ pub type Game {
     (first.side, first.rules) == (@setup.bats_first, @setup.rules)
   }
   claim every method except [correct] { keeps_completed_play(old self, self) }
+  // Corrected or not, a ball goes by the allowances of its time, and free misses by who came first.
+  claim are_all_fair(@innings.balls, @innings.rules)
+  claim if @chased is some(first) { are_all_fair(first.balls, first.rules) }
   // An innings opens with a usual turn, so a side that has used a ball has used a usual one.
   claim @innings.turn_count >= 1 and not @innings.catch_up_turns.has(0)
   claim if @innings.balls_used() > 0 { equal_turns.usual_balls(@innings) > 0 }
@@ -59,6 +62,7 @@ pub type Game {
     equal_turns.usual_balls(@innings) <= first.balls_used()
   }
   claim equal_turns.balls_add_up(@innings) and equal_turns.is_short_only_at_the_end(@innings)
+  claim equal_turns.adds_only_to_full_turns(@innings)
   // Only the scorer can end an innings before it's had its turns, and all their balls.
   claim if @innings.was_ended_early { @stage is :closed }
   claim if @stage is :closed and not @innings.was_ended_early {
@@ -85,6 +89,22 @@ pub spec fn keeps_completed_play(before: Game, after: Game) -> Bool {
     and earlier.size <= now.size
     and now[..earlier.size] == earlier
     and (before.stage is not :closed or (after.stage is :closed and now == earlier))
+}
+
+// A correction touches only one innings' balls, and leaves everyone where they stood for each.
+pub spec fn corrects_only(delivery: Delivery, before: Game, after: Game) -> Bool {
+  is_current = delivery.side == before.innings.side
+  was = (if is_current { some(before.innings) } else { before.chased }) else return false
+  now = (if is_current { some(after.innings) } else { after.chased }) else return false
+  identical(after.setup, before.setup)
+    and identical(now, Innings { ..was, balls: now.balls })
+    and corrections.keeps_who_stood_where(was.balls, now.balls)
+    and corrections.only_moves_free_misses(was.balls, now.balls, delivery.at)
+    and if is_current {
+      identical(after.chased, before.chased)
+    } else {
+      identical(after.innings, before.innings) and after.stage == before.stage
+    }
 }
 
 pub type Verdict = won(side: Side, margin: Int) | tied
@@ -136,6 +156,7 @@ pub fn Game.score(edit self, call: Call) -> ignorable Bool {
       and @innings.balls.last() is some(ball)
       and (ball.turn, ball.over, ball.crease) == (turn, (old @innings).over(), crease)
       and is_judged_fairly(ball, call, old @innings)
+      and keeps_its_moment(ball, call, old @innings)
       and @innings.total() == (old @innings).total() + ball.runs() + ball.extras() - ball.penalty()
   }
 
@@ -190,10 +211,12 @@ pub fn Game.score(edit self, call: Call) -> ignorable Bool {
 
   :playing(turn, crease) = @stage else return false
   if not crease.allows(call) { return false }
+  prove if @innings.balls_used() == 0 { turn == 0 and @innings.balls_used_in(0) == 0 }
   @innings.settle_turn(turn)
   ball = @innings.add_ball(turn, crease, call)
   if ball.counts() {
     prove equal_turns.balls_add_up(@innings)
+    prove if ball.is_added { (old @innings).balls_used() > 0 }
     prove equal_turns.usual_balls(@innings) > 0
     @stage = rotation.arrange(@innings, positions_after(ball, @innings.over() > ball.over))
   }
@@ -315,6 +338,52 @@ fn is_carried_out(change: Change, before: Stage, after: Stage) -> Bool {
 
 // Changes the call of an earlier ball. Returns false if it can't be, or if that's its call already.
 pub fn Game.correct(edit self, correction: Correction) -> ignorable Bool {
+  spec which = correction.delivery
+  claim if result { corrects_only(which, old self, self) } else { identical(self, old self) }
+
+  // It's refused just when the rules say. Otherwise the ball has the new call, and there's a note.
+  claim result
+    == (balls_of(old self, which.side).get(which.at) is some(ball)
+      and correction.call != ball.call()
+      and (correction.call is not :partner_run_out or ball.crease.partner is not none)
+      and if corrections.alters_count(ball, correction.call, @setup.rules) {
+        which.side == @innings.side and corrections.is_under_way(ball, old @innings, old @stage)
+      })
+
+  claim if result {
+    balls_of(self, which.side).get(which.at)?.call() == correction.call
+      and balls_of(old self, which.side).get(which.at) is some(ball)
+      and @notes.size == old @notes.size + 1
+      and @notes[..old @notes.size] == old @notes
+      and @notes.last() is some(note)
+      and (note.side, note.after_balls) == (@innings.side, @innings.balls.size)
+      and note.event == :correction(correction, ball.call())
+  }
+
+  // It never reopens an innings, or changes the length of a chase once that's settled.
+  claim if old @stage is :closed {
+    @stage is :closed and @innings.balls_for_chase() == (old @innings).balls_for_chase()
+  }
+
+  // Nor does it end one on a child, or the first on anyone who hasn't been in.
+  claim if @stage is :closed and old @stage is not :closed { rotation.no_child_is_owed(@innings) }
+  claim if @is_at_break() and old @stage is not :closed { rotation.everyone_has_been_in(@innings) }
+
+  // A pair keep their ends, unless a child needs the strike, and filling a gap adds no balls.
+  claim if result and which.side == @innings.side and (old @stage).positions() is some(was) {
+    rotation.keeps_its_pair(@stage, was, @innings)
+      and rotation.fills_gap_without_extra_balls(@stage, was, @innings)
+  }
+
+  // A ball that becomes a wide no longer counts as faced, so it uses up no guaranteed ball.
+  claim if result and correction.call is :wide and which.side == @innings.side {
+    every name: Text {
+      @innings.balls_faced_by(name) + Int(@innings.balls[which.at].crease.striker == name)
+          == (old @innings).balls_faced_by(name)
+        and @innings.balls_owed_to(name) >= (old @innings).balls_owed_to(name)
+    }
+  }
+
   (delivery, call) = (correction.delivery, correction.call)
   played = @innings_of(delivery.side) else return false
   was = played.balls.get(delivery.at) else return false
@@ -329,6 +398,8 @@ pub fn Game.correct(edit self, correction: Correction) -> ignorable Bool {
     @chased = innings
     return true
   }
+
+  proof if is_recount { equal_turns.has_used_a_usual_ball(innings) }
 
   // The batters don't change ends, even if this completes the over.
   if @stage.positions() is some(now) {
@@ -445,6 +516,12 @@ pub fn Game.verdict(self) -> Verdict? {
   lead = @innings.total() - first.total()
   if lead == 0 { return Verdict.tied }
   if lead > 0 { Verdict.won(@innings.side, lead) } else { Verdict.won(first.side, -lead) }
+}
+
+spec fn balls_of(game: Game, side: Side) -> [Ball] {
+  if game.innings.side == side { return game.innings.balls }
+  first = game.chased else return []
+  first.balls
 }
 
 // A side's runs, plus its extras, minus its penalties.

@@ -170,6 +170,8 @@ pub fn Innings.add_ball(edit self, turn: Int, crease: Crease, call: Call) -> ign
   claim @balls == old @balls + [result] and result.crease == crease
   claim result.turn == turn and result.over == (old self).over()
   claim is_judged_fairly(result, call, old self)
+  claim keeps_its_moment(result, call, old self)
+  claim if are_all_fair(old @balls, @rules) and crease.allows(call) { are_all_fair(@balls, @rules) }
   claim result.is_added == ((old self).balls_used_in(turn) >= (old self).usual_length(turn))
 
   // A wide never uses up anyone's guaranteed balls.
@@ -194,11 +196,44 @@ pub fn Innings.add_ball(edit self, turn: Int, crease: Crease, call: Call) -> ign
   ball
 }
 
-// Whose card a tap goes on, what it's worth, and whether it uses up a ball, if it comes next in
-// this innings. It spells out the figures, so that it shares no slip with `judge` or `OutCost`.
+// The ball has the call that was tapped, and the allowances that its batters have now.
+pub spec fn keeps_its_moment(ball: Ball, call: Call, innings: Innings) -> Bool {
+  ball.first_call == call
+    and (ball.call() == call or not ball.crease.allows(call))
+    and ball.striker_allowance == innings.allowance_of(ball.crease.striker)
+    and if ball.crease.partner is some(name) {
+      ball.partner_allowance == innings.allowance_of(name)
+    }
+}
+
+// Each ball is judged by the allowance of its own time, and the free misses used before it.
+pub spec fn are_all_fair(played: [Ball], rules: HouseRules) -> Bool {
+  opaque
+
+  every at, ball in played { is_fair_after(played[..at], ball, rules) }
+}
+
+pub spec fn is_fair_after(earlier: [Ball], ball: Ball, rules: HouseRules) -> Bool {
+  is_strikers = ball.batter == ball.crease.striker
+  allowance = if is_strikers { ball.striker_allowance } else { ball.partner_allowance }
+  is_judged_by(allowance, ball, ball.call(), rules, earlier)
+}
+
+// A tap is judged by the allowance that its batter has now, if it comes next in this innings.
 pub spec fn is_judged_fairly(ball: Ball, call: Call, innings: Innings) -> Bool {
-  (rules, allowance) = (innings.rules, innings.allowance_of(ball.batter))
-  let_off = innings.balls.count(it => it.outcome is :free_miss and it.batter == ball.batter)
+  is_judged_by(innings.allowance_of(ball.batter), ball, call, innings.rules, innings.balls)
+}
+
+// Whose card a call goes on, what it's worth, and whether it uses up a ball. It spells out the
+// figures, so that it shares no slip with `outcome_of` or `OutCost`.
+spec fn is_judged_by(
+  allowance: Allowance,
+  ball: Ball,
+  call: Call,
+  rules: HouseRules,
+  earlier: [Ball],
+) -> Bool {
+  let_off = earlier.count(it => it.outcome is :free_miss and it.batter == ball.batter)
   is_dismissal = call is :out | :partner_run_out
   is_out = is_dismissal and let_off >= allowance.free_misses
   is_bowled_again = call is :wide and (rules.rebowls_every_wide or allowance.guaranteed_balls > 0)

@@ -329,7 +329,7 @@ pub spec fn is_facing(
 }
 
 // Two who are partway through a turn stay in, for as long as it lasts and both can bat.
-spec fn keeps_its_pair(stage: Stage, was: Positions, innings: Innings) -> Bool {
+pub spec fn keeps_its_pair(stage: Stage, was: Positions, innings: Innings) -> Bool {
   :playing(turn, crease) = stage else return true
   [first, second] = was.pair else return true
   if turn != was.turn or not innings.has_begun(turn) or first == second { return true }

@@ -4,7 +4,7 @@ import json { Json }
 import ./balls { Call }
 import ./changes { Change }
 import ./corrections { Correction }
-import ./game { Game, keeps_completed_play }
+import ./game { Game, corrects_only, keeps_completed_play }
 import ./setup { Setup }
 
 pub type Entry = ball(Call) | change(Change) | close_innings | start_chase | correct(Correction)
@@ -37,6 +37,9 @@ pub fn Scorebook.write(edit self, entry: Entry) -> ignorable Bool {
     and result == is_taken
     and if @replay() returns now { identical(now, after) }
   claim if entry is not :correct(_) and @replay() returns now { keeps_completed_play(before, now) }
+  claim if result and entry is :correct(correction) and @replay() returns now {
+    corrects_only(correction.delivery, before, now)
+  }
 
   if not is_allowed(@replay(), entry) { return false }
   @entries.push(entry)
