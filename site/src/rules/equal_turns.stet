@@ -135,6 +135,7 @@ pub proof fn has_used_a_usual_ball(innings: Innings) {
     and not innings.catch_up_turns.has(turns_begun(innings) - 1)
   claim if innings.balls_used() > 0 { usual_balls(innings) > 0 }
 
+  // The catch-up turns rise from 1, so there are too few to cover the first turn and the last.
   prove every at, turn in innings.catch_up_turns { turn > at }
   prove if turns_begun(innings) > 1 { usual_turns_begun(innings) > 1 }
 }

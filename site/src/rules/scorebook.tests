@@ -1,10 +1,12 @@
+import ./corrections { Delivery }
 import ./house_rules { HouseRules }
 import ./people { adults, child }
-import ./players { Allowance, Player, Team }
+import ./players { Allowance, Player, Side, Team }
 import ./scorecard
 
 const names: List<Text> = ["Ann", "Kit", "Jo", "Xan", "Lu", "Newcomer"]
 type Who = Int where 0 <= it < 6
+type Place = Int where -1 <= it < 9
 
 type Step =
   | bowl(Call, Call, Call)
@@ -14,6 +16,7 @@ type Step =
   | amend(Who, Team, Allowance, Bool)
   | give_ball(Who)
   | swap_ends
+  | correct(Side, Place, Call)
 
 fn entries_for(step: Step) -> List<Entry> {
   change: Change = match step {
@@ -25,6 +28,8 @@ fn entries_for(step: Step) -> List<Entry> {
       :amend(Player { name: names[who], team, allowance, bowls })
     :give_ball(who) => :give_ball(names[who])
     :swap_ends => :swap_ends
+    :correct(side, at, call) =>
+      return [:correct(Correction { delivery: Delivery { side, at }, call })]
   }
 
   [:change(change)]
