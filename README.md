@@ -21,11 +21,11 @@ It's written in Stet, whose pages are experimental. It has been tried only in Ch
 
 ### Proved
 
-These hold for any players, house rules and order of events. All but the last are claims about the code in site/src/rules/.
+These hold for any players, house rules and order of events. All but the last two are claims about the code in site/src/rules/.
 
 **The score**
 
-- **The total equals the batters' runs, plus extras, minus dismissal penalties,** where the runs and penalties are added up from the batters' cards.
+- **The total equals the batters' runs, plus extras, minus dismissal penalties,** where the runs and penalties are added up from the batters' cards. That's so after any corrections too.
 - **A tap is worth what was agreed.** Runs are doubled only for a batter who has that allowance. A wide gives the house's extras, which are never doubled. An out is let off while that batter has a free miss left in the innings, and then costs them nothing, the house penalty or twice that, as their allowance says.
 - **A ball is recorded against the turn, batters and bowler who were in the middle,** and changes nobody's side, allowances or presence. While play is on, the only ball that's refused is running out a partner who isn't there.
 - **Each card has its own player's figures.** Everyone who has been in has one batting card, and everyone who has bowled has one bowling card. A run out goes on the partner's card, and isn't the bowler's wicket. A free miss counts as a ball faced, and a wide doesn't.
@@ -33,9 +33,9 @@ These hold for any players, house rules and order of events. All but the last ar
 
 **Fair turns**
 
-- **A wide never uses up a child's guaranteed balls,** whoever it's bowled to. After a wide to a child, the same child faces again, and the pair's turn is no shorter. A wide to a grown-up uses one of the pair's balls, unless the house rules say otherwise.
-- **An innings never runs out on a child.** None begins closed, and no ball and no change of players ends one while a child on the batting side is here and still owed balls. Only the scorer can, by End this innings.
-- **The first innings never runs out on someone who hasn't been in.** No ball and no change of players ends it while anyone who's here on the batting side has yet to be in the middle, at either end, for a delivery. Only End this innings can.
+- **A wide never uses up a child's guaranteed balls,** whoever it's bowled to, and even if it comes from a correction. After a wide is tapped for a child, the same child faces again, and the pair's turn is no shorter. A wide to a grown-up uses one of the pair's balls, unless the house rules say otherwise.
+- **An innings never runs out on a child.** None begins closed, and no ball, change of players or correction ends one while a child on the batting side is here and still owed balls. Only the scorer can, by End this innings.
+- **The first innings never runs out on someone who hasn't been in.** No ball, change of players or correction ends it while anyone who's here on the batting side has yet to be in the middle, at either end, for a delivery. Only End this innings can.
 - **Both sides get the same number of turns of the usual length,** with none cut short, unless the scorer ends an innings. That's a turn in each round for every two on the larger side, and it rises only in the first innings, when a side grows or for someone who hasn't been in.
 - **The chase gets as many balls as the first side used in its usual turns,** even after End this innings, or one turn if that was none. Balls that were added for a child don't count. It plays them as turns of the usual length, with only the last one shorter, and has them all unless the scorer ends it.
 - **The chase never gets more balls than the first side used,** except for a child who's still owed them, or when the first side used none.
@@ -43,7 +43,7 @@ These hold for any players, house rules and order of events. All but the last ar
 - **Filling a gap adds no balls while a usual turn is still to come,** counting one that a latecomer has earned. Nobody joins the batter who's left if that would make the turn run on any longer. A batter is left alone only if it would for everyone who's waiting.
 - **Nobody is passed over for a turn that hasn't begun.** When its first ball is ready to be bowled, nobody who's waiting on the side has had less time in the middle than either batter. That leaves out a child's catch-up turn. Telling which turns those are, counting the time and the batting order are only tested.
 - **A first bat comes before a bat for both sides.** Nobody who batted in the first innings starts a usual turn of the chase while someone on that side is still waiting for their first bat of the game. Who fills a gap partway through a turn is only tested.
-- **The strike changes for odd runs and at the end of an over,** and the same pair stays in from one ball of a turn to the next. Someone who is out doesn't face next, unless they're batting alone. But a child takes the strike, and keeps it even if they're out, once they need all the rest of the turn and their partner is owed nothing. Who faces at the start of a turn, or after a change, is only tested.
+- **The strike changes for odd runs and at the end of an over,** and the same pair stays in from one ball of a turn to the next. Someone who is out doesn't face next, unless they're batting alone. But a child takes the strike, and keeps it even if they're out, once they need all the rest of the turn and their partner is owed nothing. That goes by the ball as it was first tapped. Who faces at the start of a turn, or after a change, is only tested.
 
 **Comings and goings**
 
@@ -52,17 +52,27 @@ These hold for any players, house rules and order of events. All but the last ar
 - **Nobody bowls to themselves,** or to their own partner. Everyone in the middle is still here, and the batters belong to the side that's in.
 - **Play waits only for people:** when the batting side has nobody here, or nobody here bowls apart from the batters who are in.
 
+**Corrections**
+
+- **A correction never changes who bowled, faced or partnered any ball,** or its turn or over. It changes no other ball's runs, extras or penalty, except by making an out a free miss or a free miss an out.
+- **Every ball is worth what its latest call was worth when it was bowled,** by the allowances that its batter had then, even if they've changed since or the batter has left. Free misses go to a batter's earliest dismissals in the innings, each by the allowance of its own time.
+- **A correction is refused in just three cases,** if the ball exists: it has that call already, there was no partner to run out, or the change is to or from a wide that's bowled again, and its over or turn has ended or the turn has no usual balls left. One that's refused changes nothing, and one that's made is noted at the point when it was made.
+- **Only a wide that's bowled again alters the count.** Putting one in or taking one out gives the innings, the turn and the batter that one ball back, or uses it up. That the next bowler then comes on is only tested.
+- **A pair who are partway through a turn keep their ends,** unless a child now needs the strike. That they do before a turn's first ball, or while play is held up, is only tested.
+- **A correction never reopens an innings,** or changes the chase's usual length once the first innings has ended. Correcting the first innings changes nothing in the chase but its target, and so its result.
+
 **The scorebook**
 
 - **The game is the scorer's taps, replayed in order.** Writing one down moves the game on by just that tap, so the rules above hold from each tap to the next. One that's refused isn't written, and Undo takes back just the last. That it first skips any taps of an older save that are now refused is only tested.
 - **The page asks first.** Nothing that's pressed calls for End this innings, puts a game away or removes everyone without a yes. That the yes is dropped, if another tab has saved something since the question, is only tested.
+- **No correction is written without a check** that what's saved hasn't changed. That the check goes back to when Correct was pressed, and notices another tab's save, is only tested.
 
 ### Where the proofs stop
 
 - They know a player by name, so the rules about one player need the names to differ. Saving a player, joining and every other step of a game are proved to keep them so. The example family, dragging and removing aren't covered, and a save that's been edited by hand isn't checked for it. Two players with one name there are treated as one.
 - They're about calls that return. That nothing panics or hangs is only tested.
 - They end at the scorebook. That each key writes the right tap, that the browser saves it, and that the page draws what the rules worked out are only tested.
-- The claims about asking first rely on Stet's experimental model of a page.
+- The claims about asking and checking first rely on Stet's experimental model of a page.
 
 ### Checked at run time
 
@@ -70,7 +80,7 @@ The limits on runs, allowances and house rules are checked as a save is read. If
 
 ### Only tested
 
-That's everything that the page draws, saving, the turns to come and Balls left, the awards, past results, and the rest of these rules and limits. The pairs, the bowler and the turns to come are also checked after every tap of randomly drawn games.
+That's everything that the page draws, saving, the turns to come and Balls left, the awards, past results, and the rest of these rules and limits. The pairs, the bowler and the turns to come are also checked after every tap of randomly drawn games. Those have corrections in them, which are compared with a slow model.
 
 - **The next in** is whoever has had the least time in the middle. Ties go by the batting order. Someone who plays for both sides comes last in each order, even if they began to during the game, and in the chase anyone who batted for the other side comes after everyone else. The last one left on a side bats alone.
 - **A turn begins with its first delivery,** even a wide. Until then, in either innings, its pair is chosen from whoever is on the side now, including anyone who has just returned, joined or changed sides. If that gives the same two, they keep their ends, and the bowler stays if still allowed to bowl. Once a turn has begun, nobody loses their place to someone who arrives.
@@ -82,10 +92,9 @@ That's everything that the page draws, saving, the turns to come and Balls left,
 - **The chase's length is settled when the first innings ends,** and the question before End this innings says what it will be. The chase makes no room for a late grown-up, so if more are waiting than there are places, the last in the order miss out.
 - **The chase goes to its last ball,** since an out can take runs back. A total can be below zero.
 - **A result gives the balls** that each side used, as in "Galahs 42 off 36 balls", if the scorer ended either innings. So do its copy and past results. The higher total still wins.
-- **A correction goes by the allowances that the batter had when that ball was bowled,** even if they've changed since or the batter has left. Free misses still go to a batter's earliest dismissals in the innings, each by the allowance of its own time, so a correction can move one.
-- **A correction leaves people where they stood.** Every ball keeps its bowler, striker, partner, turn and over. Whoever is facing still faces, even if the correction completes the over, unless a child now needs the strike. It never reopens an innings or changes the chase's usual length.
-- **A wide that's bowled again can be put in or taken out only while its over and its turn are both under way,** and the turn has usual balls left, since that alters the count of balls. The over, the turn and a child's guaranteed balls then get that ball back, or use it up. At other times the page says why those calls can't be chosen, and Undo can still go back there. A wide that uses up a ball can be put in or taken out at any time.
-- **No correction is quiet.** Balls marks the ball with what was first tapped, until it's put back, and has a note at the point when the correction was made. The umpire announces it, and Undo takes it back as one step. A ball that only gains or loses a free miss isn't marked.
+- **A wide that's bowled again can be put in or taken out only while its over and its turn are both under way,** and the turn has usual balls left, since that alters the count of balls. At other times the page says why those calls can't be chosen, and Undo can still go back there. If a correction completes the over or the turn, the next bowler or pair comes on, or the innings ends. Whoever was facing still faces in a new over, and whoever bowled the old one's last delivery rests.
+- **A wide that uses up a ball can be put in or taken out at any time.** If its batter has become a child since, it still uses up the pair's ball, but not a guaranteed one. An innings that has closed stays closed, even if that leaves them owed a ball.
+- **No correction is quiet.** Before the yes, the page gives the side's total before and after, any ball that gains or loses a free miss, and any new target or result. Balls numbers each side's deliveries, with the wides, and marks a corrected one with what was first tapped, until it's put back, and has a note at the point when the correction was made. The umpire announces it, and Undo takes it back as one step. A ball that only gains or loses a free miss isn't marked.
 - **While a ball is being corrected,** no key scores, swaps ends or undoes. If another tab has saved since Correct was pressed, nothing is done.
 - **Names show whole** under Bowling, Partner and Facing, on any screen from 360 pixels wide. They wrap, and the picture shrinks to make room, so the keypad doesn't move.
 - **A saved game still opens in a new version,** and is replayed by the new rules. That can move runs to another batter, change a total or end an innings at another ball, so publish between games. A tap that's now refused counts for nothing, and Undo skips it.
@@ -94,7 +103,7 @@ That's everything that the page draws, saving, the turns to come and Balls left,
 
 ## The code
 
-- site/src/rules/ has the rules, with no vars or views. Start at game.stet, and then rotation.stet. equal_turns.stet has only the definitions that the claims about turns use.
+- site/src/rules/ has the rules, with no vars or views. Start at game.stet, and then rotation.stet and corrections.stet. equal_turns.stet has only the definitions that the claims about turns use.
 - site/src/evening.stet has the state. A game is saved as its setup and the scorer's taps, and is replayed from those.
 - site/src/views/ has the views, each beside its styles and its page tests. Their sentences are mostly in site/src/words.stet.
 
