@@ -218,6 +218,10 @@ pub fn Game.score(edit self, call: Call) -> ignorable Bool {
     prove equal_turns.balls_add_up(@innings)
     prove if ball.is_added { (old @innings).balls_used() > 0 }
     prove equal_turns.usual_balls(@innings) > 0
+    prove if @innings.is_chase {
+      equal_turns.usual_balls(@innings) <= equal_turns.balls_due(@innings)
+    }
+
     @stage = rotation.arrange(@innings, positions_after(ball, @innings.over() > ball.over))
   }
 
