@@ -16,6 +16,7 @@ It's written in Stet, whose pages are experimental. It has been tried only in Ch
 3. **When someone goes in for dinner,** press Leaves, under Players. People can also return, join late or change sides there.
 4. **Settle the dispute.** Turns has the pairs to come and who's owed a bowl, Scores has everyone's card and the working for the total, and Balls has every delivery. The last ten results are kept.
 5. **Put a ball right.** Under Balls, press Correct beside any delivery of either innings, until the game is put away. Choose what it should have been, and the page shows what that will change before you say yes.
+6. **Send someone in.** Under Turns, press Change batter, and choose who comes out and who goes in. It works in either innings, while play is on and someone is waiting.
 
 ## The rules that it keeps
 
@@ -84,6 +85,10 @@ That's everything that the page draws, saving, the turns to come and Balls left,
 
 - **The next in** is whoever has had the least time in the middle. Ties go by the batting order. Someone who plays for both sides comes last in each order, even if they began to during the game, and in the chase anyone who batted for the other side comes after everyone else. The last one left on a side bats alone.
 - **A turn begins with its first delivery,** even a wide. Until then, in either innings, its pair is chosen from whoever is on the side now, including anyone who has just returned, joined or changed sides. If that gives the same two, they keep their ends, and the bowler stays if still allowed to bowl. Once a turn has begun, nobody loses their place to someone who arrives.
+- **A batter who's sent in takes the other's end,** unless a child needs the strike, and the turn and the over carry on. Whoever comes out keeps their runs, and waits like anyone else. If the bowler is sent in, someone else takes the ball, or play waits. The umpire and Balls announce it, and Undo takes it back as one step.
+- **A pair that the scorer picks before a turn's first delivery stands for that turn,** whoever is waiting or arrives. If one of the two leaves, the page fills just that place, by its usual rules, and they get it back if they return before the first delivery. If it's a catch-up turn by then, and neither is owed balls, one makes way for a child who is.
+- **Changing a batter keeps to the rules about extra balls.** So a child can't be sent in partway through a turn that their balls wouldn't fit in, while a usual turn is still to come. And balls that are there only for a child can't be handed to someone who's owed none. The page says why that person can't be chosen.
+- **Someone who's taken out before their first delivery hasn't been in,** so in the first innings they're still owed a turn, as a latecomer is.
 - **A child** is anyone with guaranteed balls, which are for each innings. If their balls don't fit, the turn runs on, and a child who's still owed balls after the last turn gets a catch-up turn, which the other side doesn't get. Either can give their side more balls than the other.
 - **A child doesn't fill a gap** if the pair's owed balls wouldn't fit in what's left of the turn, while a usual turn is still to come. That counts a turn that a latecomer has earned, even if it's that child. If nobody else can go in, the batter who's left finishes the turn alone. But if no usual turn is to come, or nobody is left in the middle, the child goes in when nobody else can, and the turn runs on. A second child then fills the other end only by the same rule.
 - **The next bowler** is whoever has bowled least, but not for two overs running if there's a choice. Someone is *owed a bowl* if they'll end this over more than half an over behind the busiest fielder. If no fielder can bowl, the batting side lends someone, and failing that, play waits. While it waits, no next over is shown, and "No over left" shows only when the innings can be played to its end.
