@@ -26,10 +26,17 @@ fn any_player(edit rng: Rng, number: Int) -> Player {
   }
 }
 
-fn any_entry(edit rng: Rng) -> Entry {
+// One of the pair keeps their side and gets another allowance, which can hand a child the strike.
+fn any_new_allowance(edit rng: Rng, game: Game) -> Player? {
+  name = try (try game.stage.positions()).pair.get(rng.below(2))
+  batter = try game.innings.players.first_where(it => it.name == name)
+  Player { ..batter, allowance: any_player(edit rng, 0).allowance }
+}
+
+fn any_entry(edit rng: Rng, game: Game) -> Entry {
   number = rng.below(10)
   player = any_player(edit rng, number)
-  match rng.below(20) {
+  match rng.below(21) {
     0..=2 => :change(:leave(player.name))
     3..=6 => :change(:come_back(player.name))
     7 | 8 => :change(:join(player))
@@ -38,6 +45,7 @@ fn any_entry(edit rng: Rng) -> Entry {
     12 => :change(:swap_ends)
     13 | 14 => :ball(:wide)
     15 => :ball(if rng.chance(0.7) { :out } else { :partner_run_out })
+    16 => :change(:amend(any_new_allowance(edit rng, game) else player))
     else => :ball(:runs(rng.below(7)))
   }
 }
@@ -74,7 +82,7 @@ pub fn any_game(seed: u32) -> List<Step> {
     } else if tap == dark_at and game.chased is none {
       Entry.close_innings
     } else {
-      any_entry(edit rng)
+      any_entry(edit rng, game)
     }
 
     is_taken = match entry {
@@ -121,8 +129,10 @@ test "until a turn begins, its pair is the two who have batted least" (seed: u32
   }
 }
 
-test "coming and going moves no batter or bowler who can stay" (seed: u32) {
-  for step in any_game(seed) {
+// Returns how many of the changes handed a child the strike.
+fn check_comings_and_goings(steps: [Step]) -> Int {
+  var handed_over = 0
+  for step in steps {
     if step.entry is not :change(:leave(_) | :come_back(_) | :join(_) | :amend(_)) { continue }
     innings = step.after.innings
     was = step.before.stage.positions() else continue
@@ -138,6 +148,7 @@ test "coming and going moves no batter or bowler who can stay" (seed: u32) {
     if has_begun(innings, now.turn) { expect staying.all(name => now.pair.has(name)) }
     if now.pair is [striker, partner] and was.pair == [partner, striker] {
       expect rotation.must_face(innings, now.turn, striker, partner)
+      handed_over += 1
     }
 
     if has_begun(innings, now.turn) and now.pair.is_empty() { continue }
@@ -145,6 +156,20 @@ test "coming and going moves no batter or bowler who can stay" (seed: u32) {
       expect now.bowler == bowler
     }
   }
+
+  handed_over
+}
+
+test "coming and going moves no batter or bowler who can stay" (seed: u32) {
+  _ = check_comings_and_goings(any_game(seed))
+}
+
+// Every run has these seeds, and fails if their games stop reaching the case.
+test "in the drawn games, changes of players do hand a child the strike, and only when it's due" {
+  var handed_over = 0
+  for seed in 0..200 { handed_over += check_comings_and_goings(any_game(u32(seed))) }
+
+  expect handed_over >= 10
 }
 
 test "a gap is filled if it can be, but never with extra balls while a turn is to come" (
