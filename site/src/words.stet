@@ -94,6 +94,7 @@ fn about_change(change: Change) -> Text {
     :amend(player) => "{player.name}'s side or allowances were changed."
     :give_ball(name) => "{name} was given the ball."
     :swap_ends => "The batters swapped ends."
+    :send_in(name, out) => "{name} goes in for {out}."
   }
 }
 

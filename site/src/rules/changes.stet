@@ -10,6 +10,8 @@ pub type Change =
   | amend(Player)
   | give_ball(name: Text)
   | swap_ends
+  // `name` has been waiting, and takes the place of `out`, who is batting.
+  | send_in(name: Text, out: Text)
 
 pub Change is Json
 
@@ -33,7 +35,7 @@ pub fn Change.applied_to(self, take everyone: List<Player>) -> List<Player>? {
       edit player = try everyone.first_where(it => it.name == amended.name and it != amended)
       player = Player { ..amended, is_here: player.is_here }
     }
-    :give_ball(_) | :swap_ends => {}
+    :give_ball(_) | :swap_ends | :send_in(_, _) => {}
   }
 
   everyone

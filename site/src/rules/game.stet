@@ -307,6 +307,12 @@ pub fn Game.rearrange(edit self, change: Change) -> ignorable Bool {
   if @is_over() { return false }
   players = change.applied_to(@innings.players) else return false
   var innings = Innings { ..@innings, players }
+  if change is :send_in(name, out) {
+    :playing(turn, crease) = @stage else return false
+    if not rotation.may_send_in(innings, turn, crease, name, out) { return false }
+    if not innings.has_begun(turn) { innings.picked = rotation.replaced(crease.pair(), name, out) }
+  }
+
   var stage = Stage.closed
   if @stage.positions() is some(positions) {
     // Once the first side has finished, it's too late to give both sides another turn.
@@ -327,15 +333,18 @@ fn positions_wanted(now: Positions, change: Change) -> Positions {
   match change {
     :give_ball(name) => Positions { ..now, bowler: name }
     :swap_ends => Positions { ..now, pair: now.pair.reversed() }
+    :send_in(name, out) => Positions { ..now, pair: rotation.replaced(now.pair, name, out) }
     else => now
   }
 }
 
-// The rotation overrules a wish that would have a batter bowl, or take a child's balls away.
+// The rotation overrules a wish that would have a batter bowl, or take a child's balls away. It may
+// also call a lone batter straight back, to partner the one who was to replace them.
 fn is_carried_out(change: Change, before: Stage, after: Stage) -> Bool {
   match change {
     :give_ball(name) => after != before and after.positions()?.bowler == name
     :swap_ends => after != before
+    :send_in(_, out) => after.positions() is some(now) and not now.pair.has(out)
     else => true
   }
 }
@@ -459,6 +468,7 @@ pub fn Game.start_chase(edit self) -> ignorable Bool {
     turn_count,
     last_turn_short_by: turn_count * whole_turn - due,
     catch_up_turns: [],
+    picked: [],
     balls: [],
     was_ended_early: false,
   }

@@ -240,3 +240,128 @@ test "a turn that has had only a wide, which was bowled again, gives the chase n
   game.close_innings()
   expect turns_of_balls(game) == "112 v 11"
 }
+
+fn five_against_two() -> Game {
+  game_of(adults(:red, "Ann Bob Cy Di Ed") + adults(:blue, "Xan Yas"), balls_per_turn: 4)
+}
+
+fn make(edit game: Game, wanted: [Change]) {
+  for change in wanted { expect game.rearrange(change) }
+}
+
+test "whoever is sent in takes the other's end, before a turn's first ball or partway through" {
+  var game = five_against_two()
+  bowl_dots(edit game, each(0, 1))
+  (out, next) = each(("Ann", "Xan to Ed, with Bob"), ("Bob", "Xan to Ann, with Ed"))
+  expect game.rearrange(:send_in("Ed", out)) and next_ball(game) == next
+}
+
+test "only someone who's waiting can be sent in, for someone who's in, while play is on" {
+  var game = five_against_two()
+  game.rearrange(:leave("Di"))
+  for name in ["Ann", "Bob", "Di", "Xan", "Nobody"] {
+    expect not game.rearrange(:send_in(name, "Ann"))
+  }
+
+  expect not game.rearrange(:send_in("Ed", "Cy"))
+  make(edit game, ["Cy", "Xan", "Yas"].map(name => Change.leave(name)))
+  game.rearrange(:amend(Player { name: "Ed", team: :red, bowls: false }))
+  expect next_ball(game) == "held up" and not game.rearrange(:send_in("Ed", "Ann"))
+  game.close_innings()
+  expect not game.rearrange(:send_in("Ed", "Ann"))
+}
+
+test "the page fills just the place of a picked batter who leaves, until they return" {
+  var game = five_against_two()
+  make(edit game, [:send_in("Ed", "Ann"), :send_in("Di", "Bob"), :leave("Ann"), :leave("Ed")])
+  expect next_ball(game) == "Xan to Bob, with Di"
+  game.rearrange(:come_back("Ann"))
+  expect next_ball(game) == "Xan to Ann, with Di"
+  make(edit game, [:swap_ends, :come_back("Ed")])
+  expect next_ball(game) == "Xan to Di, with Ed"
+}
+
+test "a picked pair is for that turn alone, and isn't carried into the chase" {
+  var game = game_of(adults(:red, "Ann Bob") + adults(:both, "Jo") + adults(:blue, "Xan Yas"))
+  game.rearrange(:send_in("Jo", "Ann"))
+  game.close_innings()
+  game.start_chase()
+  expect next_ball(game) == "Ann to Xan, with Yas"
+}
+
+test "a bowler who is sent in hands over the ball, or else play waits" {
+  can_bowl = each(true, false)
+  players = [Player { name: "Ann", team: :red, bowls: can_bowl }] + adults(:red, "Bob")
+  var game = game_of(players + adults(:both, "Jo"))
+  bowl_dots(edit game, each(0, 1))
+  expect game.rearrange(:send_in("Jo", "Ann"))
+  expect next_ball(game) == if can_bowl { "Ann to Jo, with Bob" } else { "held up" }
+  game.rearrange(:join(Player { name: "Xan", team: :blue }))
+  expect next_ball(game) == "Xan to Jo, with Bob"
+}
+
+test "a child who is sent in takes the strike if they need it, and can't make the turn run on" {
+  players = adults(:red, "Ann Bob") + child(:red, "Kit", 3) + adults(:blue, "Xan")
+  var game = game_of(players, balls_per_turn: 4)
+  (dots, next) = each((0, "Xan to Ann, with Kit"), (1, "Xan to Kit, with Ann"), (2, "refused"))
+  bowl_dots(edit game, dots)
+  expect (if game.rearrange(:send_in("Kit", "Bob")) { next_ball(game) } else { "refused" }) == next
+}
+
+test "with no usual turn to come, a child can be sent in, and the turn runs on" {
+  var game = game_of(adults(:red, "Ann") + adults(:blue, "Xan Yas"), balls_per_turn: 2)
+  bowl_dots(edit game, 2)
+  game.start_chase()
+  bowl_dots(edit game, 1)
+  make(edit game, [:join(child(:blue, "Kit", 3)[0]), :send_in("Kit", "Xan")])
+  expect turns_of_balls(game) == "11 v 1111"
+}
+
+test "a child who is taken out still gets their balls, and only a child can take their place then" {
+  players = child(:red, "Kit", 3) + adults(:red, "Ann Bob Cy") + adults(:blue, "Xan")
+  var game = game_of(players, balls_per_turn: 4)
+  bowl_dots(edit game, 1)
+  game.rearrange(:send_in("Bob", "Kit"))
+  bowl_dots(edit game, 3)
+  expect game.rearrange(:send_in("Ann", "Kit"))
+  bowl_dots(edit game, 4 + each(0, 1))
+  expect next_ball(game) == "Xan to Kit, with Bob" and not game.rearrange(:send_in("Cy", "Kit"))
+  expect game.rearrange(:send_in("Cy", "Bob")) and turns_of_balls(game) == "1111222233 v 11112222"
+}
+
+test "a picked pair makes room for a child, if the turn is only for catching up after all" {
+  var game = game_of(adults(:red, "Ann") + adults(:blue, "Xan Yas"), balls_per_turn: 1)
+  bowl_dots(edit game, 1)
+  game.start_chase()
+  for player in child(:blue, "Kit", 1) + child(:blue, "Lu", 1) { game.rearrange(:join(player)) }
+  bowl_dots(edit game, 1)
+  make(edit game, [:send_in("Yas", "Lu"), :amend(Player { name: "Kit", team: :blue })])
+  expect next_ball(game) == "Ann to Lu, with Kit"
+}
+
+test "someone who is taken out before they've been in is still owed a turn" {
+  var game = game_of(adults(:red, "Ann Bob Cy") + adults(:blue, "Xan"), balls_per_turn: 2)
+  bowl_dots(edit game, 2)
+  expect game.rearrange(:send_in("Bob", "Cy")) and turns_of_balls(game) == "112233 v 112233"
+}
+
+test "a lone batter can be changed, unless the turn would run on with or without them" {
+  (lus_balls, has_third_turn, next) = each(
+    (3, true, "Xan to Lu"),
+    (4, true, "refused"),
+    // The next turn is only for Lu. Once she's in, none is to come, and Kit would be called back.
+    (3, false, "refused"),
+  )
+  reds = adults(:red, "Ann Bob") + child(:red, "Kit", 3) + child(:red, "Lu", lus_balls)
+  var game = game_of(reds + adults(:blue, "Xan"), balls_per_turn: 4)
+  game.rearrange(:leave("Lu"))
+  bowl_dots(edit game, 5)
+  game.rearrange(:come_back("Lu"))
+  if has_third_turn {
+    make(edit game, [:join(Player { name: "Cy", team: :red }), :leave("Cy")])
+  }
+
+  make(edit game, [:leave("Bob"), :leave("Ann")])
+  expect next_ball(game) == "Xan to Kit"
+  expect (if game.rearrange(:send_in("Lu", "Kit")) { next_ball(game) } else { "refused" }) == next
+}

@@ -18,6 +18,8 @@ pub data Innings {
   last_turn_short_by: Int = 0,
   // The turns that began only for a child to catch up, which the other side doesn't get.
   catch_up_turns: List<Int> = [],
+  // The scorer's own pair for the turn that's about to begin, if they've changed a batter.
+  picked: List<Text> = [],
   balls: List<Ball> = [],
   was_ended_early: Bool = false,
 }
@@ -105,8 +107,10 @@ pub fn Innings.usual_length(self, turn: Int) -> Int {
   @rules.balls_per_turn - if turn == @turn_count - 1 { @last_turn_short_by } else { 0 }
 }
 
-// Settles which kind of turn this is, so that comings and goings no longer change it.
+// Settles which kind of turn this is, so that comings and goings no longer change it. The next turn
+// has no pair picked for it.
 pub fn Innings.settle_turn(edit self, turn: Int) {
+  @picked.clear()
   if @is_catch_up(turn) {
     @catch_up_turns.push_unique(turn)
   } else {

@@ -23,6 +23,25 @@ pub fn batters(innings: Innings) -> List<Text> {
   innings.players.filter(player => player.can_bat_for(innings.side)).map(player => player.name)
 }
 
+// Those who are here on the batting side, and aren't in.
+pub fn waiting_to_bat(innings: Innings, crease: Crease) -> List<Text> {
+  batters(innings).filter(name => not crease.has_batter(name))
+}
+
+// Whether the scorer may send `name` in for `out`. That mustn't make a turn run on while a usual
+// one is to come, or leave it with no ball to bowl, as it would if the rest were only for `out`.
+pub fn may_send_in(innings: Innings, turn: Int, crease: Crease, name: Str, out: Str) -> Bool {
+  if not crease.has_batter(out) or not waiting_to_bat(innings, crease).has(name) { return false }
+  staying = crease.pair().filter(it => it != out)
+  not would_run_on(innings, turn, staying, name)
+    and balls_left(innings, turn, replaced(crease.pair(), name, out)) > 0
+}
+
+// The pair, with `name` at the end where `out` was.
+pub fn replaced(pair: [Text], name: Str, out: Str) -> List<Text> {
+  pair.map(it => if it == out { Text(name) } else { it })
+}
+
 // Those who may bowl to this pair. If the fielding side has nobody, the batting side lends someone.
 pub fn bowlers(innings: Innings, pair: [Text]) -> List<Text> {
   claim every name in result { not pair.has(name) and is_free_to_bowl(innings, name) }
@@ -49,8 +68,8 @@ pub fn must_face(innings: Innings, turn: Int, child: Str, other: Str) -> Bool {
   owed > 0 and owed >= usual_balls_left(innings, turn) and innings.balls_owed_to(other) == 0
 }
 
-// Chooses the pair afresh until their turn begins. Otherwise it leaves people where they are as far
-// as the rules allow, and fills the gaps.
+// Chooses the pair afresh until their turn begins, apart from those whom the scorer has picked.
+// Otherwise it leaves people where they are as far as the rules allow, and fills the gaps.
 pub fn arrange(innings: Innings, positions: Positions) -> Stage {
   proved require is_pair(positions.pair) and equal_turns.is_short_only_at_the_end(innings)
   proved require equal_turns.are_counted(innings)
@@ -84,7 +103,7 @@ pub fn arrange(innings: Innings, positions: Positions) -> Stage {
   pair = if has_begun {
     fill_pair(innings, turn, staying)
   } else {
-    choose_pair(innings, turn, staying)
+    choose_pair(innings, turn, if turn == positions.turn { positions.pair } else { [] })
   }
 
   prove is_pair(pair) and is_whole_pair(innings, turn, pair)
@@ -118,7 +137,8 @@ fn still_able_to_bat(innings: Innings, pair: [Text]) -> List<Text> {
   pair.filter(name => batters(innings).has(name))
 }
 
-// If the choice falls on the two who are standing there already, they keep their ends.
+// If the choice falls on the two who are standing there already, they keep their ends. Once the
+// scorer has picked a pair, so does one who stays while the other place changes hands.
 fn choose_pair(innings: Innings, turn: Int, standing: [Text]) -> List<Text> {
   proved require equal_turns.are_counted(innings) and equal_turns.has_reached(innings, turn)
   proved require not innings.has_begun(turn)
@@ -133,9 +153,24 @@ fn choose_pair(innings: Innings, turn: Int, standing: [Text]) -> List<Text> {
     is_any_owed(innings, result)
   }
 
-  first = next_batter(innings, turn, []) else return []
-  second = next_batter(innings, turn, [first]) else return [first]
-  if standing == [second, first] { [second, first] } else { [first, second] }
+  picked = picks_that_stand(innings, turn)
+  first = picked.first() else next_batter(innings, turn, []) else return []
+  second = picked.get(1) else next_batter(innings, turn, [first]) else return [first]
+  is_reversed = if innings.picked.is_empty() {
+    standing == [second, first]
+  } else {
+    standing.first() == second or standing.get(1) == first
+  }
+
+  if is_reversed { [second, first] } else { [first, second] }
+}
+
+// Those of the scorer's pair who can bat. A catch-up turn keeps a place for someone who's owed
+// balls.
+fn picks_that_stand(innings: Innings, turn: Int) -> List<Text> {
+  var picked = still_able_to_bat(innings, innings.picked)
+  if picked.size == 2 and balls_left(innings, turn, picked) == 0 { picked.pop() }
+  picked
 }
 
 fn fill_pair(innings: Innings, turn: Int, take pair: List<Text>) -> List<Text> {
@@ -191,11 +226,15 @@ fn must_wait(innings: Innings, turn: Int, pair: [Text], name: Str) -> Bool {
     result == (pair is [left_in] and would_add_balls(name, left_in, innings, turn))
   }
 
-  [left_in] = pair else return false
+  pair.size == 1 and would_run_on(innings, turn, pair, name)
+}
+
+// Whether `name` would lengthen a turn that has begun, with a usual one still to come.
+fn would_run_on(innings: Innings, turn: Int, staying: [Text], name: Str) -> Bool {
   innings.has_begun(turn)
-    and innings.balls_owed_to(name) + innings.balls_owed_to(left_in)
-      > balls_left(innings, turn, pair)
-    and innings.has_usual_turn_after(turn, pair)
+    and innings.balls_owed_to(name) + staying.sum(other => innings.balls_owed_to(other))
+      > balls_left(innings, turn, staying)
+    and innings.has_usual_turn_after(turn, staying)
 }
 
 // Those who play for both sides come last in the order, whenever they began to. Below even them is
