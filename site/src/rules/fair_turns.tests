@@ -1,6 +1,7 @@
 // Whole games in which people keep coming, going and changing sides, checked after every tap.
 import random { Rng }
 import ./balls { Call }
+import ./changes { Change }
 import ./corrections { Correction, Delivery }
 import ./forecast { Forecast }
 import ./game { Game }
@@ -33,10 +34,17 @@ fn any_new_allowance(edit rng: Rng, game: Game) -> Player? {
   Player { ..batter, allowance: any_player(edit rng, 0).allowance }
 }
 
+// It's mostly someone on the batting side, for someone who's in.
+pub fn any_send_in(edit rng: Rng, game: Game) -> Change {
+  (here, pair) = (rotation.batters(game.innings), game.stage.positions()?.pair else [])
+  name = here.get(rng.below(here.size + 1)) else "Cousin {rng.below(10)}"
+  :send_in(name, pair.get(rng.below(3)) else "Cousin {rng.below(10)}")
+}
+
 fn any_entry(edit rng: Rng, game: Game) -> Entry {
   number = rng.below(10)
   player = any_player(edit rng, number)
-  match rng.below(21) {
+  match rng.below(25) {
     0..=2 => :change(:leave(player.name))
     3..=6 => :change(:come_back(player.name))
     7 | 8 => :change(:join(player))
@@ -46,6 +54,7 @@ fn any_entry(edit rng: Rng, game: Game) -> Entry {
     13 | 14 => :ball(:wide)
     15 => :ball(if rng.chance(0.7) { :out } else { :partner_run_out })
     16 => :change(:amend(any_new_allowance(edit rng, game) else player))
+    17..=20 => :change(any_send_in(edit rng, game))
     else => :ball(:runs(rng.below(7)))
   }
 }
@@ -108,24 +117,34 @@ pub fn any_game(seed: u32) -> List<Step> {
 
 fn has_begun(innings: Innings, turn: Int) -> Bool { innings.balls.last()?.turn == turn }
 
-fn least_batted_pair(game: Game) -> List<Text> {
+// Those of the scorer's pair who are here, and then whoever has batted least.
+fn pair_to_begin(game: Game, picked: [Text]) -> List<Text> {
   innings = game.innings
   here = innings.players.filter(it => it.can_bat_for(innings.side))
   listed = here.filter(it => it.team != :both) + here.filter(it => it.team == :both)
   order = listed.map(it => it.name).sorted_by(name => game.chased?.has_batted(name) else false)
   seen = innings.balls.filter(ball => ball.counts()).flat_map(ball => ball.crease.pair())
-  order.sorted_by(name => seen.count(it => it == name))[..min(2, order.size)]
+  queue = order.sorted_by(name => (not picked.has(name), seen.count(it => it == name)))
+  queue[..min(2, order.size)]
 }
 
-test "until a turn begins, its pair is the two who have batted least" (seed: u32) {
+test "until a turn begins, its pair is the scorer's, or else those who have batted least" (
+  seed: u32,
+) {
+  var picked = List<Text>()
   for step in any_game(seed) {
     innings = step.after.innings
+    if step.entry is :ball(_) | :start_chase { picked.clear() }
+    if step.entry is :change(:send_in(name, out)) and step.before.stage is :playing(turn, crease) {
+      if not has_begun(innings, turn) { picked = crease.pair().filter(it => it != out) + [name] }
+    }
+
     now = step.after.stage.positions() else continue
     if has_begun(innings, now.turn) or rotation.usual_balls_left(innings, now.turn) == 0 {
       continue
     }
 
-    expect now.pair.sorted() == least_batted_pair(step.after).sorted()
+    expect now.pair.sorted() == pair_to_begin(step.after, picked).sorted()
   }
 }
 
@@ -181,7 +200,12 @@ test "a gap is filled if it can be, but never with extra balls while a turn is t
     now = step.after.stage.positions() else continue
     if not has_begun(innings, now.turn) { continue }
     here = rotation.batters(innings)
-    [left_in] = was.pair.filter(name => here.has(name)) else {
+    standing = match step.entry {
+      :change(:send_in(name, out)) => was.pair.filter(it => it != out) + [name]
+      else => was.pair
+    }
+
+    [left_in] = standing.filter(name => here.has(name)) else {
       expect now.pair.is_empty() == here.is_empty()
       continue
     }
@@ -307,5 +331,56 @@ test "the plan comes true from any point in a game, until somebody comes or goes
     expect (now.balls_left, now.is_complete) == (was.balls_left - used, was.is_complete)
     expect now.turns.map(it => (it.batters, it.length))
       == was.turns.map(it => (it.batters, it.length))
+  }
+}
+
+// `name` goes in for `out` unless that's against a rule about extra balls.
+fn may_go_in(name: Text, out: Text, game: Game) -> Bool {
+  innings = game.innings
+  :playing(turn, crease) = game.stage else return false
+  here = innings.players.filter(it => it.can_bat_for(innings.side)).map(it => it.name)
+  if not here.has(name) or crease.has_batter(name) or not crease.has_batter(out) { return false }
+  staying = crease.pair().filter(it => it != out)
+  length = rotation.balls_left(innings, turn, staying + [name])
+  if length == 0 { return false }
+  if not has_begun(innings, turn) { return true }
+
+  is_planned = turn + 1 - innings.catch_up_turns.size < innings.turn_count
+  late =
+    here.filter(it => game.chased is none and not innings.has_batted(it) and not staying.has(it))
+  if not is_planned and late.is_empty() { return true }
+  if length > rotation.balls_left(innings, turn, staying) { return false }
+  if not staying.is_empty() or is_planned or late != [name] { return true }
+
+  // With no turn left to come, a lone batter is called back unless someone else is first in line.
+  others = here.filter(it => it != name)
+  seen = innings.balls.filter(ball => ball.counts()).flat_map(ball => ball.crease.pair())
+  both = innings.players.filter(it => it.team == :both).map(it => it.name)
+  out != others.min_by(
+    it => (
+      rotation.balls_left(innings, turn, [name, it]) > length,
+      seen.count(seen_name => seen_name == it),
+      both.has(it),
+    )
+  )
+}
+
+test "a batter can be changed just when the rules say, and play carries on from there" (seed: u32) {
+  var rng = random.new(seed)
+  for step in any_game(seed) {
+    :send_in(name, out) = any_send_in(edit rng, step.after) else panic("not drawn")
+    var game = copy step.after
+    is_taken = game.rearrange(:send_in(name, out))
+    expect is_taken == may_go_in(name, out, step.after) and is_taken == (game != step.after)
+    if not is_taken { continue }
+    was = step.after.stage.positions() else panic("no play")
+    now = game.stage.positions() else panic("the innings ended")
+    expect now.turn == was.turn and game.innings.balls == step.after.innings.balls
+    expect not now.pair.has(out)
+    for end, batter in was.pair {
+      expect now.pair[end] == (if batter == out { name } else { batter })
+        or (now.pair[1 - end] == (if batter == out { name } else { batter })
+          and rotation.must_face(game.innings, now.turn, now.pair[0], now.pair[1]))
+    }
   }
 }

@@ -16,6 +16,7 @@ type Step =
   | amend(Who, Team, Allowance, Bool)
   | give_ball(Who)
   | swap_ends
+  | send_in(Who, Who)
   | correct(Side, Place, Call)
 
 fn entries_for(step: Step) -> List<Entry> {
@@ -28,6 +29,7 @@ fn entries_for(step: Step) -> List<Entry> {
       :amend(Player { name: names[who], team, allowance, bowls })
     :give_ball(who) => :give_ball(names[who])
     :swap_ends => :swap_ends
+    :send_in(who, out) => :send_in(names[who], names[out])
     :correct(side, at, call) =>
       return [:correct(Correction { delivery: Delivery { side, at }, call })]
   }
