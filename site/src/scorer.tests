@@ -65,6 +65,12 @@ pub fn correct(tab: BrowserTab, number: Int, call: Str, side: Str = "Galahs") {
   tab.click("Correct it")
 }
 
+pub fn send_in(tab: BrowserTab, name: Str, out: Str) {
+  for button in ["Turns", "Change batter", "{out} comes out", "{name} goes in", "Send in"] {
+    tab.click(button)
+  }
+}
+
 pub fn dots(tab: BrowserTab, count: Int) { tap(tab, "0 ".repeat(count)) }
 
 // The total, the outs, the balls left, and the target if there is one.

@@ -1,16 +1,21 @@
 // The innings' batting turns, and the queue for the ball.
 import widgets/menus
 import ../evening
+import ../rules/balls { Crease }
 import ../rules/forecast { Bowler, Forecast, Turn }
 import ../rules/game { Game }
 import ../rules/rotation
 import ../words
+import ./batter_dialog { BatterDialog }
 
 pub view Turns(game: Game, forecast: Forecast) {
   side = game.innings.side
 
   <section>
-    <h2>"{game.setup.name_of(side)} batting"</h2>
+    <header class="row">
+      <h2>"{game.setup.name_of(side)} batting"</h2>
+      if game.stage is :playing(_, crease) { <ChangeBatter game={game} crease={crease}/> }
+    </header>
     <ol class="list turns side-{side.name}">
       for turn in forecast.turns { <TurnRow turn={turn}/> }
     </ol>
@@ -34,6 +39,19 @@ pub view Turns(game: Game, forecast: Forecast) {
       <p class="muted">"No fielder can bowl, so the batting side lends anyone who isn't in."</p>
     }
   </section>
+}
+
+view ChangeBatter(game: Game, crease: Crease) {
+  var is_open = false
+
+  is_nobody_waiting = rotation.waiting_to_bat(game.innings, crease).is_empty()
+
+  <button class="small end" disabled={is_nobody_waiting} on.click={@is_open = true}>
+    "Change batter"
+  </button>
+  if @is_open {
+    <BatterDialog game={game} crease={crease} on.close={@is_open = false}/>
+  }
 }
 
 view ChangeBowler(game: Game) {

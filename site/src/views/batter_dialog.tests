@@ -1,0 +1,80 @@
+import test_tabs { BrowserTab, css, open_tab }
+import ../scorer { board, dots, next_ball, send_in, start_game, tap, text_of, under_players }
+
+with test_tabs
+
+fn saved(tab: BrowserTab) -> Text? { tab.stored(:unsent, "backyard-cricket") }
+
+test "it offers the two who are in, and those who are here and waiting on their side" {
+  tab = start_game()
+  tap(tab, "1")
+  under_players(tab, "Grandpa leaves")
+  tab.click("Turns")
+  tab.click("Change batter")
+  expect text_of(tab, ".coming-out button") == "Ivy | Mum"
+  expect text_of(tab, ".going-in button") == "Ollie | Nana"
+  expect text_of(tab, "dialog [aria-pressed=true]") == "Ivy" and tab.is_disabled("Send in")
+}
+
+test "nothing changes before Send in, whatever keys are pressed, and they work again after it" {
+  tab = start_game()
+  tap(tab, "4")
+  before = saved(tab)
+  tab.click("Change batter")
+  tab.click("Nana goes in")
+  for pressed in ["0", "6", "w", "x", "r", "s", "u"] { tab.press(pressed) }
+  expect saved(tab) == before
+  (button, striker) = each(("Cancel", "Mum"), ("Send in", "Nana"))
+  tab.click(button)
+  tab.press("2")
+  expect board(tab) == "6 | 0 | 34" and next_ball(tab) == "Uncle Raj to {striker}, with Ivy"
+}
+
+test "the page says why a child can't go in, which may depend on who comes out" {
+  tab = start_game()
+  dots(tab, 2)
+  tab.click("Change batter")
+  expect text_of(tab, ".going-in button:disabled") == "Ollie"
+  expect text_of(tab, ".why")
+    == "Ollie can't go in for Mum now. The guaranteed balls wouldn't fit in what's left of this turn."
+  tab.click("Ivy comes out")
+  tab.click("Ollie goes in")
+  expect tab.count(css(".why")) == 0 and not tab.is_disabled("Send in")
+  tab.click("Mum comes out")
+  expect tab.is_disabled("Send in")
+}
+
+test "the page says why a grown-up can't have the balls that are only for a child" {
+  tab = scorer.start_with(scorer.sides("Ivy*, Mum, Nana, Grandpa", "Dad", balls_per_turn: 4))
+  dots(tab, 4)
+  tab.click("Change batter")
+  expect text_of(tab, ".going-in button:disabled") == "Nana | Grandpa"
+  expect text_of(tab, ".why")
+    == "Nana & Grandpa can't go in for Ivy now. This turn's balls are only for a child who's owed them."
+  tab.click("Cancel")
+  send_in(tab, "Nana", "Mum")
+  expect next_ball(tab) == "Dad to Ivy, with Nana"
+}
+
+test "it follows another tab that plays on, and goes when play stops" {
+  stale = start_game()
+  stale.click("Change batter")
+  stale.click("Nana goes in")
+  tab = open_tab("/")
+  send_in(tab, "Grandpa", "Mum")
+  expect text_of(stale, ".coming-out button") == "Grandpa | Ivy"
+  expect stale.is_disabled("Send in") and stale.count(css(".why")) == 0
+  scorer.end_innings(tab)
+  tab.click("Start the chase")
+  expect stale.count(css("dialog")) == 0
+}
+
+test "a tab that hasn't heard that the batter is out already changes nothing" {
+  tab = start_game()
+  send_in(tab, "Grandpa", "Mum")
+  meanwhile = saved(tab) else panic("nothing was saved")
+  tab.click("Undo")
+  tab.store(:unsent, "backyard-cricket", meanwhile, is_heard: false)
+  send_in(tab, "Nana", "Mum")
+  expect saved(tab) == meanwhile and next_ball(tab) == "Uncle Raj to Grandpa, with Ivy"
+}
