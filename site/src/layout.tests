@@ -177,3 +177,26 @@ test "a correction fits a small phone, and its calls stay still as the effects a
   expect tab.is_visible("Corrected, was Out")
   expect not tab.overflows_horizontally(css("html, .commentary li, .umpire"))
 }
+
+test "changing a batter fits a small phone, with any names, and moves no key" {
+  set_time_limit(120s)
+  tab = open_tab("/")
+  tab.resize(360, 740)
+  (pattern, side) = each(("?", "Galahs"), (awkward_names()[0], "W".repeat(20)))
+  var setup = Setup { ..children_called(pattern), red_name: side }
+  setup.players[2].allowance = players.Allowance {}
+  [out, _, grown_up, ..] = setup.players.map(it => it.name) else panic("too few players")
+  load(tab, Scorebook { setup, entries: List.filled(13, Entry.ball(:runs(0))) })
+  keypad_top = tab.bounding_box(css(".keypad")).y - tab.bounding_box(css("html")).y
+  tab.click("Change batter")
+  expect tab.count(css(".why")) == 1
+  expect holds(
+    BoundingBox { x: 0.0, y: 0.0, width: 360.0, height: 740.0 },
+    tab.bounding_box(css("dialog")),
+  )
+  expect not tab.overflows_horizontally(css("html, dialog, dialog button"))
+  for button in ["{out} comes out", "{grown_up} goes in", "Send in"] { tab.click(button) }
+  expect scorer.text_of(tab, ".umpire span") == "{grown_up} goes in for {out}."
+  expect not tab.overflows_horizontally(css("html, .umpire"))
+  expect tab.bounding_box(css(".keypad")).y - tab.bounding_box(css("html")).y == keypad_top
+}

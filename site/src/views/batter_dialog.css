@@ -1,4 +1,4 @@
-fieldset { min-width: 0; margin: 0; padding: 0; border: 0 }
+fieldset { min-width: 0; margin: 0.9rem 0 0; padding: 0; border: 0 }
 .names { display: grid; grid-template-columns: repeat(2, minmax(0, 1fr)); gap: 0.4rem }
 
 .names button {
@@ -12,8 +12,7 @@ fieldset { min-width: 0; margin: 0; padding: 0; border: 0 }
 }
 
 .names [aria-pressed="true"] { border-color: #0000; background: var(--primary); color: var(--primary-foreground) }
-.why { margin: 0; font-size: 0.85rem; overflow-wrap: anywhere }
-[role="status"]:empty { display: none }
+.why { margin: 0.6rem 0 0; font-size: 0.85rem; overflow-wrap: anywhere }
 
 /* It hangs from the top, so that the names stay still under the thumb when a reason appears. */
 :global(dialog.batters) { max-height: calc(100dvh - 2rem); margin-top: 1rem }

@@ -1,3 +1,4 @@
+h2 { min-width: 0; overflow-wrap: anywhere }
 .list { margin: 0.5rem 0 0 }
 li { align-items: center; margin: 0; padding-inline: 0.75rem }
 li.now { border-color: #0000; border-radius: 10px; background: color-mix(in oklab, var(--side) 12%, var(--card)) }
