@@ -179,9 +179,14 @@ pub fn about_barred(innings: Innings, barred: [Text], out: Str) -> List<Text> {
   owed = barred.filter(name => innings.balls_owed_to(name) > 0)
   reasons = [
     (owed, "The guaranteed balls wouldn't fit in what's left of this turn."),
-    (barred.filter(name => not owed.has(name)), "This turn's balls are only for a child who's owed them."),
+    (
+      barred.filter(name => not owed.has(name)),
+      "This turn's balls are only for a child who's owed them.",
+    ),
   ]
-  reasons.filter(((people, _)) => not people.is_empty()).map(((people, why)) => "{names(people)} can't go in for {out} now. {why}")
+  reasons
+    .filter(((people, _)) => not people.is_empty())
+    .map(((people, why)) => "{names(people)} can't go in for {out} now. {why}")
 }
 
 // The last thing that happened in this innings.

@@ -26,6 +26,14 @@ pub type Game {
   claim if have_own_names(@setup.players) { have_own_names(@innings.players) }
   claim rotation.is_in_order(@stage, @innings)
   claim rotation.nobody_is_passed_over(@stage, @innings)
+  // The scorer's pair stands until its turn begins, and only changing a batter picks one.
+  claim rotation.is_pair(@innings.picked) and rotation.has_the_scorers_picks(@stage, @innings)
+  claim if @stage.positions() is some(now) and @innings.has_begun(now.turn) {
+    @innings.picked.is_empty()
+  }
+  claim every method except [rearrange] {
+    @innings.picked.is_empty() or @innings.picked == old @innings.picked
+  }
   claim if @chased is some(first) { rotation.first_bats_come_first(@stage, @innings, first) }
   claim if @chased is some(first) {
     every name: Text {
@@ -118,6 +126,7 @@ pub fn Game.new(setup: Setup) -> Game {
   // Everyone starts with the side and allowances that they were given.
   claim identical(result.setup, setup) and is_permutation(result.innings.players, setup.players)
   claim result.innings.balls.is_empty() and result.chased is none and result.stage is not :closed
+  claim result.innings.picked.is_empty()
   claim result.innings.turn_count == equal_turns.for_larger_side(result.innings)
 
   var innings = Innings {
@@ -133,6 +142,8 @@ pub fn Game.new(setup: Setup) -> Game {
 
 // Both sides get as many turns as the larger one needs, so the smaller one's players bat again.
 fn turns_needed(first: Innings) -> Int {
+  claim result == equal_turns.for_larger_side(first)
+
   batting = first.players.count(it => it.can_bat_for(first.side) or first.has_batted(it.name))
   fielding = first.players.count(it => it.can_bat_for(first.side.other()))
   max(1, max(batting, fielding).ceil_div(2)) * first.rules.rounds
@@ -163,6 +174,9 @@ pub fn Game.score(edit self, call: Call) -> ignorable Bool {
   // No ball changes anyone's side, allowances or presence.
   claim identical(@innings.players, old @innings.players) and @innings.side == old @innings.side
   claim identical(@notes, old @notes)
+
+  // The page picks the next turn's pair, whoever picked this one's.
+  claim if result { @innings.picked.is_empty() }
 
   // Within a turn the same two stay in, and the strike goes by the ball, unless a child needs it.
   claim if result and @innings.balls.last() is some(ball) {
@@ -282,6 +296,33 @@ pub fn Game.rearrange(edit self, change: Change) -> ignorable Bool {
     rotation.fills_gap_without_extra_balls(@stage, was, @innings)
   }
 
+  // Only someone who's waiting is sent in. They take the other's end, in the same turn.
+  claim if result and change is :send_in(name, out) {
+    rotation.are_waiting_and_in(name, out, old @stage, old @innings)
+      and rotation.has_gone_in(name, out, old @stage, @stage, @innings)
+  }
+
+  // Either of a pair can be changed for anyone who's waiting, if the turn has room for them.
+  claim if change is :send_in(name, out)
+      and rotation.are_waiting_and_in(name, out, old @stage, old @innings)
+      and old @stage is :playing(turn, crease)
+      and crease.partner is some(partner) {
+    stays = if out == partner { crease.striker } else { partner }
+    result or not rotation.has_room_for(name, stays, old @innings, turn)
+  }
+
+  // Before a turn's first delivery, it makes the pair the scorer's own. No other change does.
+  claim if result
+      and change is :send_in(name, out)
+      and old @stage is :playing(turn, crease)
+      and not @innings.has_begun(turn) {
+    every it: Text {
+      @innings.picked.has(it) == (it == name or (it != out and crease.has_batter(it)))
+    }
+  } else {
+    @innings.picked == old @innings.picked
+  }
+
   // A side that grows during the first innings earns turns, and no change takes one away.
   claim @innings.turn_count
     == if result and @chased is none and old @stage is not :closed {
@@ -307,17 +348,23 @@ pub fn Game.rearrange(edit self, change: Change) -> ignorable Bool {
   if @is_over() { return false }
   players = change.applied_to(@innings.players) else return false
   var innings = Innings { ..@innings, players }
-  if change is :send_in(name, out) {
-    :playing(turn, crease) = @stage else return false
-    if not rotation.may_send_in(innings, turn, crease, name, out) { return false }
-    if not innings.has_begun(turn) { innings.picked = rotation.replaced(crease.pair(), name, out) }
-  }
-
   var stage = Stage.closed
   if @stage.positions() is some(positions) {
     // Once the first side has finished, it's too late to give both sides another turn.
     if @chased is none {
       innings.turn_count = max(innings.turn_count, turns_needed(innings))
+    }
+
+    if change is :send_in(name, out) {
+      :playing(turn, crease) = @stage else return false
+      if not rotation.may_send_in(innings, turn, crease, name, out) { return false }
+      if not innings.has_begun(turn) {
+        innings.picked = rotation.replaced(crease.pair(), name, out)
+      }
+    }
+
+    prove if @chased is none {
+      innings.turn_count == max(@innings.turn_count, equal_turns.for_larger_side(innings))
     }
 
     stage = rotation.arrange(innings, positions_wanted(positions, change))
@@ -454,6 +501,7 @@ pub fn Game.start_chase(edit self) -> ignorable Bool {
 
   // The chase starts from nothing, with everyone as they were at the break.
   claim if result { @innings.balls.is_empty() and @stage is not :closed }
+  claim if result { @innings.picked.is_empty() }
   claim identical(@innings.players, old @innings.players) and identical(@notes, old @notes)
 
   if not @is_at_break() { return false }

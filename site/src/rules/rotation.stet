@@ -31,6 +31,21 @@ pub fn waiting_to_bat(innings: Innings, crease: Crease) -> List<Text> {
 // Whether the scorer may send `name` in for `out`. That mustn't make a turn run on while a usual
 // one is to come, or leave it with no ball to bowl, as it would if the rest were only for `out`.
 pub fn may_send_in(innings: Innings, turn: Int, crease: Crease, name: Str, out: Str) -> Bool {
+  proved require equal_turns.are_counted(innings) and equal_turns.has_reached(innings, turn)
+  claim if result {
+    are_waiting_and_in(name, out, :playing(turn, crease), innings)
+  }
+
+  claim if crease.partner is some(partner)
+      and are_waiting_and_in(name, out, :playing(turn, crease), innings) {
+    stays = if out == partner { crease.striker } else { partner }
+    if result {
+      not would_add_balls(name, stays, innings, turn)
+    } else {
+      not has_room_for(name, stays, innings, turn)
+    }
+  }
+
   if not crease.has_batter(out) or not waiting_to_bat(innings, crease).has(name) { return false }
   staying = crease.pair().filter(it => it != out)
   not would_run_on(innings, turn, staying, name)
@@ -39,6 +54,14 @@ pub fn may_send_in(innings: Innings, turn: Int, crease: Crease, name: Str, out: 
 
 // The pair, with `name` at the end where `out` was.
 pub fn replaced(pair: [Text], name: Str, out: Str) -> List<Text> {
+  claim if pair is [only] {
+    result == [if only == out { name } else { only }]
+  }
+
+  claim if pair is [first, second] {
+    result == [if first == out { name } else { first }, if second == out { name } else { second }]
+  }
+
   pair.map(it => if it == out { Text(name) } else { it })
 }
 
@@ -72,12 +95,15 @@ pub fn must_face(innings: Innings, turn: Int, child: Str, other: Str) -> Bool {
 // Otherwise it leaves people where they are as far as the rules allow, and fills the gaps.
 pub fn arrange(innings: Innings, positions: Positions) -> Stage {
   proved require is_pair(positions.pair) and equal_turns.is_short_only_at_the_end(innings)
+  proved require is_pair(innings.picked)
   proved require equal_turns.are_counted(innings)
     and equal_turns.has_reached(innings, positions.turn)
   claim is_in_order(result, innings)
   claim nobody_is_passed_over(result, innings)
+  claim has_the_scorers_picks(result, innings)
   claim waits_only_for_people(result, innings)
   claim keeps_its_pair(result, positions, innings)
+  claim leaves_in_place(result, positions, innings)
   claim fills_gap_without_extra_balls(result, positions, innings)
   claim is_alone_only_if_none_fits(result, innings)
   claim equal_turns.none_is_skipped(result, innings)
@@ -114,7 +140,9 @@ pub fn arrange(innings: Innings, positions: Positions) -> Stage {
 
   prove every name in pair { is_free_to_bat(innings, name) }
   prove if is_open(innings, turn) {
-    every name in pair { has_batted_least(innings, name, pair) }
+    every name in pair {
+      innings.picked.has(name) or has_batted_least(innings, name, pair)
+    }
   }
 
   prove usual_balls_left(innings, turn) > 0 or is_any_owed(innings, pair)
@@ -141,16 +169,29 @@ fn still_able_to_bat(innings: Innings, pair: [Text]) -> List<Text> {
 // scorer has picked a pair, so does one who stays while the other place changes hands.
 fn choose_pair(innings: Innings, turn: Int, standing: [Text]) -> List<Text> {
   proved require equal_turns.are_counted(innings) and equal_turns.has_reached(innings, turn)
-  proved require not innings.has_begun(turn)
+  proved require not innings.has_begun(turn) and equal_turns.is_short_only_at_the_end(innings)
+  proved require is_pair(innings.picked)
   claim every name in result { is_free_to_bat(innings, name) }
   claim is_whole_pair(innings, turn, result)
   claim if result is [first, second] { first != second }
   claim if is_open(innings, turn) {
-    every name in result { has_batted_least(innings, name, result) }
+    every name in result {
+      innings.picked.has(name) or has_batted_least(innings, name, result)
+    }
+  }
+
+  claim if is_open(innings, turn) {
+    every name in innings.picked { result.has(name) == is_free_to_bat(innings, name) }
   }
 
   claim if innings.is_catch_up(turn) and is_any_owed(innings, batters(innings)) {
     is_any_owed(innings, result)
+  }
+
+  claim if standing == innings.picked
+      and standing.all(name => is_free_to_bat(innings, name))
+      and balls_left(innings, turn, standing) > 0 {
+    standing.all(name => result.has(name)) and (standing.size < 2 or result == standing)
   }
 
   picked = picks_that_stand(innings, turn)
@@ -168,6 +209,8 @@ fn choose_pair(innings: Innings, turn: Int, standing: [Text]) -> List<Text> {
 // Those of the scorer's pair who can bat. A catch-up turn keeps a place for someone who's owed
 // balls.
 fn picks_that_stand(innings: Innings, turn: Int) -> List<Text> {
+  proved require is_pair(innings.picked)
+
   var picked = still_able_to_bat(innings, innings.picked)
   if picked.size == 2 and balls_left(innings, turn, picked) == 0 { picked.pop() }
   picked
@@ -305,7 +348,7 @@ spec fn has_all_who_may_go_in(innings: Innings, turn: Int, pair: [Text]) -> Bool
   }
 }
 
-spec fn is_pair(names: [Text]) -> Bool {
+pub spec fn is_pair(names: [Text]) -> Bool {
   names.size < 2 or (names is [first, second] and first != second)
 }
 
@@ -376,6 +419,19 @@ pub spec fn keeps_its_pair(stage: Stage, was: Positions, innings: Innings) -> Bo
   is_facing(first, second, crease, innings, turn)
 }
 
+// Those who can bat and have a ball to come stay in, if the turn has begun or the scorer picked
+// them.
+spec fn leaves_in_place(stage: Stage, was: Positions, innings: Innings) -> Bool {
+  if not was.pair.all(name => is_free_to_bat(innings, name)) { return true }
+  if not innings.has_begun(was.turn) and innings.picked != was.pair { return true }
+  if balls_left(innings, was.turn, was.pair) == 0 { return true }
+  now = stage.positions() else return false
+  if now.turn != was.turn or not was.pair.all(name => now.pair.has(name)) { return false }
+  [first, second] = was.pair else return true
+  :playing(turn, crease) = stage else return now.pair == was.pair
+  is_facing(first, second, crease, innings, turn)
+}
+
 // With a usual turn to come, the turn that's under way would have to run on for `name` to join in.
 spec fn would_add_balls(name: Str, left_in: Str, innings: Innings, turn: Int) -> Bool {
   opaque
@@ -429,29 +485,72 @@ spec fn may_go_before(innings: Innings, name: Str, other: Str) -> Bool {
 }
 
 // Until a turn's first delivery, nobody who's left waiting has a better right to be in than either
-// of its pair.
+// of its pair, unless the scorer picked that one.
 pub spec fn nobody_is_passed_over(stage: Stage, innings: Innings) -> Bool {
   :playing(turn, crease) = stage else return true
   if not is_open(innings, turn) { return true }
   every player in innings.players {
     if player.can_bat_for(innings.side) and not crease.has_batter(player.name) {
       crease.partner is some(partner)
-        and may_go_before(innings, crease.striker, player.name)
-        and may_go_before(innings, partner, player.name)
+        and (innings.picked.has(crease.striker)
+          or may_go_before(innings, crease.striker, player.name))
+        and (innings.picked.has(partner) or may_go_before(innings, partner, player.name))
     }
   }
 }
 
+// Until a usual turn's first delivery, each of the scorer's pair is in if they can bat.
+pub spec fn has_the_scorers_picks(stage: Stage, innings: Innings) -> Bool {
+  now = stage.positions() else return true
+  if not is_open(innings, now.turn) { return true }
+  every name in innings.picked { now.pair.has(name) == is_free_to_bat(innings, name) }
+}
+
+// `name` is waiting and `out` is in, while play is on.
+pub spec fn are_waiting_and_in(name: Str, out: Str, stage: Stage, innings: Innings) -> Bool {
+  :playing(_, crease) = stage else return false
+  is_free_to_bat(innings, name) and not crease.has_batter(name) and crease.has_batter(out)
+}
+
+// The turn has usual balls left. If it has begun, they hold all that `name` and `stays` are owed,
+// or else `name` is owed none.
+pub spec fn has_room_for(name: Str, stays: Str, innings: Innings, turn: Int) -> Bool {
+  owed = innings.balls_owed_to(name)
+  equal_turns.is_due(innings, turn)
+    and not equal_turns.is_full(innings, turn)
+    and (not innings.has_begun(turn)
+      or owed == 0
+      or owed + innings.balls_owed_to(stays) <= equal_turns.balls_to_go(innings, turn))
+}
+
+// In the same turn, `name` is at the end where `out` was, unless a child needs the strike.
+pub spec fn has_gone_in(
+  name: Str,
+  out: Str,
+  before: Stage,
+  after: Stage,
+  innings: Innings,
+) -> Bool {
+  :playing(turn, was) = before else return false
+  now = after.positions() else return false
+  if now.turn != turn or not now.pair.has(name) or now.pair.has(out) { return false }
+  partner = was.partner else return true
+  (first, second) = if was.striker == out { (name, partner[..]) } else { (was.striker[..], name) }
+  :playing(_, crease) = after else return now.pair is [a, b] and a == first and b == second
+  is_facing(first, second, crease, innings, turn)
+}
+
 // While someone on the chasing side waits for their first bat of the game, a turn isn't started by
-// anyone who batted for the other side.
+// anyone who batted for the other side, unless the scorer picked them.
 pub spec fn first_bats_come_first(stage: Stage, chase: Innings, first: Innings) -> Bool {
   :playing(turn, crease) = stage else return true
   if not is_open(chase, turn) { return true }
   every player in chase.players {
     has_had_a_bat = first.has_batted(player.name) or chase.has_batted(player.name)
     if player.can_bat_for(chase.side) and not crease.has_batter(player.name) and not has_had_a_bat {
-      not first.has_batted(crease.striker)
-        and not first.has_batted(crease.partner else crease.striker)
+      partner = crease.partner else crease.striker
+      (chase.picked.has(crease.striker) or not first.has_batted(crease.striker))
+        and (chase.picked.has(partner) or not first.has_batted(partner))
     }
   }
 }
