@@ -42,9 +42,9 @@ These hold for any players, house rules and order of events. All but the last tw
 - **The chase never gets more balls than the first side used,** except for a child who's still owed them, or when the first side used none.
 - **A side gets extra balls only for a child.** Any ball beyond its usual turns is bowled to a child who's still owed one.
 - **Filling a gap adds no balls while a usual turn is still to come,** counting one that a latecomer has earned. Nobody joins the batter who's left if that would make the turn run on any longer. A batter is left alone only if it would for everyone who's waiting.
-- **Nobody is passed over for a turn that hasn't begun.** When its first ball is ready to be bowled, nobody who's waiting on the side has had less time in the middle than either batter. That leaves out a child's catch-up turn. Telling which turns those are, counting the time and the batting order are only tested.
-- **A first bat comes before a bat for both sides.** Nobody who batted in the first innings starts a usual turn of the chase while someone on that side is still waiting for their first bat of the game. Who fills a gap partway through a turn is only tested.
-- **The strike changes for odd runs and at the end of an over,** and the same pair stays in from one ball of a turn to the next. Someone who is out doesn't face next, unless they're batting alone. But a child takes the strike, and keeps it even if they're out, once they need all the rest of the turn and their partner is owed nothing. That goes by the ball as it was first tapped. Who faces at the start of a turn, or after a change, is only tested.
+- **Nobody is passed over for a turn that hasn't begun.** When its first ball is ready to be bowled, nobody who's waiting on the side has had less time in the middle than either batter. That leaves out a batter whom the scorer picked for that turn, and a child's catch-up turn. Telling which turns those are, counting the time and the batting order are only tested.
+- **A first bat comes before a bat for both sides.** Nobody who batted in the first innings starts a usual turn of the chase while someone on that side is still waiting for their first bat of the game, unless the scorer picked them. Who fills a gap partway through a turn is only tested.
+- **The strike changes for odd runs and at the end of an over,** and no ball changes the pair within a turn. Someone who is out doesn't face next, unless they're batting alone. But a child takes the strike, and keeps it even if they're out, once they need all the rest of the turn and their partner is owed nothing. That goes by the ball as it was first tapped. Who faces at the start of a turn, or after someone comes or goes, is only tested.
 
 **Comings and goings**
 
@@ -52,6 +52,14 @@ These hold for any players, house rules and order of events. All but the last tw
 - **A change alters only the player that it names.** Whoever leaves is gone, and everyone else keeps their side, allowances, presence and place in the order. Anyone can leave and come back, until the game is over. That the other changes are accepted when they should be is only tested.
 - **Nobody bowls to themselves,** or to their own partner. Everyone in the middle is still here, and the batters belong to the side that's in.
 - **Play waits only for people:** when the batting side has nobody here, or nobody here bowls apart from the batters who are in.
+
+**Changing a batter**
+
+- **It alters no ball that has been bowled, and no score,** in either innings, and nobody's side, allowances or presence.
+- **Only someone who's waiting on that side goes in,** for someone who's in, while play is on. The turn is the same, and the other batter stays. The new one takes the end of the one who came out, unless a child needs the strike.
+- **Either of a pair can be changed for anyone who's waiting,** while the turn has usual balls left, if it hasn't begun, or the newcomer is owed no balls, or the pair's owed balls fit in it. The rules above about extra balls still hold, and filling a gap includes sending someone in. Just when any other change is refused, such as a lone batter's, is only tested.
+- **The scorer's pair stands until a usual turn's first delivery.** Each of the two is in whenever they're here and on the side, and any other place goes by the usual rules. Which end that place is at is only tested.
+- **In a turn where no batter was changed, the page picks the pair.** Nothing else makes a pair the scorer's, and that ends with the turn's first delivery or with the innings. So the rules under Fair turns apply in full.
 
 **Corrections**
 
@@ -81,11 +89,11 @@ The limits on runs, allowances and house rules are checked as a save is read. If
 
 ### Only tested
 
-That's everything that the page draws, saving, the turns to come and Balls left, the awards, past results, and the rest of these rules and limits. The pairs, the bowler and the turns to come are also checked after every tap of randomly drawn games. Those have corrections in them, which are compared with a slow model.
+That's everything that the page draws, saving, the turns to come and Balls left, the awards, past results, and the rest of these rules and limits. The pairs, the bowler and the turns to come are also checked after every tap of randomly drawn games. Those have corrections and changes of batter in them, which are compared with slow models. Every run also checks 200 fixed games, and fails unless a change of players hands a child the strike at least ten times in them.
 
 - **The next in** is whoever has had the least time in the middle. Ties go by the batting order. Someone who plays for both sides comes last in each order, even if they began to during the game, and in the chase anyone who batted for the other side comes after everyone else. The last one left on a side bats alone.
-- **A turn begins with its first delivery,** even a wide. Until then, in either innings, its pair is chosen from whoever is on the side now, including anyone who has just returned, joined or changed sides. If that gives the same two, they keep their ends, and the bowler stays if still allowed to bowl. Once a turn has begun, nobody loses their place to someone who arrives.
-- **A batter who's sent in takes the other's end,** unless a child needs the strike, and the turn and the over carry on. Whoever comes out keeps their runs, and waits like anyone else. If the bowler is sent in, someone else takes the ball, or play waits. The umpire and Balls announce it, and Undo takes it back as one step.
+- **A turn begins with its first delivery,** even a wide. Until then, in either innings, unless the scorer has picked it, its pair is chosen from whoever is on the side now, including anyone who has just returned, joined or changed sides. If that gives the same two, they keep their ends, and the bowler stays if still allowed to bowl. Once a turn has begun, nobody loses their place to someone who arrives.
+- **When a batter is changed,** the turn and the over carry on. Whoever comes out keeps their runs, and waits like anyone else. If the bowler is sent in, someone else takes the ball, or play waits. The umpire and Balls announce it, and Undo takes it back as one step.
 - **A pair that the scorer picks before a turn's first delivery stands for that turn,** whoever is waiting or arrives. If one of the two leaves, the page fills just that place, by its usual rules, and they get it back if they return before the first delivery. If it's a catch-up turn by then, and neither is owed balls, one makes way for a child who is.
 - **Changing a batter keeps to the rules about extra balls.** So a child can't be sent in partway through a turn that their balls wouldn't fit in, while a usual turn is still to come. And balls that are there only for a child can't be handed to someone who's owed none. The page says why that person can't be chosen.
 - **Someone who's taken out before their first delivery hasn't been in,** so in the first innings they're still owed a turn, as a latecomer is.
