@@ -147,7 +147,13 @@ pub fn arrange(innings: Innings, positions: Positions) -> Stage {
 
   prove usual_balls_left(innings, turn) > 0 or is_any_owed(innings, pair)
   bowler = choose_bowler(innings, pair, positions.bowler)
-  if take_guard(innings, turn, pair, bowler) is some(crease) { return :playing(turn, crease) }
+  if take_guard(innings, turn, pair, bowler) is some(crease) {
+    // Everyone at the crease is one of those who were just chosen.
+    prove pair.has(crease.striker) and pair.has(crease.partner else crease.striker)
+    prove bowler == crease.bowler
+    prove is_in_order(:playing(turn, crease), innings)
+    return :playing(turn, crease)
+  }
 
   // Whoever is to start a turn keeps the ball while waiting for a batter.
   :held_up(Positions { turn, pair, bowler: if has_begun { none } else { bowler } })
