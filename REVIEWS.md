@@ -1,0 +1,48 @@
+# Reviews
+
+## 2027-01-08, at cfd1eac
+
+I played the built page in Chromium, mostly as a phone 360 pixels wide. Below, a dot is a tap on 0, and a child has the Child allowance.
+
+These showed no fault:
+
+- 53 random games, with 330 changes of batter and 315 corrections, and with leaving, Undo and reloads. The totals, batters' scores, Balls and previews matched a separate model, and nobody bowled to themselves.
+- Every change of batter at every ball of the example game, tried on the rules, for its effect on Balls left.
+- Odd names, keys inside menus, double taps that close a dialog or change the screen, two tabs scoring in turn, a stale correction, full storage, a damaged save and an eleventh result.
+- 22 players in the longest game. A ball took under 0.3 seconds, and opening Balls 0.7.
+
+### Bugs
+
+**1. Sending a child in before a turn's first delivery gives that side extra balls, with no warning.**
+
+- Input: the example family, with "Each pair bats for" at 8 balls, which plans 24 for each side. Start, send Ollie in for Mum, and tap dots to the end.
+- Right answer: no more than 24 balls. README.md called it proved that filling a gap adds no balls while a usual turn is to come, and that this "includes sending someone in". After one wide, the same change is refused for that reason.
+- What it did: Balls left went from 24 to 28, with two usual turns to come. The Galahs had 28 balls and the Blue Wrens 24, and neither the dialog, the umpire nor the result said so. With 6-ball turns it's 24 against 18. It's also 28 if Mum and then Grandpa leave before the first ball, so that the page picks Ollie itself.
+- The ticket lets the scorer pick any pair before the first delivery, so two rules collide here. The owner may prefer to keep the pair and be warned.
+
+**2. In a game of two rounds, two children can get one turn while two grown-ups get three.**
+
+- Input: the Galahs are Mum, Nana, Ivy and Ollie, in that order, and the last two are children. Choose 6 balls a pair and 2 rounds. Start, and tap dots to the break.
+- Right answer: Ivy and Ollie bat twice. The house rules say on the page that "Everyone bats in each round."
+- What it did: the turns were Mum & Nana, Ivy & Ollie, Mum & Nana, Mum & Nana. The grown-ups had 18 balls and the children 12. Order of play shows those turns, but warns only that one side gets more balls. With Child allowances on sides of three to six, I saw this only with 6-ball turns.
+
+**3. A lone batter's replacement is refused for a reason that isn't true.**
+
+- Input: Al, Bo, Ivy and Kit bat first against Raj and Dad, by the usual house rules. Ivy and Kit are children. Kit leaves, tap 12 dots, Bo leaves, Swap ends, tap 4 dots, Kit returns, and Al leaves. Ivy is now alone, with 8 balls left in the turn. Open Change batter.
+- Right answer: Kit can go in for Ivy, or else the page gives the real reason. README.md bars a child whose balls wouldn't fit, and Kit's 6 fit in 8.
+- What it did: Kit was disabled, with "Kit can't go in for Ivy now. The guaranteed balls wouldn't fit in what's left of this turn."
+
+### For the owner to decide
+
+I saw each of these. They follow the rules as written, or no rule covers them.
+
+1. **Resting a child can win a side extra balls.** With Mum, Ivy (a child) and four more grown-ups, tap 7 dots and send the next grown-up in for Ivy. She isn't picked for either usual turn that's left, and gets a catch-up turn, so the side has 41 balls and not 36. Taking a child out of the last turn does the same. Nothing warns of it, and a result gives the balls only if the scorer ended an innings.
+2. **A change of batter in the chase can cost someone their only bat.** With four a side, send an opener in for the fourth batter before the last turn. The fourth never bats. In the first innings, the same kind of change gives both sides a whole extra turn. The dialog mentions neither.
+3. **One ball at the partner's end uses up a latecomer's turn.** Di returns with one ball left, and Turns gives her a turn of 12. Send her in for the partner, and that turn goes, though she won't face.
+4. **A child's wide that was mistapped on the last ball of an over or turn can't be corrected,** so it uses up a guaranteed ball. Only Undo puts it right, along with every tap since.
+5. **A double tap on Leaves costs a batter their place.** It counts as leaving and returning. After 3 dots, Grandpa is in for Mum, and the umpire says only "Mum is back."
+6. **The bowler isn't always who you'd expect.** If Uncle Raj is the only fielder when an over ends, he bowls the next too, even if Dad returns before its first ball. If a side's only batter leaves and returns partway through an over, someone else finishes it.
+7. **A player's dialog that's left open undoes another tab's change.** Open Grandpa's pencil, move him to the other side in a second tab, and save a new allowance in the first. He moves back, with no notice.
+8. **Top score adds up both innings for someone on both sides.** Bo's 4 and 4 beat Ann's 7, as "Bo (8)", which no card shows.
+9. **Names can look alike.** Both sides can have one name, which gives "Galahs 11, Galahs 5". "Mum" with a zero-width space after it is taken as a new player.
+10. **Extreme figures and names don't fit 360 pixels.** With a total of −120 and 276 balls left, a target of 1153 shows as 115. Names of the greatest length in Ws, for sides and players, make the setup, Scores, Players and the result wider than the screen.
