@@ -24,6 +24,8 @@ It's written in Stet, whose pages are experimental. It has been tried only in Ch
 
 These hold for any players, house rules and order of events. All but the last two are claims about the code in site/src/rules/.
 
+A *child* is anyone with guaranteed balls. A *usual turn* is one that both sides get, and its *usual balls* are those that the house rules give a pair. If a child is still owed balls after those, the turn *runs on*, or they get a *catch-up turn* at the end. A turn *begins* with its first delivery. The *chase* is the second innings.
+
 **The score**
 
 - **The total equals the batters' runs, plus extras, minus dismissal penalties,** where the runs and penalties are added up from the batters' cards. That's so after any corrections too.
@@ -36,15 +38,15 @@ These hold for any players, house rules and order of events. All but the last tw
 
 - **A wide never uses up a child's guaranteed balls,** whoever it's bowled to, and even if it comes from a correction. After a wide is tapped for a child, the same child faces again, and the pair's turn is no shorter. A wide to a grown-up uses one of the pair's balls, unless the house rules say otherwise.
 - **An innings never runs out on a child.** None begins closed, and no ball, change of players or correction ends one while a child on the batting side is here and still owed balls. Only the scorer can, by End this innings.
-- **The first innings never runs out on someone who hasn't been in.** No ball, change of players or correction ends it while anyone who's here on the batting side has yet to be in the middle, at either end, for a delivery. Only End this innings can.
-- **Both sides get the same number of turns of the usual length,** with none cut short, unless the scorer ends an innings. That's a turn in each round for every two on the larger side, and it rises only in the first innings, when a side grows or for someone who hasn't been in.
-- **The chase gets as many balls as the first side used in its usual turns,** even after End this innings, or one turn if that was none. Balls that were added for a child don't count. It plays them as turns of the usual length, with only the last one shorter, and has them all unless the scorer ends it.
+- **The first innings never runs out on someone who hasn't been in.** Unless the scorer ends it, it goes on until everyone who's here on the batting side has been in the middle for a delivery. Either end counts, so they may not get to face one.
+- **Both sides get the same number of usual turns,** with none cut short, unless the scorer ends an innings. Each round has a turn for every two on the larger side. More are added only in the first innings, when a side grows or someone hasn't been in. That everyone bats in each round, or in the chase, isn't proved, and isn't always so (see REVIEWS.md).
+- **The chase gets as many usual balls as the first side used,** even after End this innings, or one turn if that was none. Only its last turn can be short, and it has them all unless the scorer ends it.
 - **The chase never gets more balls than the first side used,** except for a child who's still owed them, or when the first side used none.
-- **A side gets extra balls only for a child.** Any ball beyond its usual turns is bowled to a child who's still owed one.
-- **Filling a gap adds no balls while a usual turn is still to come,** counting one that a latecomer has earned. Nobody joins the batter who's left if that would make the turn run on any longer. A batter is left alone only if it would for everyone who's waiting.
-- **Nobody is passed over for a turn that hasn't begun.** When its first ball is ready to be bowled, nobody who's waiting on the side has had less time in the middle than either batter. That leaves out a batter whom the scorer picked for that turn, and a child's catch-up turn. Telling which turns those are, counting the time and the batting order are only tested.
+- **A side gets extra balls only for a child.** Any ball beyond its usual ones is bowled to a child who's still owed one. The other side doesn't get those, so the sides' balls can differ.
+- **Filling a gap adds no balls while a usual turn is still to come, but only part of that is proved.** Once a turn has begun, nobody joins the batter who's left if that would make it longer, whether the page or the scorer chooses them. That batter stays alone only if nobody who's waiting fits. A latecomer's turn counts as one to come. A side can still gain balls in three ways: a child goes in before the turn begins, or goes in with nobody left in the middle, or is taken out and then needs a catch-up turn (see REVIEWS.md).
+- **Nobody is passed over for a usual turn.** When it's about to begin, nobody who's waiting on the side has had less time in the middle than a batter whom the page picked. Counting that time, breaking ties by the batting order, and telling a usual turn from a catch-up turn are only tested.
 - **A first bat comes before a bat for both sides.** Nobody who batted in the first innings starts a usual turn of the chase while someone on that side is still waiting for their first bat of the game, unless the scorer picked them. Who fills a gap partway through a turn is only tested.
-- **The strike changes for odd runs and at the end of an over,** and no ball changes the pair within a turn. Someone who is out doesn't face next, unless they're batting alone. But a child takes the strike, and keeps it even if they're out, once they need all the rest of the turn and their partner is owed nothing. That goes by the ball as it was first tapped. Who faces at the start of a turn, or after someone comes or goes, is only tested.
+- **Within a pair's turn, the strike changes for odd runs and at the end of an over,** and someone who is out doesn't face next. But a child who needs all the rest of the turn faces it, even after an out, if their partner is owed nothing. This goes by the ball as it was first tapped, and no ball changes the pair. Who faces at the start of a turn, or after someone comes or goes, is only tested.
 
 **Comings and goings**
 
@@ -57,23 +59,23 @@ These hold for any players, house rules and order of events. All but the last tw
 
 - **It alters no ball that has been bowled, and no score,** in either innings, and nobody's side, allowances or presence.
 - **Only someone who's waiting on that side goes in,** for someone who's in, while play is on. The turn is the same, and the other batter stays. The new one takes the end of the one who came out, unless a child needs the strike.
-- **Either of a pair can be changed for anyone who's waiting,** while the turn has usual balls left, if it hasn't begun, or the newcomer is owed no balls, or the pair's owed balls fit in it. The rules above about extra balls still hold, and filling a gap includes sending someone in. Just when any other change is refused, such as a lone batter's, is only tested.
+- **Either of a pair can be changed for anyone who's waiting,** while the turn has usual balls left. If the turn has begun and the one going in is owed balls, the new pair's owed balls have to fit in what's left. Whether any other change is allowed, such as a lone batter's, is only tested.
 - **The scorer's pair stands until a usual turn's first delivery.** Each of the two is in whenever they're here and on the side, and any other place goes by the usual rules. Which end that place is at is only tested.
-- **In a turn where no batter was changed, the page picks the pair.** Nothing else makes a pair the scorer's, and that ends with the turn's first delivery or with the innings. So the rules under Fair turns apply in full.
+- **In a turn where no batter was changed, the page picks the pair,** by the rules under Fair turns. The scorer's choice never carries over to another turn or innings.
 
 **Corrections**
 
 - **A correction never changes who bowled, faced or partnered any ball,** or its turn or over. It changes no other ball's runs, extras or penalty, except by making an out a free miss or a free miss an out.
 - **Every ball is worth what its latest call was worth when it was bowled,** by the allowances that its batter had then, even if they've changed since or the batter has left. Free misses go to a batter's earliest dismissals in the innings, each by the allowance of its own time.
-- **A correction is refused in just three cases,** if the ball exists: it has that call already, there was no partner to run out, or the change is to or from a wide that's bowled again, and its over or turn has ended or the turn has no usual balls left. One that's refused changes nothing, and one that's made is noted at the point when it was made.
-- **Only a wide that's bowled again alters the count.** Putting one in or taking one out gives the innings, the turn and the batter that one ball back, or uses it up. That the next bowler then comes on is only tested.
+- **A correction is refused in just three cases.** The ball has that call already. Or it's a run out, and there was no partner. Or it puts in or takes out a wide that's bowled again, once that over or turn has ended or the turn has no usual balls left. A refused correction changes nothing, and any other is noted at the point when it was made.
+- **Only a wide that's bowled again alters the count of balls.** Putting one in gives that ball back to the innings, the turn and the batter, and taking one out uses it up. That the next bowler comes on, if this ends the over, is only tested.
 - **A pair who are partway through a turn keep their ends,** unless a child now needs the strike. That they do before a turn's first ball, or while play is held up, is only tested.
 - **A correction never reopens an innings,** or changes the chase's usual length once the first innings has ended. Correcting the first innings changes nothing in the chase but its target, and so its result.
 
 **The scorebook**
 
-- **The game is the scorer's taps, replayed in order.** Writing one down moves the game on by just that tap, so the rules above hold from each tap to the next. One that's refused isn't written, and Undo takes back just the last. That it first skips any taps of an older save that are now refused is only tested.
-- **The page asks first.** Nothing that's pressed calls for End this innings, puts a game away or removes everyone without a yes. That the yes is dropped, if another tab has saved something since the question, is only tested.
+- **The game is the scorer's taps, replayed in order.** Each tap moves the game on by just that step, and one that's refused isn't written down. Undo takes back the last tap. It first drops any taps at the end of an older save that are now refused, and that it drops no others is only tested.
+- **The page asks first.** End this innings, putting a game away and Remove everyone each wait for a yes. That the yes is dropped, if another tab has saved something since the question, is only tested.
 - **No correction is written without a check** that what's saved hasn't changed. That the check goes back to when Correct was pressed, and notices another tab's save, is only tested.
 
 ### Where the proofs stop
