@@ -46,3 +46,45 @@ I saw each of these. They follow the rules as written, or no rule covers them.
 8. **Top score adds up both innings for someone on both sides.** Bo's 4 and 4 beat Ann's 7, as "Bo (8)", which no card shows.
 9. **Names can look alike.** Both sides can have one name, which gives "Galahs 11, Galahs 5". "Mum" with a zero-width space after it is taken as a new player.
 10. **Extreme figures and names don't fit 360 pixels.** With a total of −120 and 276 balls left, a target of 1153 shows as 115. Names of the greatest length in Ws, for sides and players, make the setup, Scores, Players and the result wider than the screen.
+
+## 2027-01-08, second review, at dc57ab1
+
+The code is the same as above, so those findings stand. I played the released page in Chromium, and looked where that review hadn't: at the bowling, at people on both sides, at the setup and at saving.
+
+These showed no fault:
+
+- Killing the browser just after a tap. Every ball came back, though an older score can show for a moment first.
+- 180 random saves that have no change of batter, each opened in this version and in one of the two before it. The scores, cards, turns and bowlers were the same. A tab that's still on the last version can't overwrite a change of batter, and says that it couldn't save.
+- 76 random games with latecomers, new sides and allowances, changes of bowler and batter, corrections and Undo. Balls left, the pairs to come and each bowler's next over came true, and nobody bowled to themselves.
+- 40 drags by touch in the setup, keys inside dialogs, Caps Lock and the number pad, plain http, dark mode, a card of 21 batters, and a result's date in far time zones.
+
+I used no real phone, other browser or screen reader.
+
+### Bugs
+
+**4. The odd one out, who plays for both sides, is never given a bowl.**
+
+- Input: Al and Bo against Cy and Di, with Sam under Both sides. All are grown-ups who bowl, and the house rules are the usual ones. Play both innings, with any taps.
+- Right answer: Sam bowls before anyone has a second over. The setup says of Both sides, "An odd one out can bat and bowl for each", and Sam is free to bowl for half of each innings.
+- What it did: Al, Bo, Cy and Di each bowled two overs, and Sam bowled none in either innings. From the first ball, Turns showed Sam as "Owed a bowl" and "No over left". Order of play gave no warning, and Play again did the same.
+- It was so for every odd number of players from 3 to 21, with equal sides, one on both and everyone bowling. The scorer can get round it by Change bowler. README.md's rule for the next bowler allows this, so that rule may have to change too.
+
+**5. One child can't be changed for another, for a reason that isn't true.**
+
+- Input: Ivy, Ollie, Kit and Mum, in that order, bat first against Raj and Dad. The first three are children. Choose 8 balls a pair. Start, tap one dot, open Change batter, and choose Ollie to come out.
+- Right answer: Kit can go in. Turns says "In now, 11 balls left". Ivy is owed 5 and Kit 6, the same as Ollie, so their balls fit and the turn is no longer. README.md says that either of a pair can be changed if the new pair's owed balls fit in what's left.
+- What it did: Kit was disabled, with "Kit can't go in for Ollie now. The guaranteed balls wouldn't fit in what's left of this turn." It's the same with 10 balls a pair. These are the words of bug 3, but here nobody has left or is batting alone.
+
+### For the owner to decide
+
+I saw each of these. They follow the rules as written, or no rule covers them.
+
+11. **The same person misses their bowl in every game.** With the example family and 6-ball turns, Nana didn't bowl in any of three games running. Being owed a bowl isn't carried into the next game, and Order of play doesn't show who won't get one.
+12. **A grown-up can go a whole game without facing.** With four grown-ups a side and the usual rules, tap five dots, a 1 and then dots. The second batter faces no ball, and doesn't bat again.
+13. **A late grown-up gets no bat in the chase, but a late child can decide it.** With four a side, a grown-up who joins the chasers at the break is in no turn, and nothing says so. A child who joins with one ball left brings six more. That turned a loss by 4 into a win by 2, off 30 balls against 24, and the result didn't give the balls.
+14. **Leaves can end the game without a question.** Press it for the child during a catch-up turn in the chase, and the result is declared. They can't return for their balls, except by Undo.
+15. **Swapping two players adds a turn for both sides.** With four a side, start, and move one player each way under Players. It's four a side again, but Balls left has gone from 24 to 36, and stays there.
+16. **While play is held up, Turns shows the turn as finished.** If the only bowler leaves after 3 balls of 12, the pair's row says "Had 3 balls", and no longer "In now".
+17. **An old save can open with another winner, and no notice.** In the first version (4ceb3ba), I scored 8 off 12 balls, ended the innings, and had the chase tap 12 dots, two sixes and dots to the end. "Blue Wrens win by 4 runs" now opens as "Galahs win by 8 runs". README.md warns only whoever publishes the page.
+18. **The page needs a connection to open.** Scoring carries on without one, but a reload, as after a phone has closed the tab, gave the browser's error page. The game was still there once the connection was back.
+19. **A phone held sideways can't show who's facing and the whole keypad together.** At 740 by 360, the picture fills the screen below the scoreboard, and the keys start 640 pixels down.
