@@ -1,4 +1,4 @@
-import test_tabs { css, role }
+import test_tabs { BrowserTab, css, role }
 import ../example
 import ../rules/players { Player }
 import ../rules/setup { Setup }
@@ -80,4 +80,24 @@ test "whoever has gone, a bowler has no over left only if the innings can be pla
 
     for _ in 0..gone.count_ones() { tab.click("Undo") }
   }
+}
+
+// Taps dots through an innings of four overs, and gives each one's bowler.
+fn bowl_four_overs(tab: BrowserTab) -> Text {
+  var bowlers = List<Text>()
+  for _ in 0..4 {
+    bowlers.push(text_of(tab, ".bowler strong"))
+    dots(tab, 6)
+  }
+
+  bowlers.join(" ")
+}
+
+test "the odd one out opens the bowling in each innings, and still bats last" {
+  var setup = scorer.sides("Al, Bo", "Cy, Di")
+  setup.put("Sam", Player { name: "Sam", team: :both })
+  tab = scorer.start_with(setup)
+  expect bowl_four_overs(tab) == "Sam Cy Di Cy" and scorer.turns(tab) == "Al & Bo | Sam & Al"
+  tab.click("Start the chase")
+  expect bowl_four_overs(tab) == "Sam Al Bo Al" and scorer.turns(tab) == "Cy & Di | Sam & Cy"
 }
