@@ -319,7 +319,9 @@ test "a bowler finishes the over, and the next is whoever is rested and has bowl
     overs_done = bowled.size / innings.rules.balls_per_over
     resting = innings.balls.filter(it => it.over == overs_done - 1).last()?.crease.bowler
     rested = choices.filter(name => resting != name or choices.size == 1)
-    expect crease.bowler == rested.sorted_by(name => bowled.count(it => it == name))[0]
+    both = innings.players.filter(it => it.team == :both).map(it => it.name)
+    in_line = rested.filter(name => both.has(name)) + rested.filter(name => not both.has(name))
+    expect crease.bowler == in_line.sorted_by(name => bowled.count(it => it == name))[0]
   }
 }
 

@@ -84,3 +84,29 @@ test "someone who has left isn't owed a bowl" {
   game.rearrange(:leave("Xan"))
   expect Forecast(game).bowlers.filter(it => it.is_owed).map(it => it.name) == ["Wes", "Yas", "Zed"]
 }
+
+// With fewer than two others on a side, the odd one out would open the batting.
+type OthersOnSide = Int where 2 <= it <= 10
+
+test "the odd one out gets a bowl in each innings, before anyone's second over" (
+  reds: OthersOnSide,
+  blues: OthersOnSide,
+  place: u8,
+  rules: HouseRules,
+) {
+  var players = List.filled_by(reds + blues, n => Player {
+    name: "Cousin {n}",
+    team: if n < reds { :red } else { :blue },
+  })
+
+  players.insert(Int(place) % players.size, Player { name: "Jo", team: :both })
+  var game = Game(Setup { players, rules })
+  while game.score(:runs(0)) or game.start_chase() {}
+
+  expect game.is_over()
+  for innings in game.all_innings() {
+    bowlers = innings.balls.map(ball => ball.crease.bowler)
+    earlier = bowlers[..bowlers.find("Jo") else panic("Jo never bowled")]
+    expect earlier.all(name => earlier.count(it => it == name) <= rules.balls_per_over)
+  }
+}
