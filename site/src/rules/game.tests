@@ -286,7 +286,7 @@ test "a picked pair is for that turn alone, and isn't carried into the chase" {
   game.rearrange(:send_in("Jo", "Ann"))
   game.close_innings()
   game.start_chase()
-  expect next_ball(game) == "Ann to Xan, with Yas"
+  expect next_ball(game) == "Jo to Xan, with Yas"
 }
 
 test "a bowler who is sent in hands over the ball, or else play waits" {

@@ -289,8 +289,11 @@ fn would_run_on(innings: Innings, turn: Int, staying: [Text], name: Str) -> Bool
 // Those who play for both sides come last in the order, whenever they began to. Below even them is
 // anyone who has already batted for the other side.
 fn moves_down(innings: Innings, name: Str) -> (Bool, Bool) {
-  is_on_both_sides = innings.players.any(player => player.name == name and player.team == :both)
-  (innings.batted_for_other_side.has(name), is_on_both_sides)
+  (innings.batted_for_other_side.has(name), is_on_both_sides(innings, name))
+}
+
+fn is_on_both_sides(innings: Innings, name: Str) -> Bool {
+  innings.players.any(player => player.name == name and player.team == :both)
 }
 
 // A catch-up turn is for those who are owed balls. A turn that's under way only suits a child if
@@ -307,6 +310,7 @@ fn time_in_middle(innings: Innings, name: Str) -> Int {
 }
 
 // A new bowler is whoever has bowled the least, but not for two overs running if there's a choice.
+// A tie goes to someone who plays for both sides, since they may be batting later.
 fn choose_bowler(innings: Innings, pair: [Text], current: Text?) -> Text? {
   claim if result is some(name) { not pair.has(name) and is_free_to_bowl(innings, name) }
   claim (result is none) == nobody_can_bowl_to(pair, innings)
@@ -315,7 +319,9 @@ fn choose_bowler(innings: Innings, pair: [Text], current: Text?) -> Text? {
   if current is some(name) and choices.has(name) { return name }
   over = innings.over()
   resting = innings.balls.last_where(ball => ball.over < over)?.crease.bowler
-  choices.min_by(name => (resting == name, innings.balls_bowled_by(name)))
+  choices.min_by(
+    name => (resting == name, innings.balls_bowled_by(name), not is_on_both_sides(innings, name))
+  )
 }
 
 // Puts the pair at their ends, or returns none if there aren't enough people for a ball.
