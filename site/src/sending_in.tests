@@ -1,5 +1,8 @@
 // Changing a batter in the example family's game, from the taps to what's shown.
-import test_tabs
+import test_tabs { BrowserTab }
+import ./example
+import ./rules/house_rules { HouseRules }
+import ./rules/setup { Setup }
 import ./scorer {
   balls_left, board, dots, next_ball, send_in, start_game, tap, text_of, turns, under_players,
 }
@@ -85,4 +88,50 @@ test "nor can one be changed while play is held up, or once the game is over" {
   expect next_ball(tab) == "no play" and not tab.is_visible("Change batter")
   scorer.play_short_game(tab, "", "")
   expect not tab.is_visible("Change batter")
+}
+
+fn start_with_eight_balls_a_pair() -> BrowserTab {
+  scorer.start_with(Setup { ..example.family(), rules: HouseRules { balls_per_turn: 8 } })
+}
+
+fn what_is_said(tab: BrowserTab) -> Text { text_of(tab, "dialog [role=status] p") }
+
+test "Change batter says that Ollie brings four more balls, and that Nana brings none" {
+  tab = start_with_eight_balls_a_pair()
+  for button in ["Change batter", "Nana goes in"] { tab.click(button) }
+  expect what_is_said(tab) == ""
+  tab.click("Ollie goes in")
+  expect what_is_said(tab) == "Balls left goes from 24 to 28." and balls_left(tab) == "24"
+  tab.click("Ivy comes out")
+  expect what_is_said(tab) == ""
+  for button in ["Mum comes out", "Send in"] { tab.click(button) }
+  expect balls_left(tab) == "28"
+}
+
+test "the result, its copy and its past result give the balls that Ollie's side gained" {
+  tab = start_with_eight_balls_a_pair()
+  send_in(tab, "Ollie", "Mum")
+  tap(tab, "4")
+  dots(tab, 27)
+  tab.click("Start the chase")
+  dots(tab, 24)
+  totals = "Galahs 8 off 28 balls, Blue Wrens 0 off 24 balls"
+  expect text_of(tab, ".pause h2, .totals") == "Galahs win by 8 runs | {totals}"
+  tab.click("Copy the result")
+  expect tab.copied()
+    == "Galahs win by 8 runs\n{totals}\nTop score: Ollie (8)\nMost boundaries: Ollie (1)"
+  for button in ["Play again", "Put it away"] { tab.click(button) }
+  expect text_of(tab, ".honours small") == totals
+}
+
+test "Change batter says that Nana would still be owed a turn, and Cancel leaves the sides level" {
+  tab = start_game()
+  dots(tab, 24)
+  for button in ["Change batter", "Nana comes out", "Grandpa goes in"] { tab.click(button) }
+  expect what_is_said(tab) == "Balls left goes from 12 to 24."
+  tab.click("Cancel")
+  dots(tab, 12)
+  tab.click("Start the chase")
+  dots(tab, 36)
+  expect text_of(tab, ".totals") == "Galahs 0, Blue Wrens 0"
 }
