@@ -1,20 +1,12 @@
 // What has to stay still under the scorer's thumb.
-import json { Json }
+import json
 import test_tabs { BoundingBox, BrowserTab, css, open_tab, wait }
 import ./rules/players
 import ./rules/scorebook { Entry, Scorebook }
 import ./rules/setup { Setup }
-import ./scorer { board, dots, next_ball, sides, start_game }
+import ./scorer { Save, board, dots, load, next_ball, sides, start_game }
 
 with test_tabs
-
-// The part of a save that these tests write and read.
-data Save { draft: Setup, book: Scorebook }
-Save is Json
-
-fn load(tab: BrowserTab, book: Scorebook) {
-  tab.store(:unsent, "backyard-cricket", json.encode(Save { draft: book.setup, book }))
-}
 
 // Presses whatever is now at the middle of this part of the screen.
 fn press_spot(tab: BrowserTab, spot: BoundingBox) {

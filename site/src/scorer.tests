@@ -1,9 +1,10 @@
 // What the page tests do, as a scorer would.
-import json
+import json { Json }
 import test_tabs { BrowserTab, css, open_tab }
 import ./example { Preset }
 import ./rules/house_rules { HouseRules }
 import ./rules/players { Player, Team }
+import ./rules/scorebook { Scorebook }
 import ./rules/setup { Setup }
 
 // The example family's game. Mum and Ivy open for the Galahs, who have three turns of 12 balls.
@@ -18,6 +19,14 @@ pub fn start_with(setup: Setup) -> BrowserTab {
   tab.store(:unsent, "backyard-cricket", "\{\"draft\":{json.encode(setup)}}")
   tab.click("Start the game")
   tab
+}
+
+// The part of a save that the tests write and read.
+pub data Save { draft: Setup, book: Scorebook }
+pub Save is Json
+
+pub fn load(tab: BrowserTab, book: Scorebook) {
+  tab.store(:unsent, "backyard-cricket", json.encode(Save { draft: book.setup, book }))
 }
 
 // Each side is a list of names, and a name that ends in * has the Child preset.
