@@ -98,6 +98,7 @@ That's everything that the page draws, saving, the turns to come and Balls left,
 - **When a batter is changed,** the turn and the over carry on. Whoever comes out keeps their runs, and waits like anyone else. If the bowler is sent in, someone else takes the ball, or play waits. The umpire and Balls announce it, and Undo takes it back as one step.
 - **A pair that the scorer picks before a turn's first delivery stands for that turn,** whoever is waiting or arrives. If one of the two leaves, the page fills just that place, by its usual rules, and they get it back if they return before the first delivery. If it's a catch-up turn by then, and neither is owed balls, one makes way for a child who is.
 - **Changing a batter keeps to the rules about extra balls.** So a child can't be sent in partway through a turn that their balls wouldn't fit in, while a usual turn is still to come. And balls that are there only for a child can't be handed to someone who's owed none. The page says why that person can't be chosen.
+- **Change batter says what it will do to Balls left,** up or down, before Send in is pressed: "Balls left goes from 24 to 28." The change is still allowed. It says nothing if the figure would stay the same, or if either figure isn't known.
 - **Someone who's taken out before their first delivery hasn't been in,** so in the first innings they're still owed a turn, as a latecomer is.
 - **A child** is anyone with guaranteed balls, which are for each innings. If their balls don't fit, the turn runs on, and a child who's still owed balls after the last turn gets a catch-up turn, which the other side doesn't get. Either can give their side more balls than the other.
 - **A child doesn't fill a gap** if the pair's owed balls wouldn't fit in what's left of the turn, while a usual turn is still to come. That counts a turn that a latecomer has earned, even if it's that child. If nobody else can go in, the batter who's left finishes the turn alone. But if no usual turn is to come, or nobody is left in the middle, the child goes in when nobody else can, and the turn runs on. A second child then fills the other end only by the same rule.
@@ -106,7 +107,7 @@ That's everything that the page draws, saving, the turns to come and Balls left,
 - **A side that grows** during the first innings earns both sides the turns that its new size needs, and those stay even if the newcomer leaves. A turn that's earned during a catch-up turn comes after it.
 - **The chase's length is settled when the first innings ends,** and the question before End this innings says what it will be. The chase makes no room for a late grown-up, so if more are waiting than there are places, the last in the order miss out.
 - **The chase goes to its last ball,** since an out can take runs back. A total can be below zero.
-- **A result gives the balls** that each side used, as in "Galahs 42 off 36 balls", if the scorer ended either innings. So do its copy and past results. The higher total still wins.
+- **A result gives the balls** that each side used, as in "Galahs 42 off 36 balls", whenever those differ, for any reason, or the scorer ended either innings. So do its copy and past results. The higher total still wins.
 - **A wide that's bowled again can be put in or taken out only while its over and its turn are both under way,** and the turn has usual balls left, since that alters the count of balls. At other times the page says why those calls can't be chosen, and Undo can still go back there. If a correction completes the over or the turn, the next bowler or pair comes on, or the innings ends. Whoever was facing still faces in a new over, and whoever bowled the old one's last delivery rests.
 - **A wide that uses up a ball can be put in or taken out at any time.** If its batter has become a child since, it still uses up the pair's ball, but not a guaranteed one. An innings that has closed stays closed, even if that leaves them owed a ball.
 - **No correction is quiet.** Before the yes, the page gives the side's total before and after, any ball that gains or loses a free miss, and any new target or result. Balls numbers each side's deliveries, with the wides, and marks a corrected one with what was first tapped, until it's put back, and has a note at the point when the correction was made. The umpire announces it, and Undo takes it back as one step. A ball that only gains or loses a free miss isn't marked.

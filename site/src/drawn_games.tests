@@ -1,6 +1,8 @@
 // What the page says in randomly drawn games, against what then happens in them.
 import test_tabs { BrowserTab, css, open_tab }
 import ./rules/fair_turns { Step, any_game }
+import ./rules/forecast { Forecast }
+import ./rules/game { Game }
 import ./rules/scorebook { Scorebook }
 import ./scorer { balls_left, load, text_of }
 
@@ -44,17 +46,24 @@ test "no result hides that the sides used different numbers of balls" {
   expect played_in_full >= 5
 }
 
-// Books that stop where someone is waiting to go in, a few from each of the first games.
-fn books_with_someone_waiting(games: Int) -> List<Scorebook> {
+fn is_anyone_waiting(game: Game) -> Bool {
+  :playing(_, crease) = game.stage else return false
+  game.innings.players.count(it => it.can_bat_for(game.innings.side)) > crease.pair().size
+}
+
+// Books that stop where someone is waiting to go in. Few of those will be held up later, so more
+// games are searched for them.
+fn books_with_someone_waiting() -> List<Scorebook> {
   var books = List<Scorebook>()
-  for seed in 0..games {
+  for seed in 0..200 {
     steps = any_game(u32(seed))
-    for at in 0..steps.size by 12 {
-      game = steps[at].after
-      :playing(_, crease) = game.stage else continue
-      if game.innings.players.count(it => it.can_bat_for(game.innings.side)) > crease.pair().size {
-        books.push(book_of(steps[..at + 1]))
-      }
+    stops = List.filled_by(steps.size, at => at).filter(at => is_anyone_waiting(steps[at].after))
+    if seed < 20 {
+      for at in stops.filter(it => it % 20 == 0) { books.push(book_of(steps[..at + 1])) }
+    }
+
+    if stops.first_where(at => not Forecast(steps[at].after).is_complete) is some(at) {
+      books.push(book_of(steps[..at + 1]))
     }
   }
 
@@ -78,7 +87,7 @@ test "Change batter says just what Send in will do to Balls left" {
   set_time_limit(120s)
   tab = open_tab("/")
   var rises = 0, falls = 0, unknown = 0
-  for book in books_with_someone_waiting(20) {
+  for book in books_with_someone_waiting() {
     load(tab, book)
     for (out, name) in changes_on_offer(tab) {
       was = balls_left(tab).to_int()

@@ -2,6 +2,8 @@
 import test_tabs { BrowserTab }
 import ./example
 import ./rules/house_rules { HouseRules }
+import ./rules/players { Player }
+import ./rules/scorebook { Scorebook }
 import ./rules/setup { Setup }
 import ./scorer {
   balls_left, board, dots, next_ball, send_in, start_game, tap, text_of, turns, under_players,
@@ -134,4 +136,22 @@ test "Change batter says that Nana would still be owed a turn, and Cancel leaves
   tab.click("Start the chase")
   dots(tab, 36)
   expect text_of(tab, ".totals") == "Galahs 0, Blue Wrens 0"
+}
+
+test "Change batter says nothing of Balls left if either figure isn't known" {
+  // Only Di and Jo bowl, so play will be held up if they bat together.
+  everyone = [
+    Player { name: "Mum", team: :red, bowls: false },
+    Player { name: "Nana", team: :red, bowls: false },
+    Player { name: "Di", team: :red },
+    Player { name: "Jo", team: :both },
+  ]
+  tab = test_tabs.open_tab("/")
+  scorer.load(tab, Scorebook { setup: Setup { players: everyone } })
+  for (name, out, was, now) in [("Di", "Mum", "?", "24"), ("Mum", "Di", "24", "?")] {
+    for button in ["Change batter", "{out} comes out", "{name} goes in"] { tab.click(button) }
+    expect what_is_said(tab) == "" and balls_left(tab) == was
+    tab.click("Send in")
+    expect balls_left(tab) == now
+  }
 }

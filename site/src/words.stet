@@ -2,7 +2,7 @@
 import ./rules/balls { Ball, Call }
 import ./rules/changes { Change }
 import ./rules/corrections { Correction, Delivery, Obstacle }
-import ./rules/forecast
+import ./rules/forecast { Forecast }
 import ./rules/game { Game, Note }
 import ./rules/innings { Innings }
 import ./rules/players { Player, Team }
@@ -174,6 +174,15 @@ pub fn about_obstacle(ball: Ball, obstacle: Obstacle) -> Text {
   "{change} It's too late for that, since {obstacle.reason}. Undo can still go back there."
 }
 
+// What sending `name` in will do to Balls left, if that's known and it will move.
+pub fn about_sending_in(game: Game, name: Str, out: Str) -> Text? {
+  var after = copy game
+  after.rearrange(:send_in(name, out))
+  (was, now) = (Forecast(game), Forecast(after))
+  if not was.is_complete or not now.is_complete or was.balls_left == now.balls_left { return none }
+  "Balls left {moves(was.balls_left, now.balls_left)}."
+}
+
 // Why these people, who are waiting, can't be sent in for `out`.
 pub fn about_barred(innings: Innings, barred: [Text], out: Str) -> List<Text> {
   owed = barred.filter(name => innings.balls_owed_to(name) > 0)
@@ -243,9 +252,10 @@ pub fn about_ending(game: Game) -> Text {
   "{cost} The chase will have {balls(usual)}{extra}."
 }
 
-// A result gives each side's balls too, if the scorer ended either innings.
+// A result gives each side's balls too, if they differ or the scorer ended either innings.
 pub fn totals(game: Game) -> Text {
-  shows_balls = game.is_over() and game.all_innings().any(it => it.was_ended_early)
+  is_uneven = game.chased?.balls_used() != game.innings.balls_used()
+  shows_balls = game.is_over() and (is_uneven or game.all_innings().any(it => it.was_ended_early))
   scores = game.all_innings().map(it => {
     total = "{game.setup.name_of(it.side)} {number(it.total())}"
     if shows_balls { "{total} off {balls(it.balls_used())}" } else { total }

@@ -12,6 +12,7 @@ fieldset { min-width: 0; margin: 0.9rem 0 0; padding: 0; border: 0 }
 }
 
 .names [aria-pressed="true"] { border-color: #0000; background: var(--primary); color: var(--primary-foreground) }
+.effect { margin: 0.6rem 0 0; font-weight: 700 }
 .why { margin: 0.6rem 0 0; font-size: 0.85rem; overflow-wrap: anywhere }
 
 /* It hangs from the top, so that the names stay still under the thumb when a reason appears. */

@@ -56,6 +56,9 @@ pub view BatterDialog(game: Game, crease: Crease, on.close) {
       </div>
     </fieldset>
     <div role="status">
+      if @going_in is some(name) and words.about_sending_in(game, name, @out) is some(line) {
+        <p class="effect alert warning">{line}</p>
+      }
       if @is_out_in {
         barred = @waiting.filter(name => not @allowed.has(name))
         for line in words.about_barred(game.innings, barred, @out) {
