@@ -1,4 +1,5 @@
 import test_tabs { css, open_tab }
+import ../rules/house_rules { HouseRules }
 import ../scorer { add_player, board, tap, text_of }
 
 with test_tabs
@@ -52,4 +53,18 @@ test "allowances that crowd others out get a warning, but can be played" {
   expect tab.has_text(css(".welcome .snag"), "One side gets more balls")
   expect text_of(tab, ".plan h3") == "Galahs: 18 balls | Blue Wrens: 20 balls"
   expect not tab.is_disabled("Start the game")
+}
+
+test "two children bat in each round, even though their first turn runs on" {
+  setup = scorer.sides("Mum, Nana, Ivy*, Ollie*", "Raj, Dad")
+  tab = scorer.start_with(Setup { ..setup, rules: HouseRules { balls_per_turn: 6, rounds: 2 } })
+  pairs = "Mum & Nana | Ivy & Ollie | Mum & Nana | Ivy & Ollie"
+  expect scorer.turns(tab) == pairs
+  scorer.dots(tab, 30)
+  expect text_of(tab, ".turns small") == "Had 6 balls | Had 12 balls | Had 6 balls | Had 6 balls"
+  tab.click("Start the chase")
+  expect scorer.balls_left(tab) == "24"
+  for button in ["Game menu", "New game", "Abandon it"] { tab.click(button) }
+  expect text_of(tab, ".plan.side-red li") == pairs
+  expect text_of(tab, ".plan h3") == "Galahs: 30 balls | Blue Wrens: 24 balls"
 }
