@@ -35,6 +35,16 @@ pub spec fn usual_balls(innings: Innings) -> Int {
   innings.balls.count(it => it.counts() and not it.is_added)
 }
 
+// The usual balls for which someone has been in the middle, at either end.
+pub spec fn usual_balls_for(innings: Innings, name: Str) -> Int {
+  innings.balls.count(it => it.counts() and not it.is_added and it.crease.has_batter(name))
+}
+
+// The balls that were added for a child, for which someone has been in the middle.
+pub spec fn added_balls_for(innings: Innings, name: Str) -> Int {
+  innings.balls.count(it => it.counts() and it.is_added and it.crease.has_batter(name))
+}
+
 // The balls in all the usual turns that are planned.
 pub spec fn balls_due(innings: Innings) -> Int {
   innings.turn_count * innings.rules.balls_per_turn - innings.last_turn_short_by

@@ -117,14 +117,20 @@ pub fn any_game(seed: u32) -> List<Step> {
 
 fn has_begun(innings: Innings, turn: Int) -> Bool { innings.balls.last()?.turn == turn }
 
+// The usual balls that someone has been in for, and then those that were added for a child.
+fn time_in(innings: Innings, name: Str) -> (Int, Int) {
+  seen = innings.balls.filter(ball => ball.counts() and ball.crease.pair().has(name))
+  added = seen.count(ball => ball.is_added)
+  (seen.size - added, added)
+}
+
 // Those of the scorer's pair who are here, and then whoever has batted least.
 fn pair_to_begin(game: Game, picked: [Text]) -> List<Text> {
   innings = game.innings
   here = innings.players.filter(it => it.can_bat_for(innings.side))
   listed = here.filter(it => it.team != :both) + here.filter(it => it.team == :both)
   order = listed.map(it => it.name).sorted_by(name => game.chased?.has_batted(name) else false)
-  seen = innings.balls.filter(ball => ball.counts()).flat_map(ball => ball.crease.pair())
-  queue = order.sorted_by(name => (not picked.has(name), seen.count(it => it == name)))
+  queue = order.sorted_by(name => (not picked.has(name), time_in(innings, name)))
   queue[..min(2, order.size)]
 }
 
@@ -145,6 +151,31 @@ test "until a turn begins, its pair is the scorer's, or else those who have batt
     }
 
     expect now.pair.sorted() == pair_to_begin(step.after, picked).sorted()
+  }
+}
+
+// The children here are often owed several turns' worth of balls.
+test "with no change of players or batters, nobody has two more usual turns than a teammate" (
+  seed: u32,
+) {
+  var rng = random.new(seed)
+  var players = List.filled_by(3 + rng.below(12), number => any_player(edit rng, number))
+  for edit player in players { player.allowance.guaranteed_balls *= 1 + rng.below(3) }
+  rules = HouseRules { balls_per_turn: 1 + rng.below(8), rounds: 1 + rng.below(2) }
+  var game = Game(Setup { players, rules })
+  while game.stage is :playing(_, _) or game.start_chase() {
+    match any_entry(edit rng, game) {
+      :ball(call) => game.score(call)
+      :change(change) if change is :give_ball(_) | :swap_ends => game.rearrange(change)
+      else => if rng.chance(0.1) { game.correct(any_correction(edit rng, game)) }
+    }
+
+    innings = game.innings
+    usual = innings.balls.filter(ball => not innings.catch_up_turns.has(ball.turn))
+    turns = rotation.batters(innings).map(
+      name => Set.of(usual.filter(ball => ball.crease.has_batter(name)).map(ball => ball.turn)).size
+    )
+    expect turns.all(mine => turns.all(theirs => mine - theirs < 2))
   }
 }
 
@@ -356,12 +387,11 @@ fn may_go_in(name: Text, out: Text, game: Game) -> Bool {
 
   // With no turn left to come, a lone batter is called back unless someone else is first in line.
   others = here.filter(it => it != name)
-  seen = innings.balls.filter(ball => ball.counts()).flat_map(ball => ball.crease.pair())
   both = innings.players.filter(it => it.team == :both).map(it => it.name)
   out != others.min_by(
     it => (
       rotation.balls_left(innings, turn, [name, it]) > length,
-      seen.count(seen_name => seen_name == it),
+      time_in(innings, it),
       both.has(it),
     )
   )

@@ -1,7 +1,7 @@
 // Who bats, who faces and who bowls. `arrange` decides all three, after every ball and after every
 // change of players.
 import ./balls { Crease }
-import ./equal_turns
+import ./equal_turns { added_balls_for, usual_balls_for }
 import ./innings { Innings }
 
 // Where people are standing, which may have gaps, or name someone who has just left. The striker
@@ -489,11 +489,14 @@ spec fn has_batted_least(innings: Innings, name: Str, apart_from: [Text]) -> Boo
   every other in batters(innings) { apart_from.has(other) or may_go_before(innings, name, other) }
 }
 
-// Of two who have had the same time in the middle, one who batted for the other side waits.
+// Whoever has been in for fewer usual balls goes first, and then for fewer added ones. Of two who
+// are level on both, one who batted for the other side waits.
 spec fn may_go_before(innings: Innings, name: Str, other: Str) -> Bool {
-  (time, other_time) = (time_in_middle(innings, name), time_in_middle(innings, other))
-  batted = innings.batted_for_other_side
-  time < other_time or (time == other_time and (batted.has(other) or not batted.has(name)))
+  (usual, other_usual) = (usual_balls_for(innings, name), usual_balls_for(innings, other))
+  (added, other_added) = (added_balls_for(innings, name), added_balls_for(innings, other))
+  if usual != other_usual { return usual < other_usual }
+  if added != other_added { return added < other_added }
+  innings.batted_for_other_side.has(other) or not innings.batted_for_other_side.has(name)
 }
 
 // Until a turn's first delivery, nobody who's left waiting has a better right to be in than either
