@@ -44,7 +44,7 @@ A *child* is anyone with guaranteed balls. A *usual turn* is one that both sides
 - **The chase never gets more balls than the first side used,** except for a child who's still owed them, or when the first side used none.
 - **A side gets extra balls only for a child.** Any ball beyond its usual ones is bowled to a child who's still owed one. The other side doesn't get those, so the sides' balls can differ.
 - **Filling a gap adds no balls while a usual turn is still to come, but only part of that is proved.** Once a turn has begun, nobody joins the batter who's left if that would make it longer, whether the page or the scorer chooses them. That batter stays alone only if nobody who's waiting fits. A latecomer's turn counts as one to come. A side can still gain balls in three ways: a child goes in before the turn begins, or goes in with nobody left in the middle, or is taken out and then needs a catch-up turn (see REVIEWS.md).
-- **Nobody is passed over for a usual turn.** When it's about to begin, nobody who's waiting on the side has had less time in the middle than a batter whom the page picked. Counting that time, breaking ties by the batting order, and telling a usual turn from a catch-up turn are only tested.
+- **Nobody is passed over for a usual turn.** When it's about to begin, nobody who's waiting on the side has been in the middle for fewer usual balls than a batter whom the page picked, or for as many and fewer added ones. Breaking other ties by the batting order and telling a usual turn from a catch-up turn are only tested.
 - **A first bat comes before a bat for both sides.** Nobody who batted in the first innings starts a usual turn of the chase while someone on that side is still waiting for their first bat of the game, unless the scorer picked them. Who fills a gap partway through a turn is only tested.
 - **Within a pair's turn, the strike changes for odd runs and at the end of an over,** and someone who is out doesn't face next. But a child who needs all the rest of the turn faces it, even after an out, if their partner is owed nothing. This goes by the ball as it was first tapped, and no ball changes the pair. Who faces at the start of a turn, or after someone comes or goes, is only tested.
 
@@ -93,7 +93,8 @@ The limits on runs, allowances and house rules are checked as a save is read. If
 
 That's everything that the page draws, saving, the turns to come and Balls left, the awards, past results, and the rest of these rules and limits. The pairs, the bowler and the turns to come are also checked after every tap of randomly drawn games. Those have corrections and changes of batter in them, which are compared with slow models. Every run also checks 200 fixed games, and fails unless a change of players hands a child the strike at least ten times in them.
 
-- **The next in** is whoever has had the least time in the middle. Ties go by the batting order. Someone who plays for both sides comes last in each order, even if they began to during the game, and in the chase anyone who batted for the other side comes after everyone else. The last one left on a side bats alone.
+- **The next in** is whoever has been in the middle for the fewest usual balls. Balls that were added for a child only break a tie, where the one who was in for fewer goes first. Other ties go by the batting order. Someone who plays for both sides comes last in each order, even if they began to during the game, and in the chase anyone who batted for the other side comes after everyone else. The last one left on a side bats alone.
+- **In an innings with no change of players or batters, nobody has two more usual turns than someone else on their side.**
 - **A turn begins with its first delivery,** even a wide. Until then, in either innings, unless the scorer has picked it, its pair is chosen from whoever is on the side now, including anyone who has just returned, joined or changed sides. If that gives the same two, they keep their ends, and the bowler stays if still allowed to bowl. Once a turn has begun, nobody loses their place to someone who arrives.
 - **When a batter is changed,** the turn and the over carry on. Whoever comes out keeps their runs, and waits like anyone else. If the bowler is sent in, someone else takes the ball, or play waits. The umpire and Balls announce it, and Undo takes it back as one step.
 - **A pair that the scorer picks before a turn's first delivery stands for that turn,** whoever is waiting or arrives. If one of the two leaves, the page fills just that place, by its usual rules, and they get it back if they return before the first delivery. If it's a catch-up turn by then, and neither is owed balls, one makes way for a child who is.

@@ -305,8 +305,14 @@ fn suits_turn(innings: Innings, turn: Int, pair: [Text], name: Str) -> Bool {
   owed + pair.sum(other => innings.balls_owed_to(other)) <= usual_balls_left(innings, turn)
 }
 
-fn time_in_middle(innings: Innings, name: Str) -> Int {
-  innings.balls.count(ball => ball.counts() and ball.crease.has_batter(name))
+// The usual balls that someone has been in for. Those that were added for a child come second, so
+// they only break a tie, and a turn that ran on doesn't cost its pair another.
+fn time_in_middle(innings: Innings, name: Str) -> (Int, Int) {
+  claim result == (usual_balls_for(innings, name), added_balls_for(innings, name))
+
+  usual = innings.balls.count(it => not it.is_added and it.counts() and it.crease.has_batter(name))
+  added = innings.balls.count(it => it.is_added and it.counts() and it.crease.has_batter(name))
+  (usual, added)
 }
 
 // A new bowler is whoever has bowled the least, but not for two overs running if there's a choice.
