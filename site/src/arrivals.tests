@@ -7,8 +7,9 @@ import ./scorer { balls_left, dots, next_ball, sides, tap, turns, under_players 
 with test_tabs
 
 // Mum, Ivy, Grandpa and Ollie have two turns against Nana, Uncle Raj, Priya and Dad.
-fn start_four_a_side() -> BrowserTab {
+fn start_four_a_side(rounds: Int = 1) -> BrowserTab {
   var setup = example.family()
+  setup.rules.rounds = rounds
   setup.put("Nana", Player { name: "Nana", team: :blue })
   scorer.start_with(setup)
 }
@@ -124,6 +125,51 @@ fn move_to(tab: BrowserTab, name: Str, side: Str) {
   under_players(tab, "Edit {name}")
   tab.type("Side", side)
   tab.click("Save")
+}
+
+test "swapping two players takes back the turn that the first move added, until Undo" {
+  tab = start_four_a_side()
+  move_to(tab, "Dad", "Galahs")
+  expect balls_left(tab) == "36"
+  move_to(tab, "Grandpa", "Blue Wrens")
+  expect balls_left(tab) == "24" and turns(tab) == "Mum & Ivy | Ollie & Dad"
+  if each(true, false) {
+    tab.click("Undo")
+    expect balls_left(tab) == "36"
+  } else {
+    start_chase_after(tab, 24)
+    expect balls_left(tab) == "24"
+  }
+}
+
+test "someone who is swapped for one who has batted earns a turn, if they need one, and no more" {
+  (rounds, left, later) = each((1, "24", "Dad & Ivy"), (2, "36", "Dad & Ivy | Grandpa & Ollie"))
+  tab = start_four_a_side(rounds: rounds)
+  dots(tab, 12)
+  move_to(tab, "Dad", "Galahs")
+  move_to(tab, "Mum", "Blue Wrens")
+  expect balls_left(tab) == left and turns(tab) == "Mum & Ivy | Grandpa & Ollie | {later}"
+}
+
+test "leaving doesn't take back a grown side's turn, nor does a new allowance, but a swap does" {
+  tab = start_four_a_side()
+  under_players(tab, "Add a latecomer")
+  tab.type("Name", "Jo")
+  tab.type("Side", "Blue Wrens")
+  tab.click("Save")
+  under_players(tab, "Jo leaves")
+  expect balls_left(tab) == "36"
+  for button in ["Edit Dad", "Show-off", "Save"] { tab.click(button) }
+  expect balls_left(tab) == "36"
+  move_to(tab, "Dad", "Galahs")
+  move_to(tab, "Grandpa", "Blue Wrens")
+  expect balls_left(tab) == "24"
+}
+
+test "evening up the sides leaves the turns that the game started with" {
+  tab = scorer.start_game()
+  move_to(tab, "Nana", "Blue Wrens")
+  expect balls_left(tab) == "36"
 }
 
 test "someone who crosses to the chase doesn't take the bat from one who hasn't had it" {
