@@ -2,6 +2,7 @@
 // balls that were bowled, so that they share no slip with the rotation.
 import ./innings { Innings }
 import ./rotation { Stage }
+import ./setup { Setup }
 
 pub spec fn turns_begun(innings: Innings) -> Int {
   last = innings.balls.last() else return 0
@@ -129,13 +130,21 @@ pub spec fn has_latecomer(innings: Innings) -> Bool {
   not innings.is_chase and not rotation.everyone_has_been_in(innings)
 }
 
-// In each round, there's a turn for every two on the larger side. Those who batted and left count.
+// In each round, there's a turn for every two on the larger side. Those who batted and left count,
+// but those who batted and crossed over count only for their new side.
 pub spec fn for_larger_side(first: Innings) -> Int {
   batting = first.players.count(
-    it => (it.is_here and it.team.includes(first.side)) or first.has_batted(it.name)
+    it => it.team.includes(first.side) and (it.is_here or first.has_batted(it.name))
   )
   fielding = first.players.count(it => it.is_here and it.team.includes(first.side.other()))
   (max(1, max(batting, fielding)) + 1) / 2 * first.rules.rounds
+}
+
+// The turns that a game starts with.
+pub spec fn at_the_start(setup: Setup) -> Int {
+  batting = setup.players.count(it => it.is_here and it.team.includes(setup.bats_first))
+  fielding = setup.players.count(it => it.is_here and it.team.includes(setup.bats_first.other()))
+  (max(1, max(batting, fielding)) + 1) / 2 * setup.rules.rounds
 }
 
 // While a usual turn is under way, either it's the opening one or that has had all its balls.

@@ -258,7 +258,8 @@ test "a gap is filled if it can be, but never with extra balls while a turn is t
 }
 
 fn turns_for_larger_side(first: Innings) -> Int {
-  batting = first.players.count(it => it.can_bat_for(first.side) or first.has_batted(it.name))
+  on_side = first.players.filter(it => it.team.includes(first.side))
+  batting = on_side.count(it => it.is_here or first.has_batted(it.name))
   fielding = first.players.count(it => it.can_bat_for(first.side.other()))
   (max(1, max(batting, fielding)) + 1) / 2 * first.rules.rounds
 }
@@ -269,7 +270,8 @@ test "the first side gets just the turns that it needs, and the chase the balls 
   // `due` and `begun` count the usual turns of the innings that's being played, and `used` counts
   // the balls in the first side's.
   var due = 0, begun = 0, used = 0, is_usual = true
-  for step in any_game(seed) {
+  steps = any_game(seed)
+  for step in steps {
     (earlier, innings) = (step.before.innings, step.after.innings)
     (is_first, whole_turn) = (step.after.chased is none, Int(innings.rules.balls_per_turn))
     if step.entry is :close_innings { continue }
@@ -284,7 +286,14 @@ test "the first side gets just the turns that it needs, and the chase the balls 
     }
 
     if is_first {
-      due = max(due, max(turns_for_larger_side(earlier), turns_for_larger_side(innings)))
+      due = max(due, turns_for_larger_side(earlier))
+      if innings.players.any(
+        now => earlier.players.any(was => was.name == now.name and was.team != now.team)
+      ) {
+        due = max(begun, turns_for_larger_side(steps[0].before.innings))
+      }
+
+      due = max(due, turns_for_larger_side(innings))
     }
 
     is_anyone_waiting =

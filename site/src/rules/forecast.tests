@@ -1,5 +1,6 @@
+import random
 import ./balls { Call }
-import ./house_rules { HouseRules }
+import ./house_rules { HouseRules, Rounds }
 import ./people { adults, child }
 import ./players { GuaranteedBalls, Player }
 import ./setup { Setup }
@@ -57,12 +58,15 @@ test "the plan comes true, whatever is scored" (
 
 type SideSize = Int where 1 <= it <= 11
 
-test "sides of any size get the same balls, and everyone bats" (reds: SideSize, blues: SideSize) {
-  players = List.filled_by(reds + blues, n => Player {
+fn cousins(reds: Int, blues: Int) -> List<Player> {
+  List.filled_by(reds + blues, n => Player {
     name: "Cousin {n}",
     team: if n < reds { :red } else { :blue },
   })
+}
 
+test "sides of any size get the same balls, and everyone bats" (reds: SideSize, blues: SideSize) {
+  players = cousins(reds, blues)
   var game = Game(Setup { players, rules: HouseRules { balls_per_turn: 2 } })
   while game.score(:runs(0)) or game.start_chase() {}
 
@@ -94,11 +98,7 @@ test "the odd one out gets a bowl in each innings, before anyone's second over" 
   place: u8,
   rules: HouseRules,
 ) {
-  var players = List.filled_by(reds + blues, n => Player {
-    name: "Cousin {n}",
-    team: if n < reds { :red } else { :blue },
-  })
-
+  var players = cousins(reds, blues)
   players.insert(Int(place) % players.size, Player { name: "Jo", team: :both })
   var game = Game(Setup { players, rules })
   while game.score(:runs(0)) or game.start_chase() {}
@@ -109,4 +109,30 @@ test "the odd one out gets a bowl in each innings, before anyone's second over" 
     earlier = bowlers[..bowlers.find("Jo") else panic("Jo never bowled")]
     expect earlier.all(name => earlier.count(it => it == name) <= rules.balls_per_over)
   }
+}
+
+test "swapping two players at any ball adds no turn, but one for somebody's first bat" (
+  reds: SideSize,
+  blues: SideSize,
+  rounds: Rounds,
+  seed: u32,
+) {
+  var rng = random.new(seed)
+  players = cousins(reds, blues)
+  var game = Game(Setup { players, rules: HouseRules { balls_per_turn: 2, rounds } })
+  planned = Forecast(game)
+  for _ in 0..rng.below(planned.balls_left) { game.score(:runs(0)) }
+
+  var moved = [
+    Player { ..players[rng.below(reds)], team: :blue },
+    Player { ..players[reds + rng.below(blues)], team: :red },
+  ]
+  rng.shuffle(edit moved)
+  for player in moved { expect game.rearrange(:amend(player)) }
+
+  turns = Forecast(game).turns
+  have_batted = turns[..planned.turns.size].flat_map(turn => turn.batters)
+  is_anyone_left = game.innings.players.any(it => it.team == :red and not have_batted.has(it.name))
+  expect turns.size == planned.turns.size + Int(is_anyone_left)
+  expect chase_after(played_out(game)).turns.size == turns.size
 }

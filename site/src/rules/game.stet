@@ -55,6 +55,8 @@ pub type Game {
   claim @innings.turn_count >= 1 and not @innings.catch_up_turns.has(0)
   claim if @innings.balls_used() > 0 { equal_turns.usual_balls(@innings) > 0 }
   claim if @chased is some(first) and first.balls_used() > 0 { equal_turns.usual_balls(first) > 0 }
+  // No change leaves the first side with fewer turns than the game started with.
+  claim if @chased is none { @innings.turn_count >= equal_turns.at_the_start(@setup) }
   // The chase is due the usual balls that the first side used, or one turn if there were none.
   // Unless the scorer ended the first innings, that's the same number of whole turns.
   claim if @chased is some(first) {
@@ -128,6 +130,7 @@ pub fn Game.new(setup: Setup) -> Game {
   claim result.innings.balls.is_empty() and result.chased is none and result.stage is not :closed
   claim result.innings.picked.is_empty()
   claim result.innings.turn_count == equal_turns.for_larger_side(result.innings)
+  claim result.innings.turn_count == equal_turns.at_the_start(setup)
 
   var innings = Innings {
     rules: setup.rules,
@@ -323,10 +326,19 @@ pub fn Game.rearrange(edit self, change: Change) -> ignorable Bool {
     @innings.picked == old @innings.picked
   }
 
-  // A side that grows during the first innings earns turns, and no change takes one away.
+  // A side that grows during the first innings earns turns. When someone changes sides, those that
+  // haven't begun stay only if they're still needed. No other change takes one away.
+  spec is_crossing = change is :amend(amended)
+    and (old @innings).players.any(it => it.name == amended.name and it.team != amended.team)
+  spec kept = if is_crossing {
+    max(equal_turns.at_the_start(old @setup), equal_turns.usual_turns_begun(old @innings))
+  } else {
+    old @innings.turn_count
+  }
+
   claim @innings.turn_count
     == if result and @chased is none and old @stage is not :closed {
-      max(old @innings.turn_count, equal_turns.for_larger_side(@innings))
+      max(kept, equal_turns.for_larger_side(@innings))
     } else {
       old @innings.turn_count
     }
