@@ -105,7 +105,8 @@ That's everything that the page draws, saving, the turns to come and Balls left,
 - **A child doesn't fill a gap** if the pair's owed balls wouldn't fit in what's left of the turn, while a usual turn is still to come. That counts a turn that a latecomer has earned, even if it's that child. If nobody else can go in, the batter who's left finishes the turn alone. But if no usual turn is to come, or nobody is left in the middle, the child goes in when nobody else can, and the turn runs on. A second child then fills the other end only by the same rule.
 - **The next bowler** is whoever has bowled least, but not for two overs running if there's a choice. In either innings, a tie goes to someone who plays for both sides, and then by the order of the players. They still bat last, and can't bowl while they're in. Someone is *owed a bowl* if they'll end this over more than half an over behind the busiest fielder. If no fielder can bowl, the batting side lends someone, and failing that, play waits. While it waits, no next over is shown, and "No over left" shows only when the innings can be played to its end.
 - **A latecomer to the first side gets a turn, if it's still batting.** If its turns would run out while someone who's here on that side hasn't been in the middle, both sides get one more of the usual length, as often as that's needed. It's the same whether they came late, came back or changed sides, and a child earns a whole turn too. Turns and Balls left show it as soon as they arrive. If they go again before that turn begins, neither side gets it. One delivery at either end counts as having been in, even when filling a gap.
-- **A side that grows** during the first innings earns both sides the turns that its new size needs, and those stay even if the newcomer leaves. A turn that's earned during a catch-up turn comes after it.
+- **A side that grows** during the first innings earns both sides the turns that its new size needs, and those stay even if the newcomer leaves. Someone who batted and left still counts towards their side's size, but someone who batted and crossed over counts only for their new side. A turn that's earned during a catch-up turn comes after it.
+- **When someone changes sides during the first innings,** even to or from both, any turn that was added for a grown side goes again, for both sides, if it hasn't begun and the sides no longer need it. The game never has fewer turns than it started with, and anyone who hasn't been in still earns theirs, as a latecomer does.
 - **The chase's length is settled when the first innings ends,** and the question before End this innings says what it will be. The chase makes no room for a late grown-up, so if more are waiting than there are places, the last in the order miss out.
 - **The chase goes to its last ball,** since an out can take runs back. A total can be below zero.
 - **A result gives the balls** that each side used, as in "Galahs 42 off 36 balls", whenever those differ, for any reason, or the scorer ended either innings. So do its copy and past results. The higher total still wins.

@@ -41,6 +41,12 @@ pub fn Change.applied_to(self, take everyone: List<Player>) -> List<Player>? {
   everyone
 }
 
+// Whether it moves someone to the other side, or to or from both.
+pub fn Change.crosses_sides(self, everyone: [Player]) -> Bool {
+  self is :amend(amended)
+    and everyone.any(it => it.name == amended.name and it.team != amended.team)
+}
+
 // The change has been made, and everyone is otherwise as they were, and in the same order.
 pub spec fn is_all_that_changed(change: Change, before: [Player], after: [Player]) -> Bool {
   if change is :join(newcomer) { return after == before + [newcomer] }

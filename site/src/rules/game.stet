@@ -132,6 +132,14 @@ pub fn Game.new(setup: Setup) -> Game {
   claim result.innings.turn_count == equal_turns.for_larger_side(result.innings)
   claim result.innings.turn_count == equal_turns.at_the_start(setup)
 
+  innings = first_innings(setup)
+  Game { setup, stage: rotation.arrange(innings, Positions {}), innings, chased: none }
+}
+
+// As it stands before the first tap.
+fn first_innings(setup: Setup) -> Innings {
+  claim result.turn_count == equal_turns.at_the_start(setup)
+
   var innings = Innings {
     rules: setup.rules,
     side: setup.bats_first,
@@ -140,14 +148,16 @@ pub fn Game.new(setup: Setup) -> Game {
   }
 
   innings.turn_count = turns_needed(innings)
-  Game { setup, stage: rotation.arrange(innings, Positions {}), innings, chased: none }
+  innings
 }
 
 // Both sides get as many turns as the larger one needs, so the smaller one's players bat again.
 fn turns_needed(first: Innings) -> Int {
   claim result == equal_turns.for_larger_side(first)
 
-  batting = first.players.count(it => it.can_bat_for(first.side) or first.has_batted(it.name))
+  batting = first.players.count(
+    it => it.team.includes(first.side) and (it.is_here or first.has_batted(it.name))
+  )
   fielding = first.players.count(it => it.can_bat_for(first.side.other()))
   max(1, max(batting, fielding).ceil_div(2)) * first.rules.rounds
 }
@@ -364,6 +374,11 @@ pub fn Game.rearrange(edit self, change: Change) -> ignorable Bool {
   if @stage.positions() is some(positions) {
     // Once the first side has finished, it's too late to give both sides another turn.
     if @chased is none {
+      // A change of sides gives back the turns that were added, unless they've begun or are needed.
+      if change.crosses_sides(@innings.players) {
+        innings.turn_count = max(first_innings(@setup).turn_count, innings.usual_turns_begun())
+      }
+
       innings.turn_count = max(innings.turn_count, turns_needed(innings))
     }
 
@@ -376,7 +391,7 @@ pub fn Game.rearrange(edit self, change: Change) -> ignorable Bool {
     }
 
     prove if @chased is none {
-      innings.turn_count == max(@innings.turn_count, equal_turns.for_larger_side(innings))
+      innings.turn_count == max(kept, equal_turns.for_larger_side(innings))
     }
 
     stage = rotation.arrange(innings, positions_wanted(positions, change))

@@ -56,6 +56,11 @@ pub fn Innings.over(self) -> Int {
 // A turn begins with its first delivery, even a wide that's bowled again.
 pub fn Innings.has_begun(self, turn: Int) -> Bool { @balls.any(ball => ball.turn == turn) }
 
+pub fn Innings.usual_turns_begun(self) -> Int {
+  last = @balls.last() else return 0
+  last.turn + 1 - @catch_up_turns.size
+}
+
 pub fn Innings.balls_used_in(self, turn: Int) -> Int {
   @balls.count(ball => ball.turn == turn and ball.counts())
 }
