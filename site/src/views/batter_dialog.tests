@@ -78,3 +78,34 @@ test "a tab that hasn't heard that the batter is out already changes nothing" {
   send_in(tab, "Nana", "Mum")
   expect saved(tab) == meanwhile and next_ball(tab) == "Uncle Raj to Grandpa, with Ivy"
 }
+
+test "one child can be changed for another, if the new pair's balls fit in what Turns shows" {
+  tab = scorer.start_with(scorer.sides("Ivy*, Ollie*, Kit*, Mum", "Raj, Dad", balls_per_turn: 8))
+  dots(tab, 1)
+  lengths = "In now, 11 balls left | 8 balls to come"
+  expect text_of(tab, ".turns small") == lengths and scorer.balls_left(tab) == "19"
+  tab.click("Change batter")
+  expect text_of(tab, ".going-in button:disabled") == "Kit"
+  expect text_of(tab, ".why")
+    == "Kit can't go in for Ivy now. The guaranteed balls wouldn't fit in what's left of this turn."
+  tab.click("Ollie comes out")
+  expect text_of(tab, ".why") == ""
+  for button in ["Kit goes in", "Send in"] { tab.click(button) }
+  expect next_ball(tab) == "Raj to Ivy, with Kit"
+  expect text_of(tab, ".turns small") == lengths and scorer.balls_left(tab) == "19"
+  expect scorer.turns(tab) == "Ivy, Ollie & Kit | Mum & Ollie"
+}
+
+test "the page says when a lone batter would go straight back in" {
+  tab = scorer.start_with(scorer.sides("Al, Bo, Ivy*, Kit*", "Raj, Dad"))
+  under_players(tab, "Kit leaves")
+  dots(tab, 12)
+  under_players(tab, "Bo leaves")
+  tab.click("Swap ends")
+  dots(tab, 4)
+  for button in ["Kit returns", "Al leaves", "Turns", "Change batter"] { tab.click(button) }
+  expect text_of(tab, ".coming-out button") == "Ivy"
+  expect text_of(tab, ".turns .now small") == "In now, 8 balls left"
+  expect text_of(tab, ".going-in button:disabled") == "Kit"
+  expect text_of(tab, ".why") == "Kit can't go in for Ivy now. Ivy would go straight back in."
+}
