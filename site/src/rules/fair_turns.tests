@@ -391,7 +391,9 @@ fn may_go_in(name: Text, out: Text, game: Game) -> Bool {
   late =
     here.filter(it => game.chased is none and not innings.has_batted(it) and not staying.has(it))
   if not is_planned and late.is_empty() { return true }
-  if length > rotation.balls_left(innings, turn, staying) { return false }
+  shown = Forecast(game).current_turn() else panic("no turn is under way")
+  owed = (staying + [name]).sum(it => innings.balls_owed_to(it))
+  if owed > shown.length - shown.balls_used { return false }
   if not staying.is_empty() or is_planned or late != [name] { return true }
 
   // With no turn left to come, a lone batter is called back unless someone else is first in line.

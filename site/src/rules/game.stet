@@ -304,9 +304,10 @@ pub fn Game.rearrange(edit self, change: Change) -> ignorable Bool {
     if change is :leave(name) { not crease.has_batter(name) and crease.bowler != name }
   }
 
-  // While a usual turn is to come, filling a gap doesn't make this one any longer.
+  // While a usual turn is to come, filling a gap or changing a batter makes this one no longer.
   claim if result and (old @stage).positions() is some(was) {
     rotation.fills_gap_without_extra_balls(@stage, was, @innings)
+      or (change is :send_in(name, out) and rotation.is_owed_no_more(name, out, @innings))
   }
 
   // Only someone who's waiting is sent in. They take the other's end, in the same turn.
@@ -321,7 +322,7 @@ pub fn Game.rearrange(edit self, change: Change) -> ignorable Bool {
       and old @stage is :playing(turn, crease)
       and crease.partner is some(partner) {
     stays = if out == partner { crease.striker } else { partner }
-    result or not rotation.has_room_for(name, stays, old @innings, turn)
+    result or not rotation.has_room_for(name, out, stays, old @innings, turn)
   }
 
   // Before a turn's first delivery, it makes the pair the scorer's own. No other change does.

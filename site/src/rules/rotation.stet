@@ -40,9 +40,9 @@ pub fn may_send_in(innings: Innings, turn: Int, crease: Crease, name: Str, out: 
       and are_waiting_and_in(name, out, :playing(turn, crease), innings) {
     stays = if out == partner { crease.striker } else { partner }
     if result {
-      not would_add_balls(name, stays, innings, turn)
+      not would_add_balls(name, stays, innings, turn) or is_owed_no_more(name, out, innings)
     } else {
-      not has_room_for(name, stays, innings, turn)
+      not has_room_for(name, out, stays, innings, turn)
     }
   }
 
@@ -533,15 +533,22 @@ pub spec fn are_waiting_and_in(name: Str, out: Str, stage: Stage, innings: Innin
   is_free_to_bat(innings, name) and not crease.has_batter(name) and crease.has_batter(out)
 }
 
-// The turn has usual balls left. If it has begun, they hold all that `name` and `stays` are owed,
-// or else `name` is owed none.
-pub spec fn has_room_for(name: Str, stays: Str, innings: Innings, turn: Int) -> Bool {
-  owed = innings.balls_owed_to(name)
-  equal_turns.is_due(innings, turn)
-    and not equal_turns.is_full(innings, turn)
-    and (not innings.has_begun(turn)
-      or owed == 0
-      or owed + innings.balls_owed_to(stays) <= equal_turns.balls_to_go(innings, turn))
+// A turn is no longer for having `name` in place of `out`.
+pub spec fn is_owed_no_more(name: Str, out: Str, innings: Innings) -> Bool {
+  innings.balls_owed_to(name) <= innings.balls_owed_to(out)
+}
+
+// Someone who's owed no balls needs the turn to have usual ones left. For a child, once the turn
+// has begun, the new pair's owed balls fit in all that it has left, with any that it's running on
+// for.
+pub spec fn has_room_for(name: Str, out: Str, stays: Str, innings: Innings, turn: Int) -> Bool {
+  (owed, kept) = (innings.balls_owed_to(name), innings.balls_owed_to(stays))
+  if owed == 0 {
+    return equal_turns.is_due(innings, turn) and not equal_turns.is_full(innings, turn)
+  }
+
+  left = max(equal_turns.balls_to_go(innings, turn), innings.balls_owed_to(out) + kept)
+  not innings.has_begun(turn) or owed + kept <= left
 }
 
 // In the same turn, `name` is at the end where `out` was, unless a child needs the strike.
