@@ -6,7 +6,7 @@ import ./rules/forecast { Forecast }
 import ./rules/game { Game, Note }
 import ./rules/innings { Innings }
 import ./rules/players { Player, Team }
-import ./rules/rotation
+import ./rules/rotation { Bar }
 import ./rules/setup { Setup }
 
 // Uses a real minus sign, which is easier to see than a hyphen.
@@ -183,19 +183,28 @@ pub fn about_sending_in(game: Game, name: Str, out: Str) -> Text? {
   "Balls left {moves(was.balls_left, now.balls_left)}."
 }
 
-// Why these people, who are waiting, can't be sent in for `out`.
-pub fn about_barred(innings: Innings, barred: [Text], out: Str) -> List<Text> {
-  owed = barred.filter(name => innings.balls_owed_to(name) > 0)
-  reasons = [
-    (owed, "The guaranteed balls wouldn't fit in what's left of this turn."),
-    (
-      barred.filter(name => not owed.has(name)),
-      "This turn's balls are only for a child who's owed them.",
-    ),
-  ]
-  reasons
-    .filter(((people, _)) => not people.is_empty())
-    .map(((people, why)) => "{names(people)} can't go in for {out} now. {why}")
+// Why some of these people, who are waiting, can't be sent in for `out`.
+pub fn about_barred(game: Game, waiting: [Text], out: Str) -> List<Text> {
+  :playing(turn, crease) = game.stage else return []
+  var lines = List<Text>()
+  for bar in Bar.all {
+    barred = waiting.filter(
+      name => rotation.bar_to_sending_in(game.innings, turn, crease, name, out) == bar
+    )
+    if not barred.is_empty() {
+      lines.push("{names(barred)} can't go in for {out} now. {about_bar(bar, out)}")
+    }
+  }
+
+  lines
+}
+
+fn about_bar(bar: Bar, out: Str) -> Text {
+  match bar {
+    :would_not_fit => "The guaranteed balls wouldn't fit in what's left of this turn."
+    :only_for_a_child => "This turn's balls are only for a child who's owed them."
+    :called_back => "{out} would go straight back in."
+  }
 }
 
 // The last thing that happened in this innings.

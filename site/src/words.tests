@@ -11,7 +11,7 @@ fn checked_reason(game: Game, name: Text, out: Text) -> Text {
   owed = new_pair.sum(it => innings.balls_owed_to(it))
   fits = owed <= shown.length - shown.balls_used
 
-  [line] = about_barred(innings, [name], out) else panic("there isn't just one reason")
+  [line] = about_barred(game, [name], out) else panic("there isn't just one reason")
   why = line.strip_prefix("{name} can't go in for {out} now. ") else panic("it names someone else")
   if why == "The guaranteed balls wouldn't fit in what's left of this turn." {
     expect not fits

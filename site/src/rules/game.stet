@@ -371,30 +371,28 @@ pub fn Game.rearrange(edit self, change: Change) -> ignorable Bool {
   if @is_over() { return false }
   players = change.applied_to(@innings.players) else return false
   var innings = Innings { ..@innings, players }
+
+  // Once the first side has finished, it's too late to change either side's turns.
+  if @chased is none and @stage is not :closed {
+    // A change of sides gives back the turns that were added, unless they've begun or are needed.
+    if change.crosses_sides(@innings.players) {
+      innings.turn_count = max(first_innings(@setup).turn_count, innings.usual_turns_begun())
+    }
+
+    innings.turn_count = max(innings.turn_count, turns_needed(innings))
+    prove innings.turn_count == max(kept, equal_turns.for_larger_side(innings))
+  }
+
+  if change is :send_in(name, out) {
+    :playing(turn, crease) = @stage else return false
+    is_waiting = rotation.waiting_to_bat(innings, crease).has(name)
+    if not is_waiting or not crease.has_batter(out) { return false }
+    if rotation.bar_to_sending_in(innings, turn, crease, name, out) is not none { return false }
+    if not innings.has_begun(turn) { innings.picked = rotation.replaced(crease.pair(), name, out) }
+  }
+
   var stage = Stage.closed
   if @stage.positions() is some(positions) {
-    // Once the first side has finished, it's too late to give both sides another turn.
-    if @chased is none {
-      // A change of sides gives back the turns that were added, unless they've begun or are needed.
-      if change.crosses_sides(@innings.players) {
-        innings.turn_count = max(first_innings(@setup).turn_count, innings.usual_turns_begun())
-      }
-
-      innings.turn_count = max(innings.turn_count, turns_needed(innings))
-    }
-
-    if change is :send_in(name, out) {
-      :playing(turn, crease) = @stage else return false
-      if not rotation.may_send_in(innings, turn, crease, name, out) { return false }
-      if not innings.has_begun(turn) {
-        innings.picked = rotation.replaced(crease.pair(), name, out)
-      }
-    }
-
-    prove if @chased is none {
-      innings.turn_count == max(kept, equal_turns.for_larger_side(innings))
-    }
-
     stage = rotation.arrange(innings, positions_wanted(positions, change))
   }
 
@@ -413,13 +411,11 @@ fn positions_wanted(now: Positions, change: Change) -> Positions {
   }
 }
 
-// The rotation overrules a wish that would have a batter bowl, or take a child's balls away. It may
-// also call a lone batter straight back, to partner the one who was to replace them.
+// The rotation overrules a wish that would have a batter bowl, or take a child's balls away.
 fn is_carried_out(change: Change, before: Stage, after: Stage) -> Bool {
   match change {
     :give_ball(name) => after != before and after.positions()?.bowler == name
     :swap_ends => after != before
-    :send_in(_, out) => after.positions() is some(now) and not now.pair.has(out)
     else => true
   }
 }

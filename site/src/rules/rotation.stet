@@ -28,28 +28,33 @@ pub fn waiting_to_bat(innings: Innings, crease: Crease) -> List<Text> {
   batters(innings).filter(name => not crease.has_batter(name))
 }
 
-// Whether the scorer may send `name` in for `out`. That mustn't make a turn run on while a usual
-// one is to come, or leave it with no ball to bowl, as it would if the rest were only for `out`.
-pub fn may_send_in(innings: Innings, turn: Int, crease: Crease, name: Str, out: Str) -> Bool {
-  proved require equal_turns.are_counted(innings) and equal_turns.has_reached(innings, turn)
-  claim if result {
-    are_waiting_and_in(name, out, :playing(turn, crease), innings)
-  }
+// Why someone who's waiting can't be sent in.
+pub type Bar = would_not_fit | only_for_a_child | called_back
 
+// What stops `name`, who is waiting, from going in for `out`, who is batting. They mustn't lengthen
+// the turn while a usual one is to come, or leave it with no ball to bowl, as they would if the
+// rest were only for `out`. Nor is a lone batter taken out just to fill the other end.
+pub fn bar_to_sending_in(innings: Innings, turn: Int, crease: Crease, name: Str, out: Str) -> Bar? {
+  proved require equal_turns.are_counted(innings) and equal_turns.has_reached(innings, turn)
   claim if crease.partner is some(partner)
       and are_waiting_and_in(name, out, :playing(turn, crease), innings) {
     stays = if out == partner { crease.striker } else { partner }
-    if result {
+    if result is none {
       not would_add_balls(name, stays, innings, turn) or is_owed_no_more(name, out, innings)
     } else {
       not has_room_for(name, out, stays, innings, turn)
     }
   }
 
-  if not crease.has_batter(out) or not waiting_to_bat(innings, crease).has(name) { return false }
-  staying = crease.pair().filter(it => it != out)
-  not would_run_on(innings, turn, staying, name)
-    and balls_left(innings, turn, replaced(crease.pair(), name, out)) > 0
+  (pair, new_pair) = (crease.pair(), replaced(crease.pair(), name, out))
+  staying = pair.filter(it => it != out)
+  if would_run_on(innings, turn, staying, name, balls_left(innings, turn, pair)) {
+    return :would_not_fit
+  }
+
+  if balls_left(innings, turn, new_pair) == 0 { return :only_for_a_child }
+  if staying.is_empty() and next_batter(innings, turn, new_pair) == out { return :called_back }
+  none
 }
 
 // The pair, with `name` at the end where `out` was.
@@ -275,14 +280,14 @@ fn must_wait(innings: Innings, turn: Int, pair: [Text], name: Str) -> Bool {
     result == (pair is [left_in] and would_add_balls(name, left_in, innings, turn))
   }
 
-  pair.size == 1 and would_run_on(innings, turn, pair, name)
+  pair.size == 1 and would_run_on(innings, turn, pair, name, balls_left(innings, turn, pair))
 }
 
-// Whether `name` would lengthen a turn that has begun, with a usual one still to come.
-fn would_run_on(innings: Innings, turn: Int, staying: [Text], name: Str) -> Bool {
+// Whether `name` would take a turn that has begun past the balls that it has `left`, with a usual
+// one still to come.
+fn would_run_on(innings: Innings, turn: Int, staying: [Text], name: Str, left: Int) -> Bool {
   innings.has_begun(turn)
-    and innings.balls_owed_to(name) + staying.sum(other => innings.balls_owed_to(other))
-      > balls_left(innings, turn, staying)
+    and innings.balls_owed_to(name) + staying.sum(other => innings.balls_owed_to(other)) > left
     and innings.has_usual_turn_after(turn, staying)
 }
 

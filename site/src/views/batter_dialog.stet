@@ -60,8 +60,7 @@ pub view BatterDialog(game: Game, crease: Crease, on.close) {
         <p class="effect alert warning">{line}</p>
       }
       if @is_out_in {
-        barred = @waiting.filter(name => not @allowed.has(name))
-        for line in words.about_barred(game.innings, barred, @out) {
+        for line in words.about_barred(game, @waiting, @out) {
           <p class="why muted">{line}</p>
         }
       }
