@@ -385,15 +385,23 @@ pub fn Game.rearrange(edit self, change: Change) -> ignorable Bool {
 
   if change is :send_in(name, out) {
     :playing(turn, crease) = @stage else return false
-    is_waiting = rotation.waiting_to_bat(innings, crease).has(name)
-    if not is_waiting or not crease.has_batter(out) { return false }
-    if rotation.bar_to_sending_in(innings, turn, crease, name, out) is not none { return false }
+    if not rotation.may_send_in(innings, turn, crease, name, out) { return false }
+    prove if crease.partner is none { innings.has_begun(turn) }
     if not innings.has_begun(turn) { innings.picked = rotation.replaced(crease.pair(), name, out) }
   }
 
   var stage = Stage.closed
   if @stage.positions() is some(positions) {
     stage = rotation.arrange(innings, positions_wanted(positions, change))
+    if change is :send_in(name, out) {
+      spec wanted = positions_wanted(positions, change)
+      prove wanted.pair.has(name) and not wanted.pair.has(out)
+      prove rotation.balls_left(innings, positions.turn, wanted.pair) > 0
+      prove stage.positions() is some(now) and now.turn == positions.turn
+      prove stage.positions() is some(now) and now.pair.has(name)
+      prove if positions.pair.size == 1 { stage.positions() is some(now) and not now.pair.has(out) }
+      prove if positions.pair.size == 2 { stage.positions() is some(now) and not now.pair.has(out) }
+    }
   }
 
   if not is_carried_out(change, @stage, stage) { return false }

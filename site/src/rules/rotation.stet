@@ -28,32 +28,43 @@ pub fn waiting_to_bat(innings: Innings, crease: Crease) -> List<Text> {
   batters(innings).filter(name => not crease.has_batter(name))
 }
 
-// Why someone who's waiting can't be sent in.
-pub type Bar = would_not_fit | only_for_a_child | called_back
-
-// What stops `name`, who is waiting, from going in for `out`, who is batting. They mustn't lengthen
-// the turn while a usual one is to come, or leave it with no ball to bowl, as they would if the
-// rest were only for `out`. Nor is a lone batter taken out just to fill the other end.
-pub fn bar_to_sending_in(innings: Innings, turn: Int, crease: Crease, name: Str, out: Str) -> Bar? {
+// Whether the scorer may send `name` in for `out`.
+pub fn may_send_in(innings: Innings, turn: Int, crease: Crease, name: Str, out: Str) -> Bool {
   proved require equal_turns.are_counted(innings) and equal_turns.has_reached(innings, turn)
+  claim if result {
+    are_waiting_and_in(name, out, :playing(turn, crease), innings)
+  }
+
   claim if crease.partner is some(partner)
       and are_waiting_and_in(name, out, :playing(turn, crease), innings) {
     stays = if out == partner { crease.striker } else { partner }
-    if result is none {
+    if result {
       not would_add_balls(name, stays, innings, turn) or is_owed_no_more(name, out, innings)
     } else {
       not has_room_for(name, out, stays, innings, turn)
     }
   }
 
-  (pair, new_pair) = (crease.pair(), replaced(crease.pair(), name, out))
-  staying = pair.filter(it => it != out)
-  if would_run_on(innings, turn, staying, name, balls_left(innings, turn, pair)) {
-    return :would_not_fit
-  }
+  claim if result and crease.partner is none { not is_next_to_join(out, name, innings, turn) }
 
-  if balls_left(innings, turn, new_pair) == 0 { return :only_for_a_child }
-  if staying.is_empty() and next_batter(innings, turn, new_pair) == out { return :called_back }
+  crease.has_batter(out)
+    and waiting_to_bat(innings, crease).has(name)
+    and bar_to_sending_in(innings, turn, crease, name, out) is none
+}
+
+// Why someone who's waiting can't be sent in.
+pub type Bar = would_not_fit | only_for_a_child | called_back
+
+// `name` mustn't lengthen the turn while a usual one is to come, or leave it with no ball to bowl,
+// as they would if the rest were only for `out`. Nor is a lone batter taken out just to go back in.
+pub fn bar_to_sending_in(innings: Innings, turn: Int, crease: Crease, name: Str, out: Str) -> Bar? {
+  proved require equal_turns.are_counted(innings) and equal_turns.has_reached(innings, turn)
+
+  left = balls_left(innings, turn, crease.pair())
+  staying = crease.pair().filter(it => it != out)
+  if would_run_on(innings, turn, staying, name, left) { return :would_not_fit }
+  if balls_left(innings, turn, replaced(crease.pair(), name, out)) == 0 { return :only_for_a_child }
+  if crease.partner is none and next_batter(innings, turn, [name]) == out { return :called_back }
   none
 }
 
@@ -116,6 +127,17 @@ pub fn arrange(innings: Innings, positions: Positions) -> Stage {
   claim if result is :closed { equal_turns.has_had_its_turns(innings) }
   claim if result is :closed { no_child_is_owed(innings) }
   claim if result is :closed and not innings.is_chase { everyone_has_been_in(innings) }
+
+  // Only the next in joins a lone batter partway through a turn.
+  claim if positions.pair is [only]
+      and is_free_to_bat(innings, only)
+      and innings.has_begun(positions.turn)
+      and result.positions() is some(now)
+      and now.turn == positions.turn {
+    every name in now.pair {
+      name == only or is_next_to_join(name, only, innings, now.turn)
+    }
+  }
 
   var turn = positions.turn
   var staying = still_able_to_bat(innings, positions.pair)
@@ -236,6 +258,10 @@ fn fill_pair(innings: Innings, turn: Int, take pair: List<Text>) -> List<Text> {
   claim is_whole_pair(innings, turn, result)
   claim every name in old pair { result.has(name) }
   claim if old pair.size == 2 { result == old pair }
+  claim if old pair is [only] and result is [_, second] {
+    is_next_to_join(second, only, innings, turn)
+  }
+
   claim if result is [first, second] and old pair.size < 2 {
     not would_add_balls(second, first, innings, turn) and (old pair).all(name => name == first)
   }
@@ -466,6 +492,10 @@ spec fn would_add_balls(name: Str, left_in: Str, innings: Innings, turn: Int) ->
     and equal_turns.has_turn_to_come(innings, left_in)
     and owed > 0
     and owed + innings.balls_owed_to(left_in) > equal_turns.balls_to_go(innings, turn)
+}
+
+spec fn is_next_to_join(name: Str, left_in: Str, innings: Innings, turn: Int) -> Bool {
+  next_batter(innings, turn, [left_in]) == name
 }
 
 // Nobody who would add balls joins a batter who was already in.
