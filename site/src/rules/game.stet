@@ -304,7 +304,7 @@ pub fn Game.rearrange(edit self, change: Change) -> ignorable Bool {
     if change is :leave(name) { not crease.has_batter(name) and crease.bowler != name }
   }
 
-  // While a usual turn is to come, filling a gap or changing a batter makes this one no longer.
+  // While a usual turn is to come, nobody who joins a batter makes this one any longer.
   claim if result and (old @stage).positions() is some(was) {
     rotation.fills_gap_without_extra_balls(@stage, was, @innings)
       or (change is :send_in(name, out) and rotation.is_owed_no_more(name, out, @innings))
@@ -394,6 +394,7 @@ pub fn Game.rearrange(edit self, change: Change) -> ignorable Bool {
   if @stage.positions() is some(positions) {
     stage = rotation.arrange(innings, positions_wanted(positions, change))
     if change is :send_in(name, out) {
+      // The turn goes on with `name` in it, and `out` isn't called back.
       spec wanted = positions_wanted(positions, change)
       prove wanted.pair.has(name) and not wanted.pair.has(out)
       prove rotation.balls_left(innings, positions.turn, wanted.pair) > 0

@@ -59,9 +59,18 @@ pub type Bar = would_not_fit | only_for_a_child | called_back
 // as they would if the rest were only for `out`. Nor is a lone batter taken out just to go back in.
 pub fn bar_to_sending_in(innings: Innings, turn: Int, crease: Crease, name: Str, out: Str) -> Bar? {
   proved require equal_turns.are_counted(innings) and equal_turns.has_reached(innings, turn)
+  claim if crease.partner is some(partner) and crease.has_batter(out) {
+    stays = if out == partner { crease.striker } else { partner }
+    (result is some(:would_not_fit))
+      == (would_add_balls(name, stays, innings, turn) and not is_owed_no_more(name, out, innings))
+  }
 
   left = balls_left(innings, turn, crease.pair())
   staying = crease.pair().filter(it => it != out)
+  prove if crease.partner is some(partner) and crease.has_batter(out) {
+    staying == [if out == partner { crease.striker } else { partner }]
+  }
+
   if would_run_on(innings, turn, staying, name, left) { return :would_not_fit }
   if balls_left(innings, turn, replaced(crease.pair(), name, out)) == 0 { return :only_for_a_child }
   if crease.partner is none and next_batter(innings, turn, [name]) == out { return :called_back }
