@@ -16,7 +16,7 @@ It's written in Stet, whose pages are experimental. It has been tried only in Ch
 3. **When someone goes in for dinner,** press Leaves, under Players. People can also return, join late or change sides there.
 4. **Settle the dispute.** Turns has the pairs to come and who's owed a bowl, Scores has everyone's card and the working for the total, and Balls has every delivery. The last ten results are kept.
 5. **Put a ball right.** Under Balls, press Correct beside any delivery of either innings, until the game is put away. Choose what it should have been, and the page shows what that will change before you say yes.
-6. **Send someone in.** Under Turns, press Change batter, and choose who comes out and who goes in. It works in either innings, while play is on and someone is waiting.
+6. **Send someone in.** Under Turns, press Change batter, and choose who comes out and who goes in. It works in either innings, while play is on and someone is waiting. If that would alter Balls left, the page says so before you press Send in.
 
 ## The rules that it keeps
 
@@ -39,12 +39,13 @@ A *child* is anyone with guaranteed balls. A *usual turn* is one that both sides
 - **A wide never uses up a child's guaranteed balls,** whoever it's bowled to, and even if it comes from a correction. After a wide is tapped for a child, the same child faces again, and the pair's turn is no shorter. A wide to a grown-up uses one of the pair's balls, unless the house rules say otherwise.
 - **An innings never runs out on a child.** None begins closed, and no ball, change of players or correction ends one while a child on the batting side is here and still owed balls. Only the scorer can, by End this innings.
 - **The first innings never runs out on someone who hasn't been in.** Unless the scorer ends it, it goes on until everyone who's here on the batting side has been in the middle for a delivery. Either end counts, so they may not get to face one.
-- **Both sides get the same number of usual turns,** with none cut short, unless the scorer ends an innings. Each round has a turn for every two on the larger side. More are added only in the first innings, when a side grows or someone hasn't been in. That everyone bats in each round, or in the chase, isn't proved, and isn't always so (see REVIEWS.md).
+- **Both sides get the same number of usual turns,** with none cut short, unless the scorer ends an innings. Each round has a turn for every two on the larger side. More are added only in the first innings, when a side grows or someone hasn't been in. That everyone bats in each round, or in the chase, isn't proved, and isn't always so once players or batters have been changed (see REVIEWS.md).
+- **Only a change of sides takes back a grown side's turn.** After one in the first innings, just enough turns are planned to cover those that the game started with, those that have begun, and those that the larger side now needs. A latecomer's turn comes on top of those. Leaving, or any other change, takes none away.
 - **The chase gets as many usual balls as the first side used,** even after End this innings, or one turn if that was none. Only its last turn can be short, and it has them all unless the scorer ends it.
 - **The chase never gets more balls than the first side used,** except for a child who's still owed them, or when the first side used none.
 - **A side gets extra balls only for a child.** Any ball beyond its usual ones is bowled to a child who's still owed one. The other side doesn't get those, so the sides' balls can differ.
 - **Filling a gap adds no balls while a usual turn is still to come, but only part of that is proved.** Once a turn has begun, nobody joins the batter who's left if that would make it longer, whether the page or the scorer chooses them. That batter stays alone only if nobody who's waiting fits. A latecomer's turn counts as one to come. A side can still gain balls in three ways: a child goes in before the turn begins, or goes in with nobody left in the middle, or is taken out and then needs a catch-up turn (see REVIEWS.md).
-- **Nobody is passed over for a usual turn.** When it's about to begin, nobody who's waiting on the side has been in the middle for fewer usual balls than a batter whom the page picked, or for as many and fewer added ones. Breaking other ties by the batting order and telling a usual turn from a catch-up turn are only tested.
+- **Nobody is passed over for a usual turn.** When it's about to begin, nobody who's waiting on the side has been in the middle for fewer usual balls than a batter whom the page picked, or for as many and fewer added ones. Breaking other ties by the batting order, and telling a usual turn from a catch-up turn, are only tested.
 - **A first bat comes before a bat for both sides.** Nobody who batted in the first innings starts a usual turn of the chase while someone on that side is still waiting for their first bat of the game, unless the scorer picked them. Who fills a gap partway through a turn is only tested.
 - **Within a pair's turn, the strike changes for odd runs and at the end of an over,** and someone who is out doesn't face next. But a child who needs all the rest of the turn faces it, even after an out, if their partner is owed nothing. This goes by the ball as it was first tapped, and no ball changes the pair. Who faces at the start of a turn, or after someone comes or goes, is only tested.
 
@@ -59,7 +60,7 @@ A *child* is anyone with guaranteed balls. A *usual turn* is one that both sides
 
 - **It alters no ball that has been bowled, and no score,** in either innings, and nobody's side, allowances or presence.
 - **Only someone who's waiting on that side goes in,** for someone who's in, while play is on. The turn is the same, and the other batter stays. The new one takes the end of the one who came out, unless a child needs the strike.
-- **Either of a pair can be changed for anyone who's waiting,** while the turn has usual balls left. If the turn has begun and the one going in is owed balls, the new pair's owed balls have to fit in what's left. Whether any other change is allowed, such as a lone batter's, is only tested.
+- **Either of a pair can be changed for anyone who's waiting, if the turn has room.** Someone who's owed no balls has room while the turn has usual balls left. A child who's owed some has room before it begins, and after that if the new pair's owed balls fit in all that's left of it, with any that it's running on for. That Turns shows the same figure is only tested. So is whether any other change is allowed, such as a lone batter's, and that the reason which the page gives for a refusal is true.
 - **The scorer's pair stands until a usual turn's first delivery.** Each of the two is in whenever they're here and on the side, and any other place goes by the usual rules. Which end that place is at is only tested.
 - **In a turn where no batter was changed, the page picks the pair,** by the rules under Fair turns. The scorer's choice never carries over to another turn or innings.
 
@@ -91,7 +92,7 @@ The limits on runs, allowances and house rules are checked as a save is read. If
 
 ### Only tested
 
-That's everything that the page draws, saving, the turns to come and Balls left, the awards, past results, and the rest of these rules and limits. The pairs, the bowler and the turns to come are also checked after every tap of randomly drawn games. Those have corrections and changes of batter in them, which are compared with slow models. Every run also checks 200 fixed games, and fails unless a change of players hands a child the strike at least ten times in them.
+That's everything that the page draws, saving, the turns to come and Balls left, the awards, past results, and the rest of these rules and limits. The pairs, the bowler and the turns to come are also checked after every tap of randomly drawn games. Those have corrections and changes of batter in them, which are compared with slow models. In fixed games of that kind, each result's balls, and what Change batter says of Balls left or of a refusal, are compared with what really happens. Every run also checks 200 fixed games, and fails unless a change of players hands a child the strike at least ten times in them.
 
 - **The next in** is whoever has been in the middle for the fewest usual balls. Balls that were added for a child only break a tie, where the one who was in for fewer goes first. Other ties go by the batting order. Someone who plays for both sides comes last in each order, even if they began to during the game, and in the chase anyone who batted for the other side comes after everyone else. The last one left on a side bats alone.
 - **In an innings with no change of players or batters, nobody has two more usual turns than someone else on their side.**

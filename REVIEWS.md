@@ -1,5 +1,7 @@
 # Reviews
 
+Bugs 1 to 5 and case 15 have since been dealt with, as README.md's rules say. For cases 1, 2 and 13, Change batter now says when Balls left would move, and a result gives the balls whenever they differ. The owner has chosen to leave the cases otherwise as they are.
+
 ## 2027-01-08, at cfd1eac
 
 I played the built page in Chromium, mostly as a phone 360 pixels wide. Below, a dot is a tap on 0, and a child has the Child allowance.
