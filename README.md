@@ -40,7 +40,7 @@ A *child* is anyone with guaranteed balls. A *usual turn* is one that both sides
 - **An innings never runs out on a child.** None begins closed, and no ball, change of players or correction ends one while a child on the batting side is here and still owed balls. Only the scorer can, by End this innings.
 - **The first innings never runs out on someone who hasn't been in.** Unless the scorer ends it, it goes on until everyone who's here on the batting side has been in the middle for a delivery. Either end counts, so they may not get to face one.
 - **Both sides get the same number of usual turns,** with none cut short, unless the scorer ends an innings. Each round has a turn for every two on the larger side. More are added only in the first innings, when a side grows or someone hasn't been in. That everyone bats in each round, or in the chase, isn't proved, and isn't always so once players or batters have been changed (see REVIEWS.md).
-- **Only a change of sides takes back a grown side's turn.** After one in the first innings, just enough turns are planned to cover those that the game started with, those that have begun, and those that the larger side now needs. A latecomer's turn comes on top of those. Leaving, or any other change, takes none away.
+- **Only a change of sides takes back a grown side's turn.** After one in the first innings, just enough turns are planned to cover those that the game started with, those that have begun, and those that the larger side now needs. A latecomer's turn comes on top of those. Leaving, or any other change, takes no planned turn away.
 - **The chase gets as many usual balls as the first side used,** even after End this innings, or one turn if that was none. Only its last turn can be short, and it has them all unless the scorer ends it.
 - **The chase never gets more balls than the first side used,** except for a child who's still owed them, or when the first side used none.
 - **A side gets extra balls only for a child.** Any ball beyond its usual ones is bowled to a child who's still owed one. The other side doesn't get those, so the sides' balls can differ.
