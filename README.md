@@ -98,13 +98,13 @@ That's everything that the page draws, saving, the turns to come and Balls left,
 - **In an innings with no change of players or batters, nobody has two more usual turns than someone else on their side.**
 - **A turn begins with its first delivery,** even a wide. Until then, in either innings, unless the scorer has picked it, its pair is chosen from whoever is on the side now, including anyone who has just returned, joined or changed sides. If that gives the same two, they keep their ends, and the bowler stays if still allowed to bowl. Once a turn has begun, nobody loses their place to someone who arrives.
 - **When a batter is changed,** the turn and the over carry on. Whoever comes out keeps their runs, and waits like anyone else. If the bowler is sent in, someone else takes the ball, or play waits. The umpire and Balls announce it, and Undo takes it back as one step.
-- **A pair that the scorer picks before a turn's first delivery stands for that turn,** whoever is waiting or arrives. If one of the two leaves, the page fills just that place, by its usual rules, and they get it back if they return before the first delivery. If it's a catch-up turn by then, and neither is owed balls, one makes way for a child who is.
+- **A pair that the scorer picks before a turn's first delivery stands for that turn,** whoever is waiting or arrives. If one of the two leaves, the page fills just that place, by its usual rules, and they get it back if they return before the first delivery. If it's a catch-up turn by then, and neither is owed balls, the one who was picked for the partner's end makes way for a child who is.
 - **Changing a batter keeps to the rules about extra balls.** So a child can't be sent in partway through a turn that their balls wouldn't fit in, while a usual turn is still to come. They fit if the new pair are owed no more than Turns shows as left in that turn. Balls that are there only for a child can't be handed to someone who's owed none. And a lone batter can't be changed if they would go straight back in. The page says which of these stops a person from being chosen.
 - **Change batter says what it will do to Balls left,** up or down, before Send in is pressed: "Balls left goes from 24 to 28." The change is still allowed. It says nothing if the figure would stay the same, or if either figure isn't known.
 - **Someone who's taken out before their first delivery hasn't been in,** so in the first innings they're still owed a turn, as a latecomer is.
 - **A child** is anyone with guaranteed balls, which are for each innings. If their balls don't fit, the turn runs on, and a child who's still owed balls after the last turn gets a catch-up turn, which the other side doesn't get. Either can give their side more balls than the other.
 - **A child doesn't fill a gap** if the pair's owed balls wouldn't fit in what the turn has left without the batter who went, while a usual turn is still to come. That counts a turn that a latecomer has earned, even if it's that child. If nobody else can go in, the batter who's left finishes the turn alone. But if no usual turn is to come, or nobody is left in the middle, the child goes in when nobody else can, and the turn runs on. A second child then fills the other end only by the same rule.
-- **The next bowler** is whoever has bowled least, but not for two overs running if there's a choice. In either innings, a tie goes to someone who plays for both sides, and then by the order of the players. They still bat last, and can't bowl while they're in. Someone is *owed a bowl* if they'll end this over more than half an over behind the busiest fielder. If no fielder can bowl, the batting side lends someone, and failing that, play waits. While it waits, no next over is shown, and "No over left" shows only when the innings can be played to its end.
+- **The next bowler** is whoever has bowled least, but not for two overs running if there's a choice. In either innings, a tie goes to someone who plays for both sides, and then by the order of the players. They still bat last, and can't bowl while they're in. If every batter leaves partway through a turn, the bowler is chosen anew. Someone is *owed a bowl* if they'll end this over more than half an over behind the busiest fielder. If no fielder can bowl, the batting side lends someone, and failing that, play waits. While it waits, no next over is shown, and "No over left" shows only when the innings can be played to its end.
 - **A latecomer to the first side gets a turn, if it's still batting.** If its turns would run out while someone who's here on that side hasn't been in the middle, both sides get one more of the usual length, as often as that's needed. It's the same whether they came late, came back or changed sides, and a child earns a whole turn too. Turns and Balls left show it as soon as they arrive. If they go again before that turn begins, neither side gets it. One delivery at either end counts as having been in, even when filling a gap.
 - **A side that grows** during the first innings earns both sides the turns that its new size needs, and those stay even if the newcomer leaves. Someone who batted and left still counts towards their side's size, but someone who batted and crossed over counts only for their new side. A turn that's earned during a catch-up turn comes after it.
 - **When someone changes sides during the first innings,** even to or from both, any turn that was added for a grown side goes again, for both sides, if it hasn't begun and the sides no longer need it. The game never has fewer turns than it started with, and anyone who hasn't been in still earns theirs, as a latecomer does.
