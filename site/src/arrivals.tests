@@ -2,7 +2,7 @@
 import test_tabs { BrowserTab }
 import ./example
 import ./rules/players { Player }
-import ./scorer { balls_left, dots, next_ball, sides, tap, turns, under_players }
+import ./test_helpers/scorer { balls_left, dots, next_ball, sides, tap, turns, under_players }
 
 with test_tabs
 

@@ -2,7 +2,7 @@
 import json
 import test_tabs { BrowserTab, css, open_tab }
 import ./example
-import ./scorer {
+import ./test_helpers/scorer {
   balls_left, board, correct, dots, next_ball, press_correct, propose, start_game, tap, text_of,
 }
 

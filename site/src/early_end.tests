@@ -1,6 +1,8 @@
 // What follows when the scorer ends an innings early.
 import test_tabs { BrowserTab }
-import ./scorer { balls_left, board, dots, end_innings, sides, start_game, tap, text_of, turns }
+import ./test_helpers/scorer {
+  balls_left, board, dots, end_innings, sides, start_game, tap, text_of, turns,
+}
 
 with test_tabs
 

@@ -1,5 +1,5 @@
 import test_tabs { open_tab }
-import ./scorer { board, tap }
+import ./test_helpers/scorer { board, tap }
 
 with test_tabs
 

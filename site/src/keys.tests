@@ -1,5 +1,5 @@
 import test_tabs
-import ./scorer { board, start_game }
+import ./test_helpers/scorer { board, start_game }
 
 with test_tabs
 

@@ -1,10 +1,10 @@
-// What has to stay still under the scorer's thumb.
+// What has to fit on a phone, and stay still under the scorer's thumb.
 import json
-import test_tabs { BoundingBox, BrowserTab, css, open_tab, wait }
+import test_tabs { BoundingBox, BrowserTab, css, open_tab, role, wait }
 import ./rules/players
 import ./rules/scorebook { Entry, Scorebook }
 import ./rules/setup { Setup }
-import ./scorer { Save, board, dots, load, next_ball, sides, start_game }
+import ./test_helpers/scorer { Save, board, dots, load, next_ball, sides, start_game, tap }
 
 with test_tabs
 
@@ -64,6 +64,30 @@ test "the spot where Undo is takes back each tap in turn, on any screen, scrolle
       expect tab.bounding_box("Undo") == spot
     }
   }
+}
+
+fn fits(tab: BrowserTab, selector: Str) -> Bool { not tab.overflows_horizontally(css(selector)) }
+
+test "long names and a long turn fit a small phone, with the keypad in sight" {
+  set_time_limit(120s)
+  tab = open_tab("/")
+  tab.resize(360, 740)
+  tab.type("Name of the red side", "Wollongong Wanderers")
+  tab.type("Each pair bats for", "24 balls")
+  tab.click("Edit Mum")
+  tab.type("Name", "Grandmother Jo")
+  tab.click("Save")
+  expect fits(tab, "html")
+  tab.click("Play in this order")
+  out_key = tab.bounding_box(css(".out-key"))
+  expect out_key.y > 0.0 and out_key.y + out_key.height < 740.0
+  tap(tab, "6 6 w x x x x")
+  for name in ["Turns", "Players", "Balls", "Scores"] {
+    tab.click(role(:tab, name))
+    expect fits(tab, "html")
+  }
+
+  expect fits(tab, ".batting") and fits(tab, ".bowling") and fits(tab, ".scoreboard")
 }
 
 // Nothing of a name is cut off, or lies outside its own part of the card.
@@ -158,7 +182,7 @@ test "a correction fits a small phone, and its calls stay still as the effects a
   load(tab, Scorebook { setup, entries: List.filled(12, Entry.ball(:out)) + ending })
   scorer.press_correct(tab, 1, side: side)
   calls = tab.bounding_box(css(".calls"))
-  scorer.tap(tab, "r")
+  tap(tab, "r")
   expect tab.count(css(".effects p")) == 5 and tab.bounding_box(css(".calls")) == calls
   expect holds(
     BoundingBox { x: 0.0, y: 0.0, width: 360.0, height: 740.0 },

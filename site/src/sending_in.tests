@@ -5,7 +5,7 @@ import ./rules/house_rules { HouseRules }
 import ./rules/players { Player }
 import ./rules/scorebook { Scorebook }
 import ./rules/setup { Setup }
-import ./scorer {
+import ./test_helpers/scorer {
   balls_left, board, dots, next_ball, send_in, start_game, tap, text_of, turns, under_players,
 }
 

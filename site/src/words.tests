@@ -1,6 +1,6 @@
-import ./rules/fair_turns { any_game }
 import ./rules/rotation { Positions }
 import ./rules/scorebook
+import ./test_helpers/drawn_games { any_game }
 
 // The reason that's given for refusing a change of batter, once it's been checked against the game.
 fn checked_reason(game: Game, name: Text, out: Text) -> Text {

@@ -2,7 +2,7 @@
 import test_tabs { css }
 import ./example
 import ./rules/players { Player }
-import ./scorer {
+import ./test_helpers/scorer {
   balls_left, board, dots, next_ball, sides, start_game, start_with, tap, text_of, turns,
   under_players,
 }

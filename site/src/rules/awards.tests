@@ -1,5 +1,5 @@
+import ../test_helpers/people { adults }
 import ./balls { Call }
-import ./people { adults }
 import ./players { Allowance, Player }
 import ./setup { Setup }
 

@@ -1,8 +1,8 @@
 // Corrections in randomly drawn games, against a slow model that's written from the rules' words.
 import random
+import ../test_helpers/drawn_games { Step, any_correction, any_game }
 import ./balls { Call, Outcome }
 import ./corrections { Correction }
-import ./fair_turns { Step, any_correction, any_game }
 import ./game { Game }
 import ./house_rules { HouseRules }
 import ./players { Allowance }

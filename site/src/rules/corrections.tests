@@ -1,5 +1,6 @@
+import ../test_helpers/games { next_ball }
+import ../test_helpers/people { adults, child }
 import ./game { Game }
-import ./people { adults, child }
 import ./players { Allowance, Player }
 import ./setup { Setup }
 
@@ -39,11 +40,6 @@ fn obstacle(game: Game, number: Int) -> Obstacle? {
 }
 
 fn worths(game: Game) -> List<Int> { game.innings.balls.map(ball => ball.worth()) }
-
-fn next_ball(game: Game) -> Text {
-  :playing(_, crease) = game.stage else return "no play"
-  "{crease.bowler} to {crease.pair().join(", with ")}"
-}
 
 fn kit_with(allowance: Allowance) -> Player { Player { name: "Kit", team: :red, allowance } }
 

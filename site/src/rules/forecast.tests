@@ -1,7 +1,7 @@
 import random
+import ../test_helpers/people { adults, child }
 import ./balls { Call }
 import ./house_rules { HouseRules, Rounds }
-import ./people { adults, child }
 import ./players { GuaranteedBalls, Player }
 import ./setup { Setup }
 

@@ -1,17 +1,10 @@
+import ../test_helpers/games { next_ball }
+import ../test_helpers/people { adults, child }
 import ./house_rules { HouseRules }
-import ./people { adults, child }
 import ./players { Player }
 
 fn game_of(players: [Player], balls_per_turn: Int = 12) -> Game {
   Game(Setup { players, rules: HouseRules { balls_per_turn } })
-}
-
-fn next_ball(game: Game) -> Text {
-  match game.stage {
-    :playing(_, crease) => "{crease.bowler} to {crease.pair().join(", with ")}"
-    :held_up(_) => "held up"
-    :closed => "closed"
-  }
 }
 
 fn bowl_dots(edit game: Game, count: Int) {

@@ -1,4 +1,4 @@
-import ./people { adults }
+import ../test_helpers/people { adults }
 import ./players { Player }
 
 test "a game can't start if one side has nobody to bowl to it, whichever bats first" {

@@ -1,5 +1,5 @@
+import ../test_helpers/people { adults, child }
 import ./house_rules { HouseRules }
-import ./people { adults, child }
 import ./players { Player }
 
 // Red has two turns of six balls, and Ann has faced the first `dots` of them.

@@ -1,6 +1,6 @@
+import ../test_helpers/people { adults, child }
 import ./corrections { Delivery }
 import ./house_rules { HouseRules }
-import ./people { adults, child }
 import ./players { Allowance, Player, Side, Team }
 import ./scorecard
 

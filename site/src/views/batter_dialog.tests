@@ -1,5 +1,7 @@
 import test_tabs { BrowserTab, css, open_tab }
-import ../scorer { board, dots, next_ball, send_in, start_game, tap, text_of, under_players }
+import ../test_helpers/scorer {
+  board, dots, next_ball, send_in, start_game, tap, text_of, under_players,
+}
 
 with test_tabs
 

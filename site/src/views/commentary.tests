@@ -1,5 +1,5 @@
 import test_tabs
-import ../scorer { end_innings, start_game, tap, text_of }
+import ../test_helpers/scorer { end_innings, start_game, tap, text_of }
 
 with test_tabs
 

@@ -1,5 +1,7 @@
 import test_tabs { BrowserTab, css, open_tab }
-import ../scorer { board, correct, dots, press_correct, propose, start_game, tap, text_of }
+import ../test_helpers/scorer {
+  board, correct, dots, press_correct, propose, start_game, tap, text_of,
+}
 
 with test_tabs
 

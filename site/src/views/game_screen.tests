@@ -1,5 +1,5 @@
 import test_tabs { open_tab }
-import ../scorer { board, start_game, tap, text_of }
+import ../test_helpers/scorer { board, start_game, tap, text_of }
 
 with test_tabs
 

@@ -1,5 +1,5 @@
 import test_tabs
-import ../scorer { play_short_game, start_game, text_of }
+import ../test_helpers/scorer { play_short_game, start_game, text_of }
 
 with test_tabs
 

@@ -1,5 +1,5 @@
 import test_tabs { BrowserTab, css, open_tab }
-import ../scorer { start_game, tap, text_of }
+import ../test_helpers/scorer { start_game, tap, text_of }
 
 with test_tabs
 

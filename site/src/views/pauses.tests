@@ -1,5 +1,5 @@
 import test_tabs { css }
-import ../scorer { board, play_short_game, start_game, tap, text_of }
+import ../test_helpers/scorer { board, play_short_game, start_game, tap, text_of }
 
 with test_tabs
 

@@ -1,6 +1,6 @@
 import test_tabs { css, open_tab }
 import ../rules/house_rules { HouseRules }
-import ../scorer { add_player, board, tap, text_of }
+import ../test_helpers/scorer { add_player, board, tap, text_of }
 
 with test_tabs
 

@@ -1,5 +1,5 @@
 import test_tabs { css, open_tab }
-import ../scorer { add_player, text_of }
+import ../test_helpers/scorer { add_player, text_of }
 
 with test_tabs
 

@@ -2,7 +2,7 @@ import test_tabs { BrowserTab, css, role }
 import ../example
 import ../rules/players { Player }
 import ../rules/setup { Setup }
-import ../scorer { dots, start_game, tap, text_of, under_players }
+import ../test_helpers/scorer { dots, start_game, tap, text_of, under_players }
 
 with test_tabs
 

@@ -1,10 +1,10 @@
 // What the page says in randomly drawn games, against what then happens in them.
 import test_tabs { BrowserTab, css, open_tab }
-import ./rules/fair_turns { Step, any_game }
 import ./rules/forecast { Forecast }
 import ./rules/game { Game }
 import ./rules/scorebook { Scorebook }
-import ./scorer { balls_left, load, text_of }
+import ./test_helpers/drawn_games { Step, any_game }
+import ./test_helpers/scorer { balls_left, load, text_of }
 
 with test_tabs
 

@@ -1,11 +1,11 @@
 // What the page tests do, as a scorer would.
 import json { Json }
 import test_tabs { BrowserTab, css, open_tab }
-import ./example { Preset }
-import ./rules/house_rules { HouseRules }
-import ./rules/players { Player, Team }
-import ./rules/scorebook { Scorebook }
-import ./rules/setup { Setup }
+import ../example { Preset }
+import ../rules/house_rules { HouseRules }
+import ../rules/players { Player, Team }
+import ../rules/scorebook { Scorebook }
+import ../rules/setup { Setup }
 
 // The example family's game. Mum and Ivy open for the Galahs, who have three turns of 12 balls.
 pub fn start_game() -> BrowserTab {

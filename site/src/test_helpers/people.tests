@@ -1,5 +1,5 @@
 // Players for the other tests to use.
-import ./players { Allowance, Player, Team }
+import ../rules/players { Allowance, Player, Team }
 
 pub fn adults(team: Team, names: Str) -> List<Player> {
   names.words().list().map(name => Player { name, team })
