@@ -1,18 +1,11 @@
 // Who bats, and for how long, when people come and go.
 import test_tabs { BrowserTab }
-import ./example
-import ./rules/players { Player }
-import ./test_helpers/scorer { balls_left, dots, next_ball, sides, tap, turns, under_players }
+import ./test_helpers/scorer {
+  add_latecomer, balls_left, dots, move_to, next_ball, sides, start_four_a_side, tap, turns,
+  under_players,
+}
 
 with test_tabs
-
-// Mum, Ivy, Grandpa and Ollie have two turns against Nana, Uncle Raj, Priya and Dad.
-fn start_four_a_side(rounds: Int = 1) -> BrowserTab {
-  var setup = example.family()
-  setup.rules.rounds = rounds
-  setup.put("Nana", Player { name: "Nana", team: :blue })
-  scorer.start_with(setup)
-}
 
 // Plays an innings' first turn, and has someone leave with one ball of it to go.
 fn miss_twelfth_ball(tab: BrowserTab, name: Str) {
@@ -38,17 +31,10 @@ test "a grown-up or a child who is back before the turn's first ball goes in" {
   expect balls_left(tab) == "24"
 }
 
-fn join_galahs(tab: BrowserTab, name: Str) {
-  under_players(tab, "Add a latecomer")
-  tab.type("Name", name)
-  tab.type("Side", "Galahs")
-  tab.click("Save")
-}
-
 test "someone who joins between turns goes in ahead of anyone's second bat" {
   tab = scorer.start_game()
   dots(tab, 24)
-  join_galahs(tab, "Jo")
+  add_latecomer(tab, "Jo", side: "Galahs")
   expect turns(tab) == "Mum & Ivy | Grandpa & Ollie | Nana & Jo"
   expect balls_left(tab) == "12"
   start_chase_after(tab, 12)
@@ -105,7 +91,7 @@ test "a wide begins a turn, even if it's bowled again" {
 test "someone who joins during the first side's last turn earns both sides another" {
   tab = scorer.start_game()
   dots(tab, 26)
-  join_galahs(tab, "Jo")
+  add_latecomer(tab, "Jo", side: "Galahs")
   expect turns(tab) == "Mum & Ivy | Grandpa & Ollie | Nana & Mum | Jo & Ivy"
   expect balls_left(tab) == "22"
   start_chase_after(tab, 22)
@@ -115,16 +101,10 @@ test "someone who joins during the first side's last turn earns both sides anoth
 test "ending the innings gives up a latecomer's turn, and the chase doesn't get it either" {
   tab = scorer.start_game()
   dots(tab, 26)
-  join_galahs(tab, "Jo")
+  add_latecomer(tab, "Jo", side: "Galahs")
   scorer.end_innings(tab)
   tab.click("Start the chase")
   expect balls_left(tab) == "26"
-}
-
-fn move_to(tab: BrowserTab, name: Str, side: Str) {
-  under_players(tab, "Edit {name}")
-  tab.type("Side", side)
-  tab.click("Save")
 }
 
 test "swapping two players takes back the turn that the first move added, until Undo" {
@@ -153,10 +133,7 @@ test "someone who is swapped for one who has batted earns a turn, if they need o
 
 test "leaving doesn't take back a grown side's turn, nor does a new allowance, but a swap does" {
   tab = start_four_a_side()
-  under_players(tab, "Add a latecomer")
-  tab.type("Name", "Jo")
-  tab.type("Side", "Blue Wrens")
-  tab.click("Save")
+  add_latecomer(tab, "Jo", side: "Blue Wrens")
   under_players(tab, "Jo leaves")
   expect balls_left(tab) == "36"
   for button in ["Edit Dad", "Show-off", "Save"] { tab.click(button) }
@@ -192,7 +169,7 @@ test "a gap in the chase is filled by someone who hasn't batted for either side"
 test "someone who is moved to both sides comes last, even after a latecomer" {
   tab = scorer.start_game()
   move_to(tab, "Grandpa", "Both sides")
-  join_galahs(tab, "Jo")
+  add_latecomer(tab, "Jo", side: "Galahs")
   expect turns(tab) == "Mum & Ivy | Ollie & Nana | Jo & Grandpa"
 }
 
@@ -225,11 +202,7 @@ test "a child fills a gap if no usual turn is to come" {
   tab = scorer.start_with(sides("Mum, Grandpa", "Dad, Nana"))
   start_chase_after(tab, 12)
   dots(tab, 11)
-  under_players(tab, "Add a latecomer")
-  tab.type("Name", "Priya")
-  tab.type("Side", "Blue Wrens")
-  tab.click("Child")
-  tab.click("Save")
+  add_latecomer(tab, "Priya", side: "Blue Wrens", is_child: true)
   under_players(tab, "Dad leaves")
   expect (next_ball(tab), balls_left(tab)) == ("Grandpa to Priya, with Nana", "6")
 }

@@ -3,7 +3,8 @@ import json
 import test_tabs { BrowserTab, css, open_tab }
 import ./example
 import ./test_helpers/scorer {
-  balls_left, board, correct, dots, next_ball, press_correct, propose, start_game, tap, text_of,
+  balls_left, board, correct, dots, next_ball, overwrite_save, press_correct, propose,
+  put_game_away, start_game, tap, text_of,
 }
 
 with test_tabs
@@ -153,8 +154,7 @@ test "corrections on the result change the winner, the awards, the copy and the 
   expect tab.copied()
     == "Blue Wrens win by 1 run\nGalahs 36, Blue Wrens 37\nTop score: Uncle Raj (13)\n"
       + "Most wickets: Uncle Raj (1)"
-  tab.click("Play again")
-  tab.click("Put it away")
+  put_game_away(tab)
   expect text_of(tab, ".honours strong, .honours small")
     == "Blue Wrens win by 1 run | Galahs 36, Blue Wrens 37"
 }
@@ -164,7 +164,7 @@ test "a game that was saved before there were corrections opens, and can be corr
   entries = `[{"ball":{"runs":1}},{"ball":"wide"},{"change":"swap_ends"},{"ball":{"runs":0}}]`
   tab = open_tab("/")
   book = "\{\"setup\":{setup},\"entries\":{entries}}"
-  tab.store(:unsent, "backyard-cricket", "\{\"draft\":{setup},\"book\":{book}}")
+  overwrite_save(tab, "\{\"draft\":{setup},\"book\":{book}}")
   expect board(tab) == "2 | 0 | 34" and marks(tab) == ""
   correct(tab, 1, "6")
   expect board(tab) == "7 | 0 | 34"

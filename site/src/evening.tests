@@ -1,11 +1,11 @@
 import test_tabs { open_tab }
-import ./test_helpers/scorer { board, tap }
+import ./test_helpers/scorer { board, overwrite_save, put_game_away, saved, tap }
 
 with test_tabs
 
 test "a damaged save is owned up to, and a new game can be played" {
   tab = scorer.start_game()
-  tab.store(:unsent, "backyard-cricket", `{"draft":{"rules":{"balls_per_over":0}}}`)
+  overwrite_save(tab, `{"draft":{"rules":{"balls_per_over":0}}}`)
   tab.reload()
   expect tab.is_visible("What was saved couldn't be read, so this is a fresh start.")
   tab.click("Start the game")
@@ -19,7 +19,7 @@ test "the longest game of eleven a side can be scored to its end" {
   singles = List.filled(288, Entry.ball(:runs(1)))
   book = Scorebook { setup, entries: singles + [Entry.start_chase] + singles[20..] }
   tab = open_tab("/")
-  tab.store(:unsent, "backyard-cricket", json.encode(Saved { draft: setup, book }))
+  overwrite_save(tab, json.encode(Saved { draft: setup, book }))
   tap(tab, "2 ".repeat(20))
   expect board(tab) == "308 | 0 | 0 | 289"
 }
@@ -29,7 +29,8 @@ test "a yes to putting one game away doesn't wipe the next, which another tab ha
   scorer.play_short_game(stale, "4", "3")
   stale.click("Play again")
   tab = open_tab("/")
-  for button in ["Play again", "Put it away", "Start the game"] { tab.click(button) }
+  put_game_away(tab)
+  tab.click("Start the game")
   tap(tab, "6 6")
   stale.click("Put it away")
   expect board(tab) == "12 | 0 | 34"
@@ -68,17 +69,17 @@ test "a yes counts only if what's saved is still what was asked about" {
   is_heard = each(true, false)
   tab = open_tab("/")
   for meanwhile in stages() {
-    tab.store(:unsent, "backyard-cricket", before)
+    overwrite_save(tab, before)
     for button in buttons.split_text(", ") { tab.click(button) }
-    tab.store(:unsent, "backyard-cricket", meanwhile, is_heard: is_heard)
+    overwrite_save(tab, meanwhile, is_heard: is_heard)
     tab.click(yes)
-    expect (tab.stored(:unsent, "backyard-cricket") != meanwhile) == (meanwhile == before)
+    expect (saved(tab) != meanwhile) == (meanwhile == before)
   }
 }
 
 test "Start the game, in a tab that hasn't heard that one has begun, joins that game" {
   tab = open_tab("/")
-  tab.store(:unsent, "backyard-cricket", stages()[1], is_heard: false)
+  overwrite_save(tab, stages()[1], is_heard: false)
   tab.click("Start the game")
   expect board(tab) == "4 | 0 | 35"
 }
@@ -88,7 +89,7 @@ test "a game that was saved with a longer chase opens, and one Undo takes back i
   first = List.filled(15, Entry.ball(:runs(1))) + [Entry.close_innings, :start_chase]
   book = Scorebook { setup, entries: first + List.filled(36, Entry.ball(:runs(1))) }
   tab = open_tab("/")
-  tab.store(:unsent, "backyard-cricket", json.encode(Saved { draft: setup, book }))
+  overwrite_save(tab, json.encode(Saved { draft: setup, book }))
   expect scorer.text_of(tab, ".totals") == "Galahs 16 off 15 balls, Blue Wrens 15 off 15 balls"
   tab.click("Undo")
   expect board(tab) == "14 | 0 | 1 | 17"

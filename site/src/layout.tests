@@ -4,7 +4,7 @@ import test_tabs { BoundingBox, BrowserTab, css, open_tab, role, wait }
 import ./rules/players
 import ./rules/scorebook { Entry, Scorebook }
 import ./rules/setup { Setup }
-import ./test_helpers/scorer { Save, board, dots, load, next_ball, sides, start_game, tap }
+import ./test_helpers/scorer { Save, board, dots, load, next_ball, saved, sides, start_game, tap }
 
 with test_tabs
 
@@ -59,8 +59,8 @@ test "the spot where Undo is takes back each tap in turn, on any screen, scrolle
     for presses in 1..=entries.size + 1 {
       wait(1s)
       press_spot(tab, spot)
-      saved = json.decode<Save>(tab.stored(:unsent, "backyard-cricket") else "")
-      expect saved.book.entries == entries[..max(0, entries.size - presses)]
+      save = json.decode<Save>(saved(tab) else "")
+      expect save.book.entries == entries[..max(0, entries.size - presses)]
       expect tab.bounding_box("Undo") == spot
     }
   }

@@ -4,7 +4,7 @@ import ./rules/forecast { Forecast }
 import ./rules/game { Game }
 import ./rules/scorebook { Scorebook }
 import ./test_helpers/drawn_games { Step, any_game }
-import ./test_helpers/scorer { balls_left, load, text_of }
+import ./test_helpers/scorer { balls_left, choose_batter, load, put_game_away, text_of }
 
 with test_tabs
 
@@ -39,7 +39,7 @@ test "no result hides that the sides used different numbers of balls" {
 
     tab.click("Copy the result")
     expect tab.copied()?.lines().get(1) == totals
-    for button in ["Play again", "Put it away"] { tab.click(button) }
+    put_game_away(tab)
     expect text_of(tab, ".honours small") == totals
   }
 
@@ -91,7 +91,7 @@ test "Change batter says just what Send in will do to Balls left" {
     load(tab, book)
     for (out, name) in changes_on_offer(tab) {
       was = balls_left(tab).to_int()
-      for button in ["Change batter", "{out} comes out", "{name} goes in"] { tab.click(button) }
+      choose_batter(tab, name, out)
       said = text_of(tab, "dialog [role=status] p:not(.why)")
       tab.click("Send in")
       match (was, balls_left(tab).to_int()) {

@@ -6,7 +6,8 @@ import ./rules/players { Player }
 import ./rules/scorebook { Scorebook }
 import ./rules/setup { Setup }
 import ./test_helpers/scorer {
-  balls_left, board, dots, next_ball, send_in, start_game, tap, text_of, turns, under_players,
+  balls_left, board, choose_batter, dots, next_ball, put_game_away, send_in, start_game, tap,
+  text_of, turns, under_players,
 }
 
 with test_tabs
@@ -122,14 +123,14 @@ test "the result, its copy and its past result give the balls that Ollie's side 
   tab.click("Copy the result")
   expect tab.copied()
     == "Galahs win by 8 runs\n{totals}\nTop score: Ollie (8)\nMost boundaries: Ollie (1)"
-  for button in ["Play again", "Put it away"] { tab.click(button) }
+  put_game_away(tab)
   expect text_of(tab, ".honours small") == totals
 }
 
 test "Change batter says that Nana would still be owed a turn, and Cancel leaves the sides level" {
   tab = start_game()
   dots(tab, 24)
-  for button in ["Change batter", "Nana comes out", "Grandpa goes in"] { tab.click(button) }
+  choose_batter(tab, "Grandpa", "Nana")
   expect what_is_said(tab) == "Balls left goes from 12 to 24."
   tab.click("Cancel")
   dots(tab, 12)
@@ -149,7 +150,7 @@ test "Change batter says nothing of Balls left if either figure isn't known" {
   tab = test_tabs.open_tab("/")
   scorer.load(tab, Scorebook { setup: Setup { players: everyone } })
   for (name, out, was, now) in [("Di", "Mum", "?", "24"), ("Mum", "Di", "24", "?")] {
-    for button in ["Change batter", "{out} comes out", "{name} goes in"] { tab.click(button) }
+    choose_batter(tab, name, out)
     expect what_is_said(tab) == "" and balls_left(tab) == was
     tab.click("Send in")
     expect balls_left(tab) == now

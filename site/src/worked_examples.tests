@@ -1,10 +1,9 @@
 // Short games that reach the page's odd corners. The first is the example in README.md.
 import test_tabs { css }
-import ./example
 import ./rules/players { Player }
 import ./test_helpers/scorer {
-  balls_left, board, dots, next_ball, sides, start_game, start_with, tap, text_of, turns,
-  under_players,
+  add_latecomer, balls_left, board, dots, move_to, next_ball, sides, start_four_a_side, start_game,
+  start_with, tap, text_of, turns, under_players,
 }
 
 with test_tabs
@@ -44,10 +43,8 @@ test "Turns says when a bowler is lent, and when the innings can't be finished" 
 
 test "Balls lists each kind of change, and an out that costs nothing" {
   tab = start_game()
-  for button in ["Nana leaves", "Nana returns", "Add a latecomer"] { under_players(tab, button) }
-  tab.type("Name", "Jo")
-  tab.type("Side", "Blue Wrens")
-  tab.click("Save")
+  for button in ["Nana leaves", "Nana returns"] { under_players(tab, button) }
+  add_latecomer(tab, "Jo", side: "Blue Wrens")
   tab.click("Edit Mum")
   tab.type("Being out costs", "Nothing")
   tab.click("Save")
@@ -81,13 +78,7 @@ test "in a catch-up turn, whoever was picked for the partner's end makes way for
   dots(tab, 12)
   tab.click("Start the chase")
   dots(tab, 1)
-  for name in ["Kit", "Lu"] {
-    under_players(tab, "Add a latecomer")
-    tab.type("Name", name)
-    tab.type("Side", "Blue Wrens")
-    for button in ["Child", "Save"] { tab.click(button) }
-  }
-
+  for name in ["Kit", "Lu"] { add_latecomer(tab, name, side: "Blue Wrens", is_child: true) }
   dots(tab, 11)
   expect text_of(tab, ".partner strong, .striker strong") == "Lu | Kit"
   scorer.send_in(tab, "Raj", "Kit")
@@ -96,16 +87,10 @@ test "in a catch-up turn, whoever was picked for the partner's end makes way for
 }
 
 test "someone who batted and crossed over counts only for their new side" {
-  var setup = example.family()
-  setup.put("Nana", Player { name: "Nana", team: :blue })
-  tab = start_with(setup)
+  tab = start_four_a_side()
   dots(tab, 12)
-  for (name, side) in [("Dad", "Galahs"), ("Mum", "Blue Wrens")] {
-    under_players(tab, "Edit {name}")
-    tab.type("Side", side)
-    tab.click("Save")
-  }
-
+  move_to(tab, "Dad", "Galahs")
+  move_to(tab, "Mum", "Blue Wrens")
   expect balls_left(tab) == "24"
   under_players(tab, "Dad leaves")
   expect balls_left(tab) == "12" and turns(tab) == "Mum & Ivy | Grandpa & Ollie"

@@ -7,6 +7,16 @@ import ../rules/players { Player, Team }
 import ../rules/scorebook { Scorebook }
 import ../rules/setup { Setup }
 
+// It's spelled out here, apart from evening.stet, since a new key would lose everyone's saved game.
+const storage_key = "backyard-cricket"
+
+pub fn saved(tab: BrowserTab) -> Text? { tab.stored(:unsent, storage_key) }
+
+// Saves as another tab would. A tab that has been asleep may not have heard of it.
+pub fn overwrite_save(tab: BrowserTab, text: Str?, is_heard: Bool = true) {
+  tab.store(:unsent, storage_key, text, is_heard: is_heard)
+}
+
 // The example family's game. Mum and Ivy open for the Galahs, who have three turns of 12 balls.
 pub fn start_game() -> BrowserTab {
   tab = open_tab("/")
@@ -16,9 +26,17 @@ pub fn start_game() -> BrowserTab {
 
 pub fn start_with(setup: Setup) -> BrowserTab {
   tab = open_tab("/")
-  tab.store(:unsent, "backyard-cricket", "\{\"draft\":{json.encode(setup)}}")
+  overwrite_save(tab, "\{\"draft\":{json.encode(setup)}}")
   tab.click("Start the game")
   tab
+}
+
+// Mum, Ivy, Grandpa and Ollie have two turns against Nana, Uncle Raj, Priya and Dad.
+pub fn start_four_a_side(rounds: Int = 1) -> BrowserTab {
+  var setup = example.family()
+  setup.rules.rounds = rounds
+  setup.put("Nana", Player { name: "Nana", team: :blue })
+  start_with(setup)
 }
 
 // The part of a save that the tests write and read.
@@ -26,7 +44,7 @@ pub data Save { draft: Setup, book: Scorebook }
 pub Save is Json
 
 pub fn load(tab: BrowserTab, book: Scorebook) {
-  tab.store(:unsent, "backyard-cricket", json.encode(Save { draft: book.setup, book }))
+  overwrite_save(tab, json.encode(Save { draft: book.setup, book }))
 }
 
 // Each side is a list of names, and a name that ends in * has the Child preset.
@@ -74,10 +92,16 @@ pub fn correct(tab: BrowserTab, number: Int, call: Str, side: Str = "Galahs") {
   tab.click("Correct it")
 }
 
-pub fn send_in(tab: BrowserTab, name: Str, out: Str) {
-  for button in ["Turns", "Change batter", "{out} comes out", "{name} goes in", "Send in"] {
+// Chooses who comes out and who goes in, and stops before Send in.
+pub fn choose_batter(tab: BrowserTab, name: Str, out: Str) {
+  for button in ["Turns", "Change batter", "{out} comes out", "{name} goes in"] {
     tab.click(button)
   }
+}
+
+pub fn send_in(tab: BrowserTab, name: Str, out: Str) {
+  choose_batter(tab, name, out)
+  tab.click("Send in")
 }
 
 pub fn dots(tab: BrowserTab, count: Int) { tap(tab, "0 ".repeat(count)) }
@@ -108,6 +132,29 @@ pub fn add_player(tab: BrowserTab, name: Str) {
   tab.click("Add a player")
   tab.type("Name", name)
   tab.press("enter")
+}
+
+// With no `side`, they join the one that the page suggests.
+pub fn add_latecomer(tab: BrowserTab, name: Str, side: Str? = none, is_child: Bool = false) {
+  under_players(tab, "Add a latecomer")
+  tab.type("Name", name)
+  if side is some(chosen) { tab.type("Side", chosen) }
+  if is_child { tab.click("Child") }
+  tab.click("Save")
+}
+
+pub fn move_to(tab: BrowserTab, name: Str, side: Str) {
+  under_players(tab, "Edit {name}")
+  tab.type("Side", side)
+  tab.click("Save")
+}
+
+pub fn put_game_away(tab: BrowserTab) {
+  for button in ["Play again", "Put it away"] { tab.click(button) }
+}
+
+pub fn abandon_game(tab: BrowserTab) {
+  for button in ["Game menu", "New game", "Abandon it"] { tab.click(button) }
 }
 
 pub fn end_innings(tab: BrowserTab) {

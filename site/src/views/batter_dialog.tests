@@ -1,11 +1,9 @@
 import test_tabs { BrowserTab, css, open_tab }
 import ../test_helpers/scorer {
-  board, dots, next_ball, send_in, start_game, tap, text_of, under_players,
+  board, dots, next_ball, overwrite_save, saved, send_in, start_game, tap, text_of, under_players,
 }
 
 with test_tabs
-
-fn saved(tab: BrowserTab) -> Text? { tab.stored(:unsent, "backyard-cricket") }
 
 test "it offers the two who are in, and those who are here and waiting on their side" {
   tab = start_game()
@@ -76,7 +74,7 @@ test "a tab that hasn't heard that the batter is out already changes nothing" {
   send_in(tab, "Grandpa", "Mum")
   meanwhile = saved(tab) else panic("nothing was saved")
   tab.click("Undo")
-  tab.store(:unsent, "backyard-cricket", meanwhile, is_heard: false)
+  overwrite_save(tab, meanwhile, is_heard: false)
   send_in(tab, "Nana", "Mum")
   expect saved(tab) == meanwhile and next_ball(tab) == "Uncle Raj to Grandpa, with Ivy"
 }

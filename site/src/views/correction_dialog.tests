@@ -1,11 +1,9 @@
 import test_tabs { BrowserTab, css, open_tab }
 import ../test_helpers/scorer {
-  board, correct, dots, press_correct, propose, start_game, tap, text_of,
+  board, correct, dots, overwrite_save, press_correct, propose, saved, start_game, tap, text_of,
 }
 
 with test_tabs
-
-fn saved(tab: BrowserTab) -> Text? { tab.stored(:unsent, "backyard-cricket") }
 
 test "it names the ball, and offers Partner run out only if that ball had a partner" {
   tab = scorer.start_with(scorer.sides("Mum, Nana", "Dad"))
@@ -69,7 +67,7 @@ test "nor is it in a tab that hasn't heard what the other did" {
   tap(tab, "1 4")
   meanwhile = saved(tab) else panic("nothing was saved")
   tap(tab, "2")
-  tab.store(:unsent, "backyard-cricket", meanwhile, is_heard: false)
+  overwrite_save(tab, meanwhile, is_heard: false)
   correct(tab, 1, "6")
   expect saved(tab) == meanwhile and board(tab) == "5 | 0 | 34"
 }

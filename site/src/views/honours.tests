@@ -1,5 +1,5 @@
 import test_tabs
-import ../test_helpers/scorer { play_short_game, start_game, text_of }
+import ../test_helpers/scorer { abandon_game, play_short_game, put_game_away, start_game, text_of }
 
 with test_tabs
 
@@ -7,14 +7,11 @@ test "finished games are remembered with the newest first, and an abandoned one 
   tab = start_game()
   for first in ["4", "6 6"] {
     play_short_game(tab, first, "3")
-    tab.click("Play again")
-    tab.click("Put it away")
+    put_game_away(tab)
     tab.click("Start the game")
   }
 
-  tab.click("Game menu")
-  tab.click("New game")
-  tab.click("Abandon it")
+  abandon_game(tab)
   tab.reload()
   expect text_of(tab, ".honours strong") == "Blue Wrens win by 9 runs | Galahs win by 1 run"
   expect text_of(tab, ".honours small")
@@ -26,8 +23,7 @@ test "a game that's put away days later keeps the day that it was played" {
   for pause in [0s, 72h] {
     play_short_game(tab, "4", "3")
     test_tabs.wait(pause)
-    tab.click("Play again")
-    tab.click("Put it away")
+    put_game_away(tab)
     if pause == 0s { tab.click("Start the game") }
   }
 
@@ -41,8 +37,7 @@ test "the eleventh result pushes out the first" {
   for number in 1..=11 {
     tab.click("Start the game")
     play_short_game(tab, "{number / 2} {number - number / 2}", "")
-    tab.click("Play again")
-    tab.click("Put it away")
+    put_game_away(tab)
   }
 
   results = tab.texts(test_tabs.css(".honours strong"))

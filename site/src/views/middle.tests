@@ -1,5 +1,5 @@
 import test_tabs { BrowserTab, css, open_tab }
-import ../test_helpers/scorer { start_game, tap, text_of }
+import ../test_helpers/scorer { overwrite_save, saved, start_game, tap, text_of }
 
 with test_tabs
 
@@ -56,26 +56,24 @@ test "a tap that's refused doesn't cheer the ball before it" {
   expect text_of(tab, ".shout") == ""
 }
 
-fn saved_in(tab: BrowserTab) -> Text? { tab.stored(:unsent, "backyard-cricket") }
-
 fn balls_in_turn(tab: BrowserTab) -> Int { tab.count(css(".marks .mark:not(.to-come)")) }
 
 fn check_shouts_after(key: Str, tab: BrowserTab, other: BrowserTab) {
-  (bowled, saved) = (balls_in_turn(tab), saved_in(tab))
+  (bowled, before) = (balls_in_turn(tab), saved(tab))
   tab.press(key)
   expect (tab.count(css(".shout")) == 1) == (balls_in_turn(tab) > bowled)
-  if saved_in(tab) != saved { expect other.count(css(".shout")) == 0 }
+  if saved(tab) != before { expect other.count(css(".shout")) == 0 }
 }
 
 test "after any two keys, a tab shouts only for a ball that it has just added" {
   set_time_limit(120s)
   (first, second) = (start_with_lone_batter(), open_tab("/"))
   (tab, other) = if each(true, false) { (first, second) } else { (second, first) }
-  start = saved_in(first)
+  start = saved(first)
   keys = ["4", "r", "s", "u"]
   for earlier in keys {
     for later in keys {
-      first.store(:unsent, "backyard-cricket", start)
+      overwrite_save(first, start)
       check_shouts_after(earlier, first, second)
       check_shouts_after(later, tab, other)
     }

@@ -1,5 +1,7 @@
 import test_tabs { css }
-import ../test_helpers/scorer { board, play_short_game, start_game, tap, text_of }
+import ../test_helpers/scorer {
+  add_latecomer, board, play_short_game, put_game_away, start_game, tap, text_of,
+}
 
 with test_tabs
 
@@ -32,21 +34,16 @@ test "the other side bats first in a rematch, and those who left are back" {
   tab.click("Players")
   tab.click("Mum leaves")
   play_short_game(tab, "4", "6")
-  tab.click("Play again")
-  tab.click("Put it away")
+  put_game_away(tab)
   tab.click("Start the game")
   expect board(tab) == "0 | 0 | 36" and text_of(tab, ".people strong") == "Mum | Priya | Uncle Raj"
 }
 
 test "a latecomer is kept for the next game" {
   tab = start_game()
-  tab.click("Players")
-  tab.click("Add a latecomer")
-  tab.type("Name", "Tom")
-  tab.click("Save")
+  add_latecomer(tab, "Tom")
   play_short_game(tab, "", "")
-  tab.click("Play again")
-  tab.click("Put it away")
+  put_game_away(tab)
   expect text_of(tab, ".team.side-blue .player strong") == "Uncle Raj | Priya | Dad | Tom"
 }
 

@@ -1,5 +1,5 @@
 import test_tabs { role }
-import ../test_helpers/scorer { board, start_game, tap, text_of }
+import ../test_helpers/scorer { board, move_to, start_game, tap, text_of }
 
 with test_tabs
 
@@ -35,9 +35,7 @@ test "a bowler who is moved over to bat gives up the ball" {
   tab.click("Players")
   for name in ["Mum", "Ivy", "Grandpa", "Ollie", "Nana"] { tab.click("{name} leaves") }
   expect tab.is_visible("There's nobody to bat")
-  tab.click("Edit Uncle Raj")
-  tab.type("Side", "Both sides")
-  tab.click("Save")
+  move_to(tab, "Uncle Raj", "Both sides")
   expect text_of(tab, ".people strong") == "Priya | Nobody | Uncle Raj"
   expect tab.is_disabled("Partner run out")
 }

@@ -1,6 +1,6 @@
 import test_tabs { css, open_tab }
 import ../rules/house_rules { HouseRules }
-import ../test_helpers/scorer { add_player, board, tap, text_of }
+import ../test_helpers/scorer { abandon_game, add_player, board, tap, text_of }
 
 with test_tabs
 
@@ -64,7 +64,7 @@ test "two children bat in each round, even though their first turn runs on" {
   expect text_of(tab, ".turns small") == "Had 6 balls | Had 12 balls | Had 6 balls | Had 6 balls"
   tab.click("Start the chase")
   expect scorer.balls_left(tab) == "24"
-  for button in ["Game menu", "New game", "Abandon it"] { tab.click(button) }
+  abandon_game(tab)
   expect text_of(tab, ".plan.side-red li") == pairs
   expect text_of(tab, ".plan h3") == "Galahs: 30 balls | Blue Wrens: 24 balls"
 }
