@@ -97,7 +97,7 @@ pub fn name_side(side: Side, name: Str) {
   })
 }
 
-pub fn send_in_first(side: Side) { @store.change(saved => saved.draft.bats_first = side) }
+pub fn set_bats_first(side: Side) { @store.change(saved => saved.draft.bats_first = side) }
 
 pub fn set_rules(rules: HouseRules) { @store.change(saved => saved.draft.rules = rules) }
 

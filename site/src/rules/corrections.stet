@@ -82,7 +82,7 @@ pub fn obstacle_to_recount(ball: Ball, innings: Innings, stage: Stage) -> Obstac
   now = stage.positions() else return :innings_ended
   if ball.turn != now.turn { return :turn_ended }
   if ball.over != innings.over() { return :over_ended }
-  if rotation.usual_balls_left(innings, now.turn) == 0 { return :turn_ran_on }
+  if innings.usual_balls_left_in(now.turn) == 0 { return :turn_ran_on }
   none
 }
 

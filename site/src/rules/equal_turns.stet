@@ -15,7 +15,7 @@ pub spec fn usual_turns_begun(innings: Innings) -> Int {
 
 // How many balls a usual turn has.
 pub spec fn length_of(innings: Innings, turn: Int) -> Int {
-  is_last = turn + 1 == innings.turn_count
+  is_last = turn + 1 == innings.usual_turns
   innings.rules.balls_per_turn - if is_last { innings.last_turn_short_by } else { 0 }
 }
 
@@ -48,14 +48,14 @@ pub spec fn added_balls_for(innings: Innings, name: Str) -> Int {
 
 // The balls in all the usual turns that are planned.
 pub spec fn balls_due(innings: Innings) -> Int {
-  innings.turn_count * innings.rules.balls_per_turn - innings.last_turn_short_by
+  innings.usual_turns * innings.rules.balls_per_turn - innings.last_turn_short_by
 }
 
 // The usual turns that have begun have had all their balls and no more, but for those still to go.
 pub spec fn balls_add_up(innings: Innings) -> Bool {
   begun = turns_begun(innings)
   to_go = if begun == 0 { 0 } else { balls_to_go(innings, begun - 1) }
-  short_by = if begun >= innings.turn_count { innings.last_turn_short_by } else { 0 }
+  short_by = if begun >= innings.usual_turns { innings.last_turn_short_by } else { 0 }
   usual_balls(innings) + to_go
     == usual_turns_begun(innings) * innings.rules.balls_per_turn - short_by
 }
@@ -71,13 +71,13 @@ pub spec fn adds_only_to_full_turns(innings: Innings) -> Bool {
 pub spec fn is_short_only_at_the_end(innings: Innings) -> Bool {
   if not innings.is_chase { return innings.last_turn_short_by == 0 }
   0 <= innings.last_turn_short_by < innings.rules.balls_per_turn
-    and innings.catch_up_turns.size == max(0, turns_begun(innings) - innings.turn_count)
-    and every turn in innings.catch_up_turns { turn >= innings.turn_count }
+    and innings.catch_up_turns.size == max(0, turns_begun(innings) - innings.usual_turns)
+    and every turn in innings.catch_up_turns { turn >= innings.usual_turns }
 }
 
 // The side has had just the usual turns that were planned, and none of them was cut short.
 pub spec fn has_had_its_turns(innings: Innings) -> Bool {
-  usual_turns_begun(innings) == innings.turn_count
+  usual_turns_begun(innings) == innings.usual_turns
     and every turn in 0..turns_begun(innings) { is_full(innings, turn) }
 }
 
@@ -87,7 +87,7 @@ pub spec fn are_counted(innings: Innings) -> Bool {
   (every ball in innings.balls { 0 <= ball.turn < turns_begun(innings) })
     and (every turn in catch_ups { 0 <= turn < turns_begun(innings) })
     and (every at in 1..catch_ups.size { catch_ups[at - 1] < catch_ups[at] })
-    and usual_turns_begun(innings) <= innings.turn_count
+    and usual_turns_begun(innings) <= innings.usual_turns
 }
 
 // This is the turn that's under way or the next one, and all those before it are full.
@@ -114,12 +114,12 @@ pub spec fn runs_on_only_for_a_child(stage: Stage, innings: Innings) -> Bool {
 
 // Whether the side is due another usual turn, having reached this one.
 pub spec fn is_due(innings: Innings, turn: Int) -> Bool {
-  turn - innings.catch_up_turns.size < innings.turn_count or has_latecomer(innings)
+  turn - innings.catch_up_turns.size < innings.usual_turns or has_latecomer(innings)
 }
 
 // Whether a usual turn will follow the one that has begun, if `left_in` finishes it alone.
 pub spec fn has_turn_to_come(innings: Innings, left_in: Str) -> Bool {
-  if usual_turns_begun(innings) < innings.turn_count { return true }
+  if usual_turns_begun(innings) < innings.usual_turns { return true }
   not innings.is_chase
     and innings.players.any(
       it => it.can_bat_for(innings.side) and it.name != left_in and not innings.has_batted(it.name)

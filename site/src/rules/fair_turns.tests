@@ -42,9 +42,7 @@ test "until a turn begins, its pair is the scorer's, or else those who have batt
     }
 
     now = step.after.stage.positions() else continue
-    if has_begun(innings, now.turn) or rotation.usual_balls_left(innings, now.turn) == 0 {
-      continue
-    }
+    if has_begun(innings, now.turn) or innings.usual_balls_left_in(now.turn) == 0 { continue }
 
     expect now.pair.sorted() == pair_to_begin(step.after, picked).sorted()
   }
@@ -87,7 +85,7 @@ fn check_comings_and_goings(steps: [Step]) -> Int {
     // A turn only ends here if it was running on for a child who is no longer owed anything.
     staying = was.pair.filter(name => rotation.batters(innings).has(name))
     if now.turn != was.turn {
-      expect rotation.balls_left(innings, was.turn, staying) == 0
+      expect innings.balls_left_in(was.turn, staying) == 0
       continue
     }
 
@@ -140,11 +138,10 @@ test "a gap is filled if it can be, but never with extra balls while a turn is t
     waiting = here.filter(name => name != left_in)
     has_latecomer = step.after.chased is none and waiting.any(name => not innings.has_batted(name))
     usual_turns_begun = now.turn + 1 - innings.catch_up_turns.size
-    is_turn_to_come = usual_turns_begun < innings.turn_count or has_latecomer
-    alone = rotation.balls_left(innings, now.turn, [left_in])
+    is_turn_to_come = usual_turns_begun < innings.usual_turns or has_latecomer
+    alone = innings.balls_left_in(now.turn, [left_in])
     allowed = waiting.filter(
-      name => not is_turn_to_come
-        or rotation.balls_left(innings, now.turn, [left_in, name]) == alone
+      name => not is_turn_to_come or innings.balls_left_in(now.turn, [left_in, name]) == alone
     )
     match now.pair.first_where(name => name != left_in) {
       some(partner) => expect allowed.has(partner)
@@ -203,8 +200,7 @@ test "the first side gets just the turns that it needs, and the chase the balls 
     if not has_begun(innings, now.turn) { is_usual = is_another_due }
     var length = if is_usual { whole_turn } else { 0 }
     if not is_first and used > 0 { length = (used - now.turn * whole_turn).clamp(0, length) }
-    expect rotation.usual_balls_left(innings, now.turn)
-      == max(0, length - innings.balls_used_in(now.turn))
+    expect innings.usual_balls_left_in(now.turn) == max(0, length - innings.balls_used_in(now.turn))
   }
 }
 
@@ -279,11 +275,11 @@ fn may_go_in(name: Text, out: Text, game: Game) -> Bool {
   here = innings.players.filter(it => it.can_bat_for(innings.side)).map(it => it.name)
   if not here.has(name) or crease.has_batter(name) or not crease.has_batter(out) { return false }
   staying = crease.pair().filter(it => it != out)
-  length = rotation.balls_left(innings, turn, staying + [name])
+  length = innings.balls_left_in(turn, staying + [name])
   if length == 0 { return false }
   if not has_begun(innings, turn) { return true }
 
-  is_planned = turn + 1 - innings.catch_up_turns.size < innings.turn_count
+  is_planned = turn + 1 - innings.catch_up_turns.size < innings.usual_turns
   late =
     here.filter(it => game.chased is none and not innings.has_batted(it) and not staying.has(it))
   if not is_planned and late.is_empty() { return true }
@@ -296,11 +292,7 @@ fn may_go_in(name: Text, out: Text, game: Game) -> Bool {
   others = here.filter(it => it != name)
   both = innings.players.filter(it => it.team == :both).map(it => it.name)
   out != others.min_by(
-    it => (
-      rotation.balls_left(innings, turn, [name, it]) > length,
-      time_in(innings, it),
-      both.has(it),
-    )
+    it => (innings.balls_left_in(turn, [name, it]) > length, time_in(innings, it), both.has(it))
   )
 }
 

@@ -19,7 +19,8 @@ pub data Turn {
 // `next_over` counts from 1, and is none if the innings will end, or be held up, first.
 pub data Bowler { key name: Text, balls: Int, next_over: Int?, is_bowling: Bool, is_owed: Bool }
 
-// `is_complete` is false if play will be held up, so that there's no telling what comes after.
+// `turns` has the catch-up turns too, and `balls_left` is the whole innings'. `is_complete` is
+// false if play will be held up, so that there's no telling what comes after.
 pub data Forecast { turns: List<Turn>, bowlers: List<Bowler>, balls_left: Int, is_complete: Bool }
 
 // The game once its innings has gone as far as it can.
@@ -35,9 +36,9 @@ pub fn Forecast.new(game: Game) -> Forecast { Forecast.between(game, played_out(
 pub fn Forecast.between(game: Game, imagined: Game) -> Forecast {
   (played, whole) = (game.innings.balls, imagined.innings.balls)
   to_come = whole[played.size..]
-  turn_count = (whole.last()?.turn else -1) + 1
+  turns_in_all = (whole.last()?.turn else -1) + 1
   Forecast {
-    turns: List.filled_by(turn_count, turn => sum_up_turn(turn, played, whole)),
+    turns: List.filled_by(turns_in_all, turn => sum_up_turn(turn, played, whole)),
     bowlers: bowling_queue(game.innings, to_come),
     balls_left: to_come.size,
     is_complete: imagined.stage is :closed,

@@ -52,11 +52,11 @@ pub type Game {
   claim are_all_fair(@innings.balls, @innings.rules)
   claim if @chased is some(first) { are_all_fair(first.balls, first.rules) }
   // An innings opens with a usual turn, so a side that has used a ball has used a usual one.
-  claim @innings.turn_count >= 1 and not @innings.catch_up_turns.has(0)
+  claim @innings.usual_turns >= 1 and not @innings.catch_up_turns.has(0)
   claim if @innings.balls_used() > 0 { equal_turns.usual_balls(@innings) > 0 }
   claim if @chased is some(first) and first.balls_used() > 0 { equal_turns.usual_balls(first) > 0 }
   // No change leaves the first side with fewer turns than the game started with.
-  claim if @chased is none { @innings.turn_count >= equal_turns.at_the_start(@setup) }
+  claim if @chased is none { @innings.usual_turns >= equal_turns.at_the_start(@setup) }
   // The chase is due the usual balls that the first side used, or one turn if there were none.
   // Unless the scorer ended the first innings, that's the same number of whole turns.
   claim if @chased is some(first) {
@@ -65,7 +65,7 @@ pub type Game {
       == if used == 0 { Int(first.rules.balls_per_turn) } else { used }
   }
   claim if @chased is some(first) and not first.was_ended_early {
-    @innings.turn_count == first.turn_count and @innings.last_turn_short_by == 0
+    @innings.usual_turns == first.usual_turns and @innings.last_turn_short_by == 0
   }
   // Balls for a child apart, the chase never has more than the first side, if that had any.
   claim if @chased is some(first) and first.balls_used() > 0 {
@@ -129,8 +129,8 @@ pub fn Game.new(setup: Setup) -> Game {
   claim identical(result.setup, setup) and is_permutation(result.innings.players, setup.players)
   claim result.innings.balls.is_empty() and result.chased is none and result.stage is not :closed
   claim result.innings.picked.is_empty()
-  claim result.innings.turn_count == equal_turns.for_larger_side(result.innings)
-  claim result.innings.turn_count == equal_turns.at_the_start(setup)
+  claim result.innings.usual_turns == equal_turns.for_larger_side(result.innings)
+  claim result.innings.usual_turns == equal_turns.at_the_start(setup)
 
   innings = first_innings(setup)
   Game { setup, stage: rotation.arrange(innings, Positions {}), innings, chased: none }
@@ -138,16 +138,16 @@ pub fn Game.new(setup: Setup) -> Game {
 
 // As it stands before the first tap.
 fn first_innings(setup: Setup) -> Innings {
-  claim result.turn_count == equal_turns.at_the_start(setup)
+  claim result.usual_turns == equal_turns.at_the_start(setup)
 
   var innings = Innings {
     rules: setup.rules,
     side: setup.bats_first,
     players: setup.batting_order(),
-    turn_count: 0,
+    usual_turns: 0,
   }
 
-  innings.turn_count = turns_needed(innings)
+  innings.usual_turns = turns_needed(innings)
   innings
 }
 
@@ -197,10 +197,10 @@ pub fn Game.score(edit self, call: Call) -> ignorable Bool {
   }
 
   // A ball adds a turn only by beginning one for someone on the first side who hasn't been in.
-  claim if @innings.turn_count != old @innings.turn_count {
+  claim if @innings.usual_turns != old @innings.usual_turns {
     equal_turns.has_latecomer(old @innings)
-      and @innings.turn_count == old @innings.turn_count + 1
-      and @innings.turn_count == equal_turns.usual_turns_begun(@innings)
+      and @innings.usual_turns == old @innings.usual_turns + 1
+      and @innings.usual_turns == equal_turns.usual_turns_begun(@innings)
   }
 
   // A turn that the side was due is never written off as a catch-up, which would earn it another.
@@ -344,14 +344,14 @@ pub fn Game.rearrange(edit self, change: Change) -> ignorable Bool {
   spec kept = if is_crossing {
     max(equal_turns.at_the_start(old @setup), equal_turns.usual_turns_begun(old @innings))
   } else {
-    old @innings.turn_count
+    old @innings.usual_turns
   }
 
-  claim @innings.turn_count
+  claim @innings.usual_turns
     == if result and @chased is none and old @stage is not :closed {
       max(kept, equal_turns.for_larger_side(@innings))
     } else {
-      old @innings.turn_count
+      old @innings.usual_turns
     }
 
   // Anyone can leave and come back, and that never cuts short a child who stays.
@@ -376,11 +376,11 @@ pub fn Game.rearrange(edit self, change: Change) -> ignorable Bool {
   if @chased is none and @stage is not :closed {
     // A change of sides gives back the turns that were added, unless they've begun or are needed.
     if change.crosses_sides(@innings.players) {
-      innings.turn_count = max(first_innings(@setup).turn_count, innings.usual_turns_begun())
+      innings.usual_turns = max(first_innings(@setup).usual_turns, innings.usual_turns_begun())
     }
 
-    innings.turn_count = max(innings.turn_count, turns_needed(innings))
-    prove innings.turn_count == max(kept, equal_turns.for_larger_side(innings))
+    innings.usual_turns = max(innings.usual_turns, turns_needed(innings))
+    prove innings.usual_turns == max(kept, equal_turns.for_larger_side(innings))
   }
 
   if change is :send_in(name, out) {
@@ -397,7 +397,7 @@ pub fn Game.rearrange(edit self, change: Change) -> ignorable Bool {
       // The turn goes on with `name` in it, and `out` isn't called back.
       spec wanted = positions_wanted(positions, change)
       prove wanted.pair.has(name) and not wanted.pair.has(out)
-      prove rotation.balls_left(innings, positions.turn, wanted.pair) > 0
+      prove innings.balls_left_in(positions.turn, wanted.pair) > 0
       prove stage.positions() is some(now) and now.turn == positions.turn
       prove stage.positions() is some(now) and now.pair.has(name)
       prove if positions.pair.size == 1 { stage.positions() is some(now) and not now.pair.has(out) }
@@ -539,15 +539,15 @@ pub fn Game.start_chase(edit self) -> ignorable Bool {
 
   if not @is_at_break() { return false }
   (due, whole_turn) = (@innings.balls_for_chase(), @innings.rules.balls_per_turn)
-  turn_count = due.ceil_div(whole_turn)
+  usual_turns = due.ceil_div(whole_turn)
   @chased = @innings
   @innings = Innings {
     ..@innings,
     side: @innings.side.other(),
     is_chase: true,
     batted_for_other_side: @innings.everyone_who_batted(),
-    turn_count,
-    last_turn_short_by: turn_count * whole_turn - due,
+    usual_turns,
+    last_turn_short_by: usual_turns * whole_turn - due,
     catch_up_turns: [],
     picked: [],
     balls: [],

@@ -111,7 +111,7 @@ test "a latecomer in the first innings earns both sides another turn" {
   var game = game_of(adults(:red, "Ann Bob") + adults(:blue, "Xan Yas"))
   expect not game.rearrange(:join(Player { name: "ann", team: :blue }))
   game.rearrange(:join(Player { name: "Zed", team: :blue }))
-  expect game.innings.turn_count == 2
+  expect game.innings.usual_turns == 2
 }
 
 test "a child who comes during the chase gets a turn to catch up" {

@@ -11,8 +11,8 @@ pub data Innings {
   is_chase: Bool = false,
   // In the chase, those who were in during the first innings.
   batted_for_other_side: Set<Text> = Set(),
-  // The usual turns that the side gets. One for a latecomer counts once it begins.
-  turn_count: Int,
+  // How many turns the side gets, not counting catch-up turns. A latecomer's counts once it begins.
+  usual_turns: Int,
   // How many balls short the chase's last usual turn is, after a first innings that was ended
   // early.
   last_turn_short_by: Int = 0,
@@ -56,9 +56,13 @@ pub fn Innings.over(self) -> Int {
 // A turn begins with its first delivery, even a wide that's bowled again.
 pub fn Innings.has_begun(self, turn: Int) -> Bool { @balls.any(ball => ball.turn == turn) }
 
+// Turns are numbered from 0, with the catch-up turns among them. This counts just the usual ones,
+// up to and including `turn`. That's the one under way, or else the next, which is taken as usual.
+fn Innings.usual_turns_through(self, turn: Int) -> Int { turn + 1 - @catch_up_turns.size }
+
 pub fn Innings.usual_turns_begun(self) -> Int {
   last = @balls.last() else return 0
-  last.turn + 1 - @catch_up_turns.size
+  @usual_turns_through(last.turn)
 }
 
 pub fn Innings.balls_used_in(self, turn: Int) -> Int {
@@ -92,12 +96,12 @@ pub fn Innings.is_owed_a_turn(self, player: Player) -> Bool {
 
 // Whether the side still has a usual turn to play, now that it has reached `turn`.
 pub fn Innings.has_usual_turn_left(self, turn: Int) -> Bool {
-  turn - @catch_up_turns.size < @turn_count or @players.any(it => @is_owed_a_turn(it))
+  @usual_turns_through(turn) <= @usual_turns or @players.any(it => @is_owed_a_turn(it))
 }
 
 // Whether a usual turn will follow this one, which has begun, if `pair` finish it.
 pub fn Innings.has_usual_turn_after(self, turn: Int, pair: [Text]) -> Bool {
-  turn + 1 - @catch_up_turns.size < @turn_count
+  @usual_turns_through(turn) < @usual_turns
     or @players.any(it => @is_owed_a_turn(it) and not pair.has(it.name))
 }
 
@@ -109,7 +113,17 @@ pub fn Innings.is_catch_up(self, turn: Int) -> Bool {
 // The balls in a turn, before any that are added for a child. A catch-up turn has none.
 pub fn Innings.usual_length(self, turn: Int) -> Int {
   if @is_catch_up(turn) { return 0 }
-  @rules.balls_per_turn - if turn == @turn_count - 1 { @last_turn_short_by } else { 0 }
+  @rules.balls_per_turn - if turn == @usual_turns - 1 { @last_turn_short_by } else { 0 }
+}
+
+// The balls left in a turn, before any that are added for a child.
+pub fn Innings.usual_balls_left_in(self, turn: Int) -> Int {
+  max(0, @usual_length(turn) - @balls_used_in(turn))
+}
+
+// A turn runs on past its usual length if its children are still owed balls.
+pub fn Innings.balls_left_in(self, turn: Int, pair: [Text]) -> Int {
+  max(@usual_balls_left_in(turn), pair.sum(name => @balls_owed_to(name)))
 }
 
 // Settles which kind of turn this is, so that comings and goings no longer change it. The next turn
@@ -119,7 +133,7 @@ pub fn Innings.settle_turn(edit self, turn: Int) {
   if @is_catch_up(turn) {
     @catch_up_turns.push_unique(turn)
   } else {
-    @turn_count = max(@turn_count, turn + 1 - @catch_up_turns.size)
+    @usual_turns = max(@usual_turns, @usual_turns_through(turn))
   }
 }
 

@@ -4,7 +4,7 @@ const ann_facing = Crease("Ann", "Kit", "Xan")
 // Kit has the allowance, and Ann has none.
 fn innings_with(allowance: Allowance, rules: HouseRules = HouseRules {}) -> Innings {
   kit = Player { name: "Kit", team: :red, allowance }
-  Innings { rules, side: :red, players: [Player { name: "Ann", team: :red }, kit], turn_count: 1 }
+  Innings { rules, side: :red, players: [Player { name: "Ann", team: :red }, kit], usual_turns: 1 }
 }
 
 test "runs and wides add to the total, and an out can take it below zero" {

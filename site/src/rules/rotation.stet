@@ -65,14 +65,17 @@ pub fn bar_to_sending_in(innings: Innings, turn: Int, crease: Crease, name: Str,
       == (would_add_balls(name, stays, innings, turn) and not is_owed_no_more(name, out, innings))
   }
 
-  left = balls_left(innings, turn, crease.pair())
+  left = innings.balls_left_in(turn, crease.pair())
   staying = crease.pair().filter(it => it != out)
   prove if crease.partner is some(partner) and crease.has_batter(out) {
     staying == [if out == partner { crease.striker } else { partner }]
   }
 
   if would_run_on(innings, turn, staying, name, left) { return :would_not_fit }
-  if balls_left(innings, turn, replaced(crease.pair(), name, out)) == 0 { return :only_for_a_child }
+  if innings.balls_left_in(turn, replaced(crease.pair(), name, out)) == 0 {
+    return :only_for_a_child
+  }
+
   if crease.partner is none and next_batter(innings, turn, [name]) == out { return :called_back }
   none
 }
@@ -100,20 +103,10 @@ pub fn bowlers(innings: Innings, pair: [Text]) -> List<Text> {
   (if fielders.is_empty() { free } else { fielders }).map(player => player.name)
 }
 
-// The balls left in a turn, before any that are added for a child.
-pub fn usual_balls_left(innings: Innings, turn: Int) -> Int {
-  max(0, innings.usual_length(turn) - innings.balls_used_in(turn))
-}
-
-// A turn runs on past its usual length if its children are still owed balls.
-pub fn balls_left(innings: Innings, turn: Int, pair: [Text]) -> Int {
-  max(usual_balls_left(innings, turn), pair.sum(name => innings.balls_owed_to(name)))
-}
-
 // Whether `child` needs every ball that's left in the turn, so that `other` mustn't face.
 pub fn must_face(innings: Innings, turn: Int, child: Str, other: Str) -> Bool {
   owed = innings.balls_owed_to(child)
-  owed > 0 and owed >= usual_balls_left(innings, turn) and innings.balls_owed_to(other) == 0
+  owed > 0 and owed >= innings.usual_balls_left_in(turn) and innings.balls_owed_to(other) == 0
 }
 
 // Chooses the pair afresh until their turn begins, apart from those whom the scorer has picked.
@@ -150,7 +143,7 @@ pub fn arrange(innings: Innings, positions: Positions) -> Stage {
 
   var turn = positions.turn
   var staying = still_able_to_bat(innings, positions.pair)
-  if innings.has_begun(turn) and balls_left(innings, turn, staying) == 0 {
+  if innings.has_begun(turn) and innings.balls_left_in(turn, staying) == 0 {
     turn += 1
     staying = []
   }
@@ -161,7 +154,7 @@ pub fn arrange(innings: Innings, positions: Positions) -> Stage {
   has_begun = innings.has_begun(turn)
   prove equal_turns.has_reached(innings, turn)
   prove if has_begun { turn == positions.turn }
-  prove if has_begun and usual_balls_left(innings, turn) == 0 { is_any_owed(innings, staying) }
+  prove if has_begun and innings.usual_balls_left_in(turn) == 0 { is_any_owed(innings, staying) }
   pair = if has_begun {
     fill_pair(innings, turn, staying)
   } else {
@@ -181,7 +174,7 @@ pub fn arrange(innings: Innings, positions: Positions) -> Stage {
     }
   }
 
-  prove usual_balls_left(innings, turn) > 0 or is_any_owed(innings, pair)
+  prove innings.usual_balls_left_in(turn) > 0 or is_any_owed(innings, pair)
   bowler = choose_bowler(innings, pair, positions.bowler)
   if take_guard(innings, turn, pair, bowler) is some(crease) {
     // Everyone at the crease is one of those who were just chosen.
@@ -232,7 +225,7 @@ fn choose_pair(innings: Innings, turn: Int, standing: [Text]) -> List<Text> {
 
   claim if standing == innings.picked
       and standing.all(name => is_free_to_bat(innings, name))
-      and balls_left(innings, turn, standing) > 0 {
+      and innings.balls_left_in(turn, standing) > 0 {
     standing.all(name => result.has(name)) and (standing.size < 2 or result == standing)
   }
 
@@ -254,7 +247,7 @@ fn picks_that_stand(innings: Innings, turn: Int) -> List<Text> {
   proved require is_pair(innings.picked)
 
   var picked = still_able_to_bat(innings, innings.picked)
-  if picked.size == 2 and balls_left(innings, turn, picked) == 0 { picked.pop() }
+  if picked.size == 2 and innings.balls_left_in(turn, picked) == 0 { picked.pop() }
   picked
 }
 
@@ -315,7 +308,7 @@ fn must_wait(innings: Innings, turn: Int, pair: [Text], name: Str) -> Bool {
     result == (pair is [left_in] and would_add_balls(name, left_in, innings, turn))
   }
 
-  pair.size == 1 and would_run_on(innings, turn, pair, name, balls_left(innings, turn, pair))
+  pair.size == 1 and would_run_on(innings, turn, pair, name, innings.balls_left_in(turn, pair))
 }
 
 // Whether `name` would take a turn that has begun past the balls that it has `left`, with a usual
@@ -342,7 +335,7 @@ fn suits_turn(innings: Innings, turn: Int, pair: [Text], name: Str) -> Bool {
   owed = innings.balls_owed_to(name)
   if innings.is_catch_up(turn) { return owed > 0 }
   if owed == 0 or innings.balls_used_in(turn) == 0 { return true }
-  owed + pair.sum(other => innings.balls_owed_to(other)) <= usual_balls_left(innings, turn)
+  owed + pair.sum(other => innings.balls_owed_to(other)) <= innings.usual_balls_left_in(turn)
 }
 
 // The usual balls that someone has been in for. Those that were added for a child come second, so
@@ -379,7 +372,7 @@ fn take_guard(innings: Innings, turn: Int, pair: [Text], chosen_bowler: Text?) -
   }
 
   claim (result is none) == (pair.is_empty() or chosen_bowler is none)
-  claim if result is some(crease) and pair.size <= 2 and usual_balls_left(innings, turn) == 0 {
+  claim if result is some(crease) and pair.size <= 2 and innings.usual_balls_left_in(turn) == 0 {
     if is_any_owed(innings, pair) { innings.balls_owed_to(crease.striker) > 0 }
   }
 
@@ -482,7 +475,7 @@ pub spec fn keeps_its_pair(stage: Stage, was: Positions, innings: Innings) -> Bo
 spec fn leaves_in_place(stage: Stage, was: Positions, innings: Innings) -> Bool {
   if not was.pair.all(name => is_free_to_bat(innings, name)) { return true }
   if not innings.has_begun(was.turn) and innings.picked != was.pair { return true }
-  if balls_left(innings, was.turn, was.pair) == 0 { return true }
+  if innings.balls_left_in(was.turn, was.pair) == 0 { return true }
   now = stage.positions() else return false
   if now.turn != was.turn or not was.pair.all(name => now.pair.has(name)) { return false }
   [first, second] = was.pair else return true

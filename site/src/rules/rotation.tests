@@ -5,7 +5,7 @@ import ./players { Player }
 // Red has two turns of six balls, and Ann has faced the first `dots` of them.
 fn innings_of(players: [Player], dots: Int = 0) -> Innings {
   rules = HouseRules { balls_per_turn: 6 }
-  var innings = Innings { rules, side: :red, players, turn_count: 2 }
+  var innings = Innings { rules, side: :red, players, usual_turns: 2 }
   for _ in 0..dots { innings.add_ball(0, Crease("Ann", "Bob", "Xan"), :runs(0)) }
 
   innings

@@ -5,7 +5,7 @@ import ./players { Allowance, Player }
 fn short_innings() -> Innings {
   allowance = Allowance { guaranteed_balls: 4, free_misses: 1, doubles_runs: true }
   players: List<Player> = [Player { name: "Kit", team: :red, allowance }]
-  var innings = Innings { rules: HouseRules { wide_runs: 2 }, side: :red, players, turn_count: 1 }
+  var innings = Innings { rules: HouseRules { wide_runs: 2 }, side: :red, players, usual_turns: 1 }
   for call in [Call.runs(4), :wide, :out] { innings.add_ball(0, Crease("Ann", "Kit", "Xan"), call) }
   for call in [Call.wide, :out, :runs(3), :partner_run_out] {
     innings.add_ball(0, Crease("Kit", "Ann", "Yas"), call)

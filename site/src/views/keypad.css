@@ -32,5 +32,5 @@
   .keypad button:hover { filter: brightness(0.94) }
 }
 
-.corrections { display: flex; flex-wrap: wrap; gap: 0.5rem; margin-top: 0.35rem }
-.corrections button { flex: auto; min-height: 2.75rem; padding-inline: 0.5rem; touch-action: manipulation }
+.more-keys { display: flex; flex-wrap: wrap; gap: 0.5rem; margin-top: 0.35rem }
+.more-keys button { flex: auto; min-height: 2.75rem; padding-inline: 0.5rem; touch-action: manipulation }

@@ -26,7 +26,7 @@ pub view Keypad(game: Game, crease: Crease) {
       <small>{hint(game.innings.judge(:out, crease.striker))}</small>
     </button>
   </div>
-  <div class="corrections">
+  <div class="more-keys">
     <button disabled={not @can_swap} on.click={evening.write(:change(:swap_ends))}>
       <Icon name={icons.arrow_left_right}/>
       "Swap ends"

@@ -29,7 +29,7 @@ pub view Middle(game: Game, forecast: Forecast) {
         innings={innings}
         turn={turn}
         pair={crease.pair()}
-        turn_count={max(innings.turn_count, forecast.turns.size)}
+        turns_in_all={max(innings.usual_turns, forecast.turns.size)}
       />
     }
   } else if game.verdict() is some(verdict) {
@@ -99,10 +99,10 @@ fn score_of(innings: Innings, name: Str) -> Text {
   "{words.number(net)} off {words.balls(innings.balls_faced_by(name))}"
 }
 
-view TurnSoFar(innings: Innings, turn: Turn, turn_count: Int, pair: [Text]) {
+view TurnSoFar(innings: Innings, turn: Turn, turns_in_all: Int, pair: [Text]) {
   <div class="turn">
     <p>
-      <span class="which">"Turn {turn.number} of {turn_count}"</span>
+      <span class="which">"Turn {turn.number} of {turns_in_all}"</span>
       <span class="owed">
         {pair.filter_map(name => words.help_left(innings, name)).join(" · ")}
       </span>

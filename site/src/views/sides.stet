@@ -83,7 +83,7 @@ view SideHeading(setup: Setup, side: Side, typed: Text) {
         type="radio"
         name="bats-first"
         checked={setup.bats_first == side}
-        on.change={evening.send_in_first(side)}
+        on.change={evening.set_bats_first(side)}
       />
       "Bats first"
     </label>
