@@ -1,5 +1,5 @@
-import ./rules/rotation { Positions }
 import ./rules/scorebook
+import ./rules/stage { Positions }
 import ./test_helpers/drawn_games { any_game }
 
 // The reason that's given for refusing a change of batter, once it's been checked against the game.

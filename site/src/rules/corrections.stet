@@ -1,11 +1,11 @@
 // Putting one earlier ball right, while everyone stays where they stood.
 import json { Json }
 import ./balls { Ball, Call }
-import ./equal_turns
 import ./house_rules { HouseRules }
 import ./innings { Innings, are_all_fair, is_fair_after, outcome_of }
 import ./players { Side }
-import ./rotation { Stage }
+import ./specs/equal_turns
+import ./stage { Stage }
 
 // A ball's place in a side's innings, counting from 0, with the wides.
 pub data Delivery { side: Side, at: Int }

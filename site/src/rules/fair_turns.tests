@@ -66,7 +66,7 @@ test "with no change of players or batters, nobody has two more usual turns than
 
     innings = game.innings
     usual = innings.balls.filter(ball => not innings.catch_up_turns.has(ball.turn))
-    turns = rotation.batters(innings).map(
+    turns = innings.batters().map(
       name => Set.of(usual.filter(ball => ball.crease.has_batter(name)).map(ball => ball.turn)).size
     )
     expect turns.all(mine => turns.all(theirs => mine - theirs < 2))
@@ -83,7 +83,7 @@ fn check_comings_and_goings(steps: [Step]) -> Int {
     now = step.after.stage.positions() else continue
 
     // A turn only ends here if it was running on for a child who is no longer owed anything.
-    staying = was.pair.filter(name => rotation.batters(innings).has(name))
+    staying = was.pair.filter(name => innings.batters().has(name))
     if now.turn != was.turn {
       expect innings.balls_left_in(was.turn, staying) == 0
       continue
@@ -124,7 +124,7 @@ test "a gap is filled if it can be, but never with extra balls while a turn is t
     was = step.before.stage.positions() else continue
     now = step.after.stage.positions() else continue
     if not has_begun(innings, now.turn) { continue }
-    here = rotation.batters(innings)
+    here = innings.batters()
     standing = match step.entry {
       :change(:send_in(name, out)) => was.pair.filter(it => it != out) + [name]
       else => was.pair

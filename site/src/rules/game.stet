@@ -2,11 +2,14 @@
 import ./balls { Ball, Call }
 import ./changes { Change }
 import ./corrections { Correction, Delivery, Obstacle }
-import ./equal_turns
 import ./innings { Innings, are_all_fair, is_judged_fairly, keeps_its_moment }
 import ./players { Side, Team, have_own_names }
-import ./rotation { Positions, Stage }
+import ./rotation
 import ./setup { Setup }
+import ./specs/equal_turns
+import ./specs/next_in
+import ./specs/places
+import ./stage { Positions, Stage }
 
 pub type Event = change(Change) | correction(Correction, was: Call)
 
@@ -24,24 +27,24 @@ pub type Game {
 }
   claim @innings.is_chase == (@chased is not none)
   claim if have_own_names(@setup.players) { have_own_names(@innings.players) }
-  claim rotation.is_in_order(@stage, @innings)
-  claim rotation.nobody_is_passed_over(@stage, @innings)
+  claim places.is_in_order(@stage, @innings)
+  claim next_in.nobody_is_passed_over(@stage, @innings)
   // The scorer's pair stands until its turn begins, and only changing a batter picks one.
-  claim rotation.is_pair(@innings.picked) and rotation.has_the_scorers_picks(@stage, @innings)
+  claim places.is_pair(@innings.picked) and next_in.has_the_scorers_picks(@stage, @innings)
   claim if @stage.positions() is some(now) and @innings.has_begun(now.turn) {
     @innings.picked.is_empty()
   }
   claim every method except [rearrange] {
     @innings.picked.is_empty() or @innings.picked == old @innings.picked
   }
-  claim if @chased is some(first) { rotation.first_bats_come_first(@stage, @innings, first) }
+  claim if @chased is some(first) { next_in.first_bats_come_first(@stage, @innings, first) }
   claim if @chased is some(first) {
     every name: Text {
       @innings.batted_for_other_side.has(name) == first.has_batted(name)
     }
   }
-  claim rotation.waits_only_for_people(@stage, @innings)
-  claim rotation.is_alone_only_if_none_fits(@stage, @innings)
+  claim places.waits_only_for_people(@stage, @innings)
+  claim next_in.is_alone_only_if_none_fits(@stage, @innings)
   // Each side bats once, in the order and by the house rules that were agreed.
   claim (@innings.side == @setup.bats_first) == (@chased is none) and @innings.rules == @setup.rules
   claim if @chased is some(first) {
@@ -233,8 +236,8 @@ pub fn Game.score(edit self, call: Call) -> ignorable Bool {
   }
 
   // An innings never runs out on a child, nor the first on anyone who hasn't been in.
-  claim if result and @stage is :closed { rotation.no_child_is_owed(@innings) }
-  claim if result and @is_at_break() { rotation.everyone_has_been_in(@innings) }
+  claim if result and @stage is :closed { equal_turns.no_child_is_owed(@innings) }
+  claim if result and @is_at_break() { equal_turns.everyone_has_been_in(@innings) }
 
   :playing(turn, crease) = @stage else return false
   if not crease.allows(call) { return false }
@@ -280,9 +283,9 @@ spec fn strike_follows(ball: Ball, stage: Stage, innings: Innings) -> Bool {
   crossings = ran + if innings.over() > ball.over { 1 } else { 0 }
   is_dismissal = ball.outcome is :out(_)
   if (is_dismissal and ball.batter == striker) or (not is_dismissal and crossings % 2 == 1) {
-    rotation.is_facing(partner, striker, crease, innings, turn)
+    places.is_facing(partner, striker, crease, innings, turn)
   } else {
-    rotation.is_facing(striker, partner, crease, innings, turn)
+    places.is_facing(striker, partner, crease, innings, turn)
   }
 }
 
@@ -306,23 +309,23 @@ pub fn Game.rearrange(edit self, change: Change) -> ignorable Bool {
 
   // While a usual turn is to come, nobody who joins a batter makes this one any longer.
   claim if result and (old @stage).positions() is some(was) {
-    rotation.fills_gap_without_extra_balls(@stage, was, @innings)
-      or (change is :send_in(name, out) and rotation.is_owed_no_more(name, out, @innings))
+    next_in.fills_gap_without_extra_balls(@stage, was, @innings)
+      or (change is :send_in(name, out) and next_in.is_owed_no_more(name, out, @innings))
   }
 
   // Only someone who's waiting is sent in. They take the other's end, in the same turn.
   claim if result and change is :send_in(name, out) {
-    rotation.are_waiting_and_in(name, out, old @stage, old @innings)
-      and rotation.has_gone_in(name, out, old @stage, @stage, @innings)
+    places.are_waiting_and_in(name, out, old @stage, old @innings)
+      and places.has_gone_in(name, out, old @stage, @stage, @innings)
   }
 
   // Either of a pair can be changed for anyone who's waiting, if the turn has room for them.
   claim if change is :send_in(name, out)
-      and rotation.are_waiting_and_in(name, out, old @stage, old @innings)
+      and places.are_waiting_and_in(name, out, old @stage, old @innings)
       and old @stage is :playing(turn, crease)
       and crease.partner is some(partner) {
     stays = if out == partner { crease.striker } else { partner }
-    result or not rotation.has_room_for(name, out, stays, old @innings, turn)
+    result or not next_in.has_room_for(name, out, stays, old @innings, turn)
   }
 
   // Before a turn's first delivery, it makes the pair the scorer's own. No other change does.
@@ -363,10 +366,14 @@ pub fn Game.rearrange(edit self, change: Change) -> ignorable Bool {
     result == (old @innings).players.any(player => player.name == name and not player.is_here)
   }
 
-  claim if @stage is :closed and old @stage is not :closed { rotation.no_child_is_owed(@innings) }
+  claim if @stage is :closed and old @stage is not :closed {
+    equal_turns.no_child_is_owed(@innings)
+  }
 
   // No change ends the first innings on anyone who hasn't been in.
-  claim if @is_at_break() and old @stage is not :closed { rotation.everyone_has_been_in(@innings) }
+  claim if @is_at_break() and old @stage is not :closed {
+    equal_turns.everyone_has_been_in(@innings)
+  }
 
   if @is_over() { return false }
   players = change.applied_to(@innings.players) else return false
@@ -459,13 +466,18 @@ pub fn Game.correct(edit self, correction: Correction) -> ignorable Bool {
   }
 
   // Nor does it end one on a child, or the first on anyone who hasn't been in.
-  claim if @stage is :closed and old @stage is not :closed { rotation.no_child_is_owed(@innings) }
-  claim if @is_at_break() and old @stage is not :closed { rotation.everyone_has_been_in(@innings) }
+  claim if @stage is :closed and old @stage is not :closed {
+    equal_turns.no_child_is_owed(@innings)
+  }
+
+  claim if @is_at_break() and old @stage is not :closed {
+    equal_turns.everyone_has_been_in(@innings)
+  }
 
   // A pair keep their ends, unless a child needs the strike, and filling a gap adds no balls.
   claim if result and which.side == @innings.side and (old @stage).positions() is some(was) {
-    rotation.keeps_its_pair(@stage, was, @innings)
-      and rotation.fills_gap_without_extra_balls(@stage, was, @innings)
+    places.keeps_its_pair(@stage, was, @innings)
+      and next_in.fills_gap_without_extra_balls(@stage, was, @innings)
   }
 
   // A ball that becomes a wide no longer counts as faced, so it uses up no guaranteed ball.

@@ -24,6 +24,11 @@ pub data Innings {
   was_ended_early: Bool = false,
 }
 
+// Those who are here on the batting side.
+pub fn Innings.batters(self) -> List<Text> {
+  @players.filter(player => player.can_bat_for(@side)).map(player => player.name)
+}
+
 pub fn Innings.total(self) -> Int { @balls.sum(ball => ball.worth()) }
 
 // The total before the first ball, and then after each.

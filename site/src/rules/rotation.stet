@@ -1,31 +1,22 @@
 // Who bats, who faces and who bowls. `arrange` decides all three, after every ball and after every
 // change of players.
 import ./balls { Crease }
-import ./equal_turns { added_balls_for, usual_balls_for }
 import ./innings { Innings }
-
-// Where people are standing, which may have gaps, or name someone who has just left. The striker
-// comes first in `pair`.
-pub data Positions { turn: Int = 0, pair: List<Text> = [], bowler: Text? = none }
-
-// Play is held up while there's nobody to bat, or nobody to bowl to them.
-pub type Stage = playing(turn: Int, crease: Crease) | held_up(Positions) | closed
-
-pub fn Stage.positions(self) -> Positions? {
-  match self {
-    :playing(turn, crease) => Positions { turn, pair: crease.pair(), bowler: crease.bowler }
-    :held_up(positions) => positions
-    :closed => none
-  }
+import ./specs/equal_turns { added_balls_for, usual_balls_for }
+import ./specs/next_in {
+  fills_gap_without_extra_balls, has_all_who_may_go_in, has_batted_least, has_room_for,
+  has_the_scorers_picks, is_alone_only_if_none_fits, is_any_owed, is_open, is_owed_no_more,
+  is_whole_pair, nobody_is_passed_over, would_add_balls,
 }
-
-pub fn batters(innings: Innings) -> List<Text> {
-  innings.players.filter(player => player.can_bat_for(innings.side)).map(player => player.name)
+import ./specs/places {
+  are_waiting_and_in, is_facing, is_free_to_bat, is_free_to_bowl, is_in_order, is_pair,
+  keeps_its_pair, leaves_in_place, nobody_can_bowl_to, waits_only_for_people,
 }
+import ./stage { Positions, Stage }
 
 // Those who are here on the batting side, and aren't in.
 pub fn waiting_to_bat(innings: Innings, crease: Crease) -> List<Text> {
-  batters(innings).filter(name => not crease.has_batter(name))
+  innings.batters().filter(name => not crease.has_batter(name))
 }
 
 // Whether the scorer may send `name` in for `out`.
@@ -127,8 +118,8 @@ pub fn arrange(innings: Innings, positions: Positions) -> Stage {
   claim equal_turns.none_is_skipped(result, innings)
   claim equal_turns.runs_on_only_for_a_child(result, innings)
   claim if result is :closed { equal_turns.has_had_its_turns(innings) }
-  claim if result is :closed { no_child_is_owed(innings) }
-  claim if result is :closed and not innings.is_chase { everyone_has_been_in(innings) }
+  claim if result is :closed { equal_turns.no_child_is_owed(innings) }
+  claim if result is :closed and not innings.is_chase { equal_turns.everyone_has_been_in(innings) }
 
   // Only the next in joins a lone batter partway through a turn.
   claim if positions.pair is [only]
@@ -148,7 +139,7 @@ pub fn arrange(innings: Innings, positions: Positions) -> Stage {
     staying = []
   }
 
-  is_any_child_owed = batters(innings).any(name => innings.balls_owed_to(name) > 0)
+  is_any_child_owed = innings.batters().any(name => innings.balls_owed_to(name) > 0)
   if not innings.has_usual_turn_left(turn) and not is_any_child_owed { return :closed }
 
   has_begun = innings.has_begun(turn)
@@ -197,7 +188,7 @@ fn still_able_to_bat(innings: Innings, pair: [Text]) -> List<Text> {
 
   claim if pair.all(name => is_free_to_bat(innings, name)) { result == pair }
 
-  pair.filter(name => batters(innings).has(name))
+  pair.filter(name => innings.batters().has(name))
 }
 
 // If the choice falls on the two who are standing there already, they keep their ends. Once the
@@ -219,7 +210,7 @@ fn choose_pair(innings: Innings, turn: Int, standing: [Text]) -> List<Text> {
     every name in innings.picked { result.has(name) == is_free_to_bat(innings, name) }
   }
 
-  claim if innings.is_catch_up(turn) and is_any_owed(innings, batters(innings)) {
+  claim if innings.is_catch_up(turn) and is_any_owed(innings, innings.batters()) {
     is_any_owed(innings, result)
   }
 
@@ -286,12 +277,12 @@ fn next_batter(innings: Innings, turn: Int, pair: [Text]) -> Text? {
 
   claim if pair.is_empty()
       and innings.is_catch_up(turn)
-      and is_any_owed(innings, batters(innings)) {
+      and is_any_owed(innings, innings.batters()) {
     result is some(name) and innings.balls_owed_to(name) > 0
   }
 
-  waiting =
-    batters(innings).filter(name => not pair.has(name) and not must_wait(innings, turn, pair, name))
+  waiting = innings.batters()
+    .filter(name => not pair.has(name) and not must_wait(innings, turn, pair, name))
   waiting.min_by(
     name => (
       not suits_turn(innings, turn, pair, name),
@@ -386,255 +377,6 @@ fn take_guard(innings: Innings, turn: Int, pair: [Text], chosen_bowler: Text?) -
   Crease(first, second, bowler)
 }
 
-spec fn is_free_to_bat(innings: Innings, name: Str) -> Bool {
-  innings.players.any(p => p.name == name and p.is_here and p.team.includes(innings.side))
-}
-
-spec fn has_all_who_may_go_in(innings: Innings, turn: Int, pair: [Text]) -> Bool {
-  every player in innings.players {
-    if player.can_bat_for(innings.side) {
-      pair.has(player.name)
-        or (pair is [left_in] and would_add_balls(player.name, left_in, innings, turn))
-    }
-  }
-}
-
-pub spec fn is_pair(names: [Text]) -> Bool {
-  names.size < 2 or (names is [first, second] and first != second)
-}
-
-spec fn is_whole_pair(innings: Innings, turn: Int, pair: [Text]) -> Bool {
-  pair.size == 2 or (pair.size < 2 and has_all_who_may_go_in(innings, turn, pair))
-}
-
-spec fn is_any_owed(innings: Innings, names: [Text]) -> Bool {
-  names.any(name => innings.balls_owed_to(name) > 0)
-}
-
-spec fn is_free_to_bowl(innings: Innings, name: Str) -> Bool {
-  innings.players.any(p => p.name == name and p.is_here and p.bowls)
-}
-
-// Everyone in the middle is still here, and the batters belong to the side that's in.
-pub spec fn is_in_order(stage: Stage, innings: Innings) -> Bool {
-  :playing(_, crease) = stage else return true
-  is_free_to_bat(innings, crease.striker)
-    and is_free_to_bat(innings, crease.partner else crease.striker)
-    and is_free_to_bowl(innings, crease.bowler)
-}
-
-spec fn nobody_can_bowl_to(pair: [Text], innings: Innings) -> Bool {
-  innings.players.all(p => not (p.is_here and p.bowls) or pair.has(p.name))
-}
-
-// Play is held up only if the side has nobody here, or everyone here who bowls is one of its pair.
-pub spec fn waits_only_for_people(stage: Stage, innings: Innings) -> Bool {
-  :held_up(waiting) = stage else return true
-  if waiting.pair.is_empty() {
-    return not innings.players.any(p => p.is_here and p.team.includes(innings.side))
-  }
-
-  is_pair(waiting.pair)
-    and (every name in waiting.pair { is_free_to_bat(innings, name) })
-    and nobody_can_bowl_to(waiting.pair, innings)
-}
-
-// `first` faces, unless `second` is the only one who's owed balls, and needs all that are left.
-pub spec fn is_facing(
-  first: Str,
-  second: Str,
-  crease: Crease,
-  innings: Innings,
-  turn: Int,
-) -> Bool {
-  is_usual = not innings.catch_up_turns.has(turn) and equal_turns.is_due(innings, turn)
-  left = if is_usual {
-    equal_turns.length_of(innings, turn) - innings.balls_used_in(turn)
-  } else {
-    0
-  }
-
-  if innings.balls_owed_to(first) == 0 and innings.balls_owed_to(second) >= max(1, left) {
-    crease.striker == second and crease.partner == first
-  } else {
-    crease.striker == first and crease.partner == second
-  }
-}
-
-// Two who are partway through a turn stay in, for as long as it lasts and both can bat.
-pub spec fn keeps_its_pair(stage: Stage, was: Positions, innings: Innings) -> Bool {
-  :playing(turn, crease) = stage else return true
-  [first, second] = was.pair else return true
-  if turn != was.turn or not innings.has_begun(turn) or first == second { return true }
-  if not is_free_to_bat(innings, first) or not is_free_to_bat(innings, second) { return true }
-  is_facing(first, second, crease, innings, turn)
-}
-
-// Those who can bat and have a ball to come stay in, if the turn has begun or the scorer picked
-// them.
-spec fn leaves_in_place(stage: Stage, was: Positions, innings: Innings) -> Bool {
-  if not was.pair.all(name => is_free_to_bat(innings, name)) { return true }
-  if not innings.has_begun(was.turn) and innings.picked != was.pair { return true }
-  if innings.balls_left_in(was.turn, was.pair) == 0 { return true }
-  now = stage.positions() else return false
-  if now.turn != was.turn or not was.pair.all(name => now.pair.has(name)) { return false }
-  [first, second] = was.pair else return true
-  :playing(turn, crease) = stage else return now.pair == was.pair
-  is_facing(first, second, crease, innings, turn)
-}
-
-// With a usual turn to come, the turn that's under way would have to run on for `name` to join in.
-spec fn would_add_balls(name: Str, left_in: Str, innings: Innings, turn: Int) -> Bool {
-  opaque
-
-  claim if result { innings.has_begun(turn) }
-
-  owed = innings.balls_owed_to(name)
-  innings.has_begun(turn)
-    and equal_turns.has_turn_to_come(innings, left_in)
-    and owed > 0
-    and owed + innings.balls_owed_to(left_in) > equal_turns.balls_to_go(innings, turn)
-}
-
 spec fn is_next_to_join(name: Str, left_in: Str, innings: Innings, turn: Int) -> Bool {
   next_batter(innings, turn, [left_in]) == name
-}
-
-// Nobody who would add balls joins a batter who was already in.
-pub spec fn fills_gap_without_extra_balls(stage: Stage, was: Positions, innings: Innings) -> Bool {
-  now = stage.positions() else return true
-  [first, second] = now.pair else return true
-  if was.pair.has(first) == was.pair.has(second) { return true }
-  if was.pair.has(first) {
-    not would_add_balls(second, first, innings, now.turn)
-  } else {
-    not would_add_balls(first, second, innings, now.turn)
-  }
-}
-
-// A batter has no partner only if everyone else who's here on the side would add balls.
-pub spec fn is_alone_only_if_none_fits(stage: Stage, innings: Innings) -> Bool {
-  :playing(turn, crease) = stage else return true
-  if crease.partner is not none { return true }
-  every player in innings.players {
-    if player.can_bat_for(innings.side) and player.name != crease.striker {
-      would_add_balls(player.name, crease.striker, innings, turn)
-    }
-  }
-}
-
-// A turn that hasn't had its first delivery. A catch-up turn goes by who is owed balls instead.
-spec fn is_open(innings: Innings, turn: Int) -> Bool {
-  not innings.balls.any(ball => ball.turn == turn) and not innings.is_catch_up(turn)
-}
-
-spec fn has_batted_least(innings: Innings, name: Str, apart_from: [Text]) -> Bool {
-  every other in batters(innings) { apart_from.has(other) or may_go_before(innings, name, other) }
-}
-
-// Whoever has been in for fewer usual balls goes first, and then for fewer added ones. Of two who
-// are level on both, one who batted for the other side waits.
-spec fn may_go_before(innings: Innings, name: Str, other: Str) -> Bool {
-  (usual, other_usual) = (usual_balls_for(innings, name), usual_balls_for(innings, other))
-  (added, other_added) = (added_balls_for(innings, name), added_balls_for(innings, other))
-  if usual != other_usual { return usual < other_usual }
-  if added != other_added { return added < other_added }
-  innings.batted_for_other_side.has(other) or not innings.batted_for_other_side.has(name)
-}
-
-// Until a turn's first delivery, nobody who's left waiting has a better right to be in than either
-// of its pair, unless the scorer picked that one.
-pub spec fn nobody_is_passed_over(stage: Stage, innings: Innings) -> Bool {
-  :playing(turn, crease) = stage else return true
-  if not is_open(innings, turn) { return true }
-  every player in innings.players {
-    if player.can_bat_for(innings.side) and not crease.has_batter(player.name) {
-      crease.partner is some(partner)
-        and (innings.picked.has(crease.striker)
-          or may_go_before(innings, crease.striker, player.name))
-        and (innings.picked.has(partner) or may_go_before(innings, partner, player.name))
-    }
-  }
-}
-
-// Until a usual turn's first delivery, each of the scorer's pair is in if they can bat.
-pub spec fn has_the_scorers_picks(stage: Stage, innings: Innings) -> Bool {
-  now = stage.positions() else return true
-  if not is_open(innings, now.turn) { return true }
-  every name in innings.picked { now.pair.has(name) == is_free_to_bat(innings, name) }
-}
-
-// `name` is waiting and `out` is in, while play is on.
-pub spec fn are_waiting_and_in(name: Str, out: Str, stage: Stage, innings: Innings) -> Bool {
-  :playing(_, crease) = stage else return false
-  is_free_to_bat(innings, name) and not crease.has_batter(name) and crease.has_batter(out)
-}
-
-// A turn is no longer for having `name` in place of `out`.
-pub spec fn is_owed_no_more(name: Str, out: Str, innings: Innings) -> Bool {
-  innings.balls_owed_to(name) <= innings.balls_owed_to(out)
-}
-
-// Someone who's owed no balls needs the turn to have usual ones left. For a child, once the turn
-// has begun, the new pair's owed balls fit in all that it has left, with any that it's running on
-// for.
-pub spec fn has_room_for(name: Str, out: Str, stays: Str, innings: Innings, turn: Int) -> Bool {
-  (owed, kept) = (innings.balls_owed_to(name), innings.balls_owed_to(stays))
-  if owed == 0 {
-    return equal_turns.is_due(innings, turn) and not equal_turns.is_full(innings, turn)
-  }
-
-  left = max(equal_turns.balls_to_go(innings, turn), innings.balls_owed_to(out) + kept)
-  not innings.has_begun(turn) or owed + kept <= left
-}
-
-// In the same turn, `name` is at the end where `out` was, unless a child needs the strike.
-pub spec fn has_gone_in(
-  name: Str,
-  out: Str,
-  before: Stage,
-  after: Stage,
-  innings: Innings,
-) -> Bool {
-  :playing(turn, was) = before else return false
-  now = after.positions() else return false
-  if now.turn != turn or not now.pair.has(name) or now.pair.has(out) { return false }
-  partner = was.partner else return true
-  (first, second) = if was.striker == out { (name, partner[..]) } else { (was.striker[..], name) }
-  :playing(_, crease) = after else return now.pair is [a, b] and a == first and b == second
-  is_facing(first, second, crease, innings, turn)
-}
-
-// While someone on the chasing side waits for their first bat of the game, a turn isn't started by
-// anyone who batted for the other side, unless the scorer picked them.
-pub spec fn first_bats_come_first(stage: Stage, chase: Innings, first: Innings) -> Bool {
-  :playing(turn, crease) = stage else return true
-  if not is_open(chase, turn) { return true }
-  every player in chase.players {
-    has_had_a_bat = first.has_batted(player.name) or chase.has_batted(player.name)
-    if player.can_bat_for(chase.side) and not crease.has_batter(player.name) and not has_had_a_bat {
-      partner = crease.partner else crease.striker
-      (chase.picked.has(crease.striker) or not first.has_batted(crease.striker))
-        and (chase.picked.has(partner) or not first.has_batted(partner))
-    }
-  }
-}
-
-// Each child who is here, on the batting side, has faced their guaranteed balls without the wides.
-pub spec fn no_child_is_owed(innings: Innings) -> Bool {
-  every player in innings.players {
-    if player.can_bat_for(innings.side) {
-      innings.balls.count(b => b.crease.striker == player.name and b.outcome is not :wide(_, _))
-        >= innings.allowance_of(player.name).guaranteed_balls
-    }
-  }
-}
-
-// Everyone who is here, on the batting side, has been at one end or the other for a delivery.
-pub spec fn everyone_has_been_in(innings: Innings) -> Bool {
-  every player in innings.players {
-    if player.is_here and player.team.includes(innings.side) {
-      innings.balls.any(b => b.crease.striker == player.name or b.crease.partner == player.name)
-    }
-  }
 }

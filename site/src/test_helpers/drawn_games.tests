@@ -6,7 +6,6 @@ import ../rules/corrections { Correction, Delivery }
 import ../rules/game { Game }
 import ../rules/house_rules { HouseRules }
 import ../rules/players { Allowance, Player, Team }
-import ../rules/rotation
 import ../rules/scorebook { Entry }
 import ../rules/setup { Setup }
 
@@ -34,7 +33,7 @@ fn any_new_allowance(edit rng: Rng, game: Game) -> Player? {
 
 // It's mostly someone on the batting side, for someone who's in.
 pub fn any_send_in(edit rng: Rng, game: Game) -> Change {
-  (here, pair) = (rotation.batters(game.innings), game.stage.positions()?.pair else [])
+  (here, pair) = (game.innings.batters(), game.stage.positions()?.pair else [])
   name = here.get(rng.below(here.size + 1)) else "Cousin {rng.below(10)}"
   :send_in(name, pair.get(rng.below(3)) else "Cousin {rng.below(10)}")
 }

@@ -1,8 +1,8 @@
 // What it means for a side to have had its turns. These are only for claims, and they go by the
 // balls that were bowled, so that they share no slip with the rotation.
-import ./innings { Innings }
-import ./rotation { Stage }
-import ./setup { Setup }
+import ../innings { Innings }
+import ../setup { Setup }
+import ../stage { Stage }
 
 pub spec fn turns_begun(innings: Innings) -> Int {
   last = innings.balls.last() else return 0
@@ -127,7 +127,26 @@ pub spec fn has_turn_to_come(innings: Innings, left_in: Str) -> Bool {
 }
 
 pub spec fn has_latecomer(innings: Innings) -> Bool {
-  not innings.is_chase and not rotation.everyone_has_been_in(innings)
+  not innings.is_chase and not everyone_has_been_in(innings)
+}
+
+// Each child who is here, on the batting side, has faced their guaranteed balls without the wides.
+pub spec fn no_child_is_owed(innings: Innings) -> Bool {
+  every player in innings.players {
+    if player.can_bat_for(innings.side) {
+      innings.balls.count(b => b.crease.striker == player.name and b.outcome is not :wide(_, _))
+        >= innings.allowance_of(player.name).guaranteed_balls
+    }
+  }
+}
+
+// Everyone who is here, on the batting side, has been at one end or the other for a delivery.
+pub spec fn everyone_has_been_in(innings: Innings) -> Bool {
+  every player in innings.players {
+    if player.is_here and player.team.includes(innings.side) {
+      innings.balls.any(b => b.crease.striker == player.name or b.crease.partner == player.name)
+    }
+  }
 }
 
 // In each round, there's a turn for every two on the larger side. Those who batted and left count,
