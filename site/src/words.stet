@@ -6,8 +6,9 @@ import ./rules/forecast { Forecast }
 import ./rules/game { Game, Note }
 import ./rules/innings { Innings }
 import ./rules/players { Player, Team }
-import ./rules/rotation { Bar }
+import ./rules/rotation
 import ./rules/setup { Setup }
+import ./rules/wishes { Bar }
 
 // Uses a real minus sign, which is easier to see than a hyphen.
 pub fn number(value: Int) -> Text {
@@ -188,9 +189,8 @@ pub fn about_barred(game: Game, waiting: [Text], out: Str) -> List<Text> {
   :playing(turn, crease) = game.stage else return []
   var lines = List<Text>()
   for bar in Bar.all {
-    barred = waiting.filter(
-      name => rotation.bar_to_sending_in(game.innings, turn, crease, name, out) == bar
-    )
+    barred =
+      waiting.filter(name => wishes.bar_to_sending_in(game.innings, turn, crease, name, out) == bar)
     if not barred.is_empty() {
       lines.push("{names(barred)} can't go in for {out} now. {about_bar(bar, out)}")
     }

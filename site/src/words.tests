@@ -38,7 +38,7 @@ test "whenever a change of batter is refused, the reason that's given is true" {
       game = step.after
       :playing(_, crease) = game.stage else continue
       for out in crease.pair() {
-        for name in rotation.waiting_to_bat(game.innings, crease) {
+        for name in wishes.waiting_to_bat(game.innings, crease) {
           if not scorebook.is_allowed(game, :change(:send_in(name, out))) {
             reasons.add(checked_reason(game, name, out))
           }

@@ -3,6 +3,7 @@ import random
 import ../test_helpers/drawn_games {
   Step, any_correction, any_entry, any_game, any_player, any_send_in,
 }
+import ./bowling
 import ./forecast { Forecast }
 import ./game { Game }
 import ./house_rules { HouseRules }
@@ -96,7 +97,7 @@ fn check_comings_and_goings(steps: [Step]) -> Int {
     }
 
     if has_begun(innings, now.turn) and now.pair.is_empty() { continue }
-    if was.bowler is some(bowler) and rotation.bowlers(innings, now.pair).has(bowler) {
+    if was.bowler is some(bowler) and bowling.bowlers(innings, now.pair).has(bowler) {
       expect now.bowler == bowler
     }
   }

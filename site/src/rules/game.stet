@@ -10,6 +10,7 @@ import ./specs/equal_turns
 import ./specs/next_in
 import ./specs/places
 import ./stage { Positions, Stage }
+import ./wishes
 
 pub type Event = change(Change) | correction(Correction, was: Call)
 
@@ -392,9 +393,9 @@ pub fn Game.rearrange(edit self, change: Change) -> ignorable Bool {
 
   if change is :send_in(name, out) {
     :playing(turn, crease) = @stage else return false
-    if not rotation.may_send_in(innings, turn, crease, name, out) { return false }
+    if not wishes.may_send_in(innings, turn, crease, name, out) { return false }
     prove if crease.partner is none { innings.has_begun(turn) }
-    if not innings.has_begun(turn) { innings.picked = rotation.replaced(crease.pair(), name, out) }
+    if not innings.has_begun(turn) { innings.picked = wishes.replaced(crease.pair(), name, out) }
   }
 
   var stage = Stage.closed
@@ -422,7 +423,7 @@ fn positions_wanted(now: Positions, change: Change) -> Positions {
   match change {
     :give_ball(name) => Positions { ..now, bowler: name }
     :swap_ends => Positions { ..now, pair: now.pair.reversed() }
-    :send_in(name, out) => Positions { ..now, pair: rotation.replaced(now.pair, name, out) }
+    :send_in(name, out) => Positions { ..now, pair: wishes.replaced(now.pair, name, out) }
     else => now
   }
 }

@@ -29,6 +29,10 @@ pub fn Innings.batters(self) -> List<Text> {
   @players.filter(player => player.can_bat_for(@side)).map(player => player.name)
 }
 
+pub fn Innings.is_on_both_sides(self, name: Str) -> Bool {
+  @players.any(player => player.name == name and player.team == :both)
+}
+
 pub fn Innings.total(self) -> Int { @balls.sum(ball => ball.worth()) }
 
 // The total before the first ball, and then after each.

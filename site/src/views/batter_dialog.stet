@@ -3,14 +3,14 @@ import widgets/dialog
 import ../evening
 import ../rules/balls { Crease }
 import ../rules/game { Game }
-import ../rules/rotation
 import ../rules/scorebook
+import ../rules/wishes
 import ../words
 
 pub view BatterDialog(game: Game, crease: Crease, on.close) {
   var out = crease.striker
   var chosen: Text? = none
-  live waiting = rotation.waiting_to_bat(game.innings, crease)
+  live waiting = wishes.waiting_to_bat(game.innings, crease)
   live allowed = @waiting.filter(name => scorebook.is_allowed(game, :change(:send_in(name, @out))))
 
   // Another tab may have played on since these were pressed.

@@ -2,9 +2,10 @@
 import widgets/menus
 import ../evening
 import ../rules/balls { Crease }
+import ../rules/bowling
 import ../rules/forecast { Bowler, Forecast, Turn }
 import ../rules/game { Game }
-import ../rules/rotation
+import ../rules/wishes
 import ../words
 import ./batter_dialog { BatterDialog }
 
@@ -44,7 +45,7 @@ pub view Turns(game: Game, forecast: Forecast) {
 view ChangeBatter(game: Game, crease: Crease) {
   var is_open = false
 
-  is_nobody_waiting = rotation.waiting_to_bat(game.innings, crease).is_empty()
+  is_nobody_waiting = wishes.waiting_to_bat(game.innings, crease).is_empty()
 
   <button class="small end" disabled={is_nobody_waiting} on.click={@is_open = true}>
     "Change batter"
@@ -56,7 +57,7 @@ view ChangeBatter(game: Game, crease: Crease) {
 
 view ChangeBowler(game: Game) {
   :playing(_, crease) = game.stage else return
-  others = rotation.bowlers(game.innings, crease.pair()).filter(name => name != crease.bowler)
+  others = bowling.bowlers(game.innings, crease.pair()).filter(name => name != crease.bowler)
 
   <menus.Menu class="small end" disabled={others.is_empty()}>
     view label() { "Change bowler" }
