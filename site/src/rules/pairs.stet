@@ -60,7 +60,7 @@ pub fn choose_pair(innings: Innings, turn: Int, standing: [Text]) -> List<Text> 
 }
 
 // Those of the scorer's pair who can bat. A catch-up turn keeps a place for someone who's owed
-// balls.
+// balls, so the one who was picked for the partner's end may have to make way.
 fn picks_that_stand(innings: Innings, turn: Int) -> List<Text> {
   proved require is_pair(innings.picked)
 
@@ -91,7 +91,9 @@ pub fn fill_pair(innings: Innings, turn: Int, take pair: List<Text>) -> List<Tex
   pair
 }
 
-// The next in is whoever has had the least time in the middle. Ties go by the batting order.
+// Who joins `pair`, leaving out a child who must wait. Three things decide it, in this order:
+// whether the turn suits them, who has had the least time in the middle, and who moves down the
+// order for being on both sides or having batted for the other. Ties go by the batting order.
 pub fn next_batter(innings: Innings, turn: Int, pair: [Text]) -> Text? {
   proved require equal_turns.are_counted(innings) and equal_turns.has_reached(innings, turn)
   claim if result is some(name) { is_free_to_bat(innings, name) }
@@ -108,19 +110,53 @@ pub fn next_batter(innings: Innings, turn: Int, pair: [Text]) -> Text? {
     result is some(name) and innings.balls_owed_to(name) > 0
   }
 
-  waiting = innings.batters()
-    .filter(name => not pair.has(name) and not must_wait(innings, turn, pair, name))
+  // With nobody in the middle, someone has to go in, whether they fit or not.
+  left = innings.balls_left_in(turn, pair)
+  waiting = innings.batters().filter(
+    name => not pair.has(name)
+      and (pair.size != 1 or not must_wait(innings, turn, pair, name, left))
+  )
   waiting.min_by(
     name => (
-      not suits_turn(innings, turn, pair, name),
+      not suits_turn(innings, turn, pair, name, left),
       time_in_middle(innings, name),
       moves_down(innings, name),
     )
   )
 }
 
+// This lets other files' claims name `next_batter`'s choice. It doesn't say what that should be.
 pub spec fn is_next_to_join(name: Str, left_in: Str, innings: Innings, turn: Int) -> Bool {
   next_batter(innings, turn, [left_in]) == name
+}
+
+// Whether `name` and those who are `staying` are owed no more balls than the turn has `left`. It's
+// asked for two purposes: `must_wait` is a rule, and `suits_turn` is only a preference.
+fn fits(innings: Innings, staying: [Text], name: Str, left: Int) -> Bool {
+  innings.balls_owed_to(name) + staying.sum(other => innings.balls_owed_to(other)) <= left
+}
+
+// The rule, which binds the scorer too. A child who doesn't fit stays out of a turn that has begun,
+// even if that leaves a batter alone, so long as there's a usual turn to come.
+pub fn must_wait(innings: Innings, turn: Int, staying: [Text], name: Str, left: Int) -> Bool {
+  claim if result { innings.has_begun(turn) }
+  claim if equal_turns.are_counted(innings)
+      and equal_turns.has_reached(innings, turn)
+      and staying is [left_in]
+      and left == innings.balls_left_in(turn, staying) {
+    result == would_add_balls(name, left_in, innings, turn)
+  }
+
+  innings.has_begun(turn)
+    and not fits(innings, staying, name, left)
+    and innings.has_usual_turn_after(turn, staying)
+}
+
+// The page's preference, among those whom the rule lets in. Once a turn has used a ball, a child
+// who doesn't fit is the last resort. A catch-up turn is for those who are owed balls.
+fn suits_turn(innings: Innings, turn: Int, staying: [Text], name: Str, left: Int) -> Bool {
+  if innings.is_catch_up(turn) { return innings.balls_owed_to(name) > 0 }
+  innings.balls_used_in(turn) == 0 or fits(innings, staying, name, left)
 }
 
 // The usual balls that someone has been in for. Those that were added for a child come second, so
@@ -137,31 +173,4 @@ fn time_in_middle(innings: Innings, name: Str) -> (Int, Int) {
 // anyone who has already batted for the other side.
 fn moves_down(innings: Innings, name: Str) -> (Bool, Bool) {
   (innings.batted_for_other_side.has(name), innings.is_on_both_sides(name))
-}
-
-// While a usual turn is to come, a child doesn't join a batter if that would lengthen this one.
-fn must_wait(innings: Innings, turn: Int, pair: [Text], name: Str) -> Bool {
-  claim if result { pair.size == 1 and innings.has_begun(turn) }
-  claim if equal_turns.are_counted(innings) and equal_turns.has_reached(innings, turn) {
-    result == (pair is [left_in] and would_add_balls(name, left_in, innings, turn))
-  }
-
-  pair.size == 1 and would_run_on(innings, turn, pair, name, innings.balls_left_in(turn, pair))
-}
-
-// Whether `name` would take a turn that has begun past the balls that it has `left`, with a usual
-// one still to come.
-pub fn would_run_on(innings: Innings, turn: Int, staying: [Text], name: Str, left: Int) -> Bool {
-  innings.has_begun(turn)
-    and innings.balls_owed_to(name) + staying.sum(other => innings.balls_owed_to(other)) > left
-    and innings.has_usual_turn_after(turn, staying)
-}
-
-// A catch-up turn is for those who are owed balls. A turn that's under way only suits a child if
-// their balls will fit in it, or the side would get more balls than its opponents.
-fn suits_turn(innings: Innings, turn: Int, pair: [Text], name: Str) -> Bool {
-  owed = innings.balls_owed_to(name)
-  if innings.is_catch_up(turn) { return owed > 0 }
-  if owed == 0 or innings.balls_used_in(turn) == 0 { return true }
-  owed + pair.sum(other => innings.balls_owed_to(other)) <= innings.usual_balls_left_in(turn)
 }

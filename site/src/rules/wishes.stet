@@ -54,7 +54,7 @@ pub fn bar_to_sending_in(innings: Innings, turn: Int, crease: Crease, name: Str,
     staying == [if out == partner { crease.striker } else { partner }]
   }
 
-  if pairs.would_run_on(innings, turn, staying, name, left) { return :would_not_fit }
+  if pairs.must_wait(innings, turn, staying, name, left) { return :would_not_fit }
   if innings.balls_left_in(turn, replaced(crease.pair(), name, out)) == 0 {
     return :only_for_a_child
   }
