@@ -10,6 +10,7 @@ import ./specs/equal_turns
 import ./specs/next_in
 import ./specs/places
 import ./stage { Positions, Stage }
+import ./turn_plan
 import ./wishes
 
 pub type Event = change(Change) | correction(Correction, was: Call)
@@ -136,34 +137,14 @@ pub fn Game.new(setup: Setup) -> Game {
   claim result.innings.usual_turns == equal_turns.for_larger_side(result.innings)
   claim result.innings.usual_turns == equal_turns.at_the_start(setup)
 
-  innings = first_innings(setup)
-  Game { setup, stage: rotation.arrange(innings, Positions {}), innings, chased: none }
-}
-
-// As it stands before the first tap.
-fn first_innings(setup: Setup) -> Innings {
-  claim result.usual_turns == equal_turns.at_the_start(setup)
-
-  var innings = Innings {
+  innings = Innings {
     rules: setup.rules,
     side: setup.bats_first,
     players: setup.batting_order(),
-    usual_turns: 0,
+    usual_turns: turn_plan.opening_turns(setup),
   }
 
-  innings.usual_turns = turns_needed(innings)
-  innings
-}
-
-// Both sides get as many turns as the larger one needs, so the smaller one's players bat again.
-fn turns_needed(first: Innings) -> Int {
-  claim result == equal_turns.for_larger_side(first)
-
-  batting = first.players.count(
-    it => it.team.includes(first.side) and (it.is_here or first.has_batted(it.name))
-  )
-  fielding = first.players.count(it => it.can_bat_for(first.side.other()))
-  max(1, max(batting, fielding).ceil_div(2)) * first.rules.rounds
+  Game { setup, stage: rotation.arrange(innings, Positions {}), innings, chased: none }
 }
 
 // Scores a ball, and moves everyone on for the next. Returns false if it can't be bowled now.
@@ -382,12 +363,7 @@ pub fn Game.rearrange(edit self, change: Change) -> ignorable Bool {
 
   // Once the first side has finished, it's too late to change either side's turns.
   if @chased is none and @stage is not :closed {
-    // A change of sides gives back the turns that were added, unless they've begun or are needed.
-    if change.crosses_sides(@innings.players) {
-      innings.usual_turns = max(first_innings(@setup).usual_turns, innings.usual_turns_begun())
-    }
-
-    innings.usual_turns = max(innings.usual_turns, turns_needed(innings))
+    innings.usual_turns = turn_plan.revised(innings, @setup, change.crosses_sides(@innings.players))
     prove innings.usual_turns == max(kept, equal_turns.for_larger_side(innings))
   }
 
