@@ -4,6 +4,7 @@ import ../test_helpers/drawn_games {
   Step, any_correction, any_entry, any_game, any_player, any_send_in,
 }
 import ./bowling
+import ./changes { Change }
 import ./forecast { Forecast }
 import ./game { Game }
 import ./house_rules { HouseRules }
@@ -11,6 +12,7 @@ import ./innings { Innings }
 import ./players { Team }
 import ./rotation
 import ./setup { Setup }
+import ./stage { Positions }
 
 fn has_begun(innings: Innings, turn: Int) -> Bool { innings.balls.last()?.turn == turn }
 
@@ -266,6 +268,26 @@ test "the plan comes true from any point in a game, until somebody comes or goes
     expect (now.balls_left, now.is_complete) == (was.balls_left - used, was.is_complete)
     expect now.turns.map(it => (it.batters, it.length))
       == was.turns.map(it => (it.batters, it.length))
+  }
+}
+
+// Wishes are vetted before anyone moves, so this tries each on the rotation to see if it would
+// hold.
+test "the ball changes hands, or the batters swap ends, just when the rotation would leave it so" (
+  seed: u32,
+) {
+  for step in any_game(seed) {
+    (innings, was) = (step.after.innings, step.after.stage)
+    now = was.positions() else continue
+    var tries =
+      innings.players.map(it => (Change.give_ball(it.name), Positions { ..now, bowler: it.name }))
+    tries.push((:swap_ends, Positions { ..now, pair: now.pair.reversed() }))
+    for (wish, wanted) in tries {
+      tried = rotation.arrange(innings, wanted)
+      holds = tried != was and tried.positions() == wanted
+      var game = copy step.after
+      expect game.rearrange(wish) == holds and game.stage == if holds { tried } else { was }
+    }
   }
 }
 

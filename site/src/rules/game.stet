@@ -367,50 +367,12 @@ pub fn Game.rearrange(edit self, change: Change) -> ignorable Bool {
     prove innings.usual_turns == max(kept, equal_turns.for_larger_side(innings))
   }
 
-  if change is :send_in(name, out) {
-    :playing(turn, crease) = @stage else return false
-    if not wishes.may_send_in(innings, turn, crease, name, out) { return false }
-    prove if crease.partner is none { innings.has_begun(turn) }
-    if not innings.has_begun(turn) { innings.picked = wishes.replaced(crease.pair(), name, out) }
-  }
-
-  var stage = Stage.closed
-  if @stage.positions() is some(positions) {
-    stage = rotation.arrange(innings, positions_wanted(positions, change))
-    if change is :send_in(name, out) {
-      // The turn goes on with `name` in it, and `out` isn't called back.
-      spec wanted = positions_wanted(positions, change)
-      prove wanted.pair.has(name) and not wanted.pair.has(out)
-      prove innings.balls_left_in(positions.turn, wanted.pair) > 0
-      prove stage.positions() is some(now) and now.turn == positions.turn
-      prove stage.positions() is some(now) and now.pair.has(name)
-      prove if positions.pair.size == 1 { stage.positions() is some(now) and not now.pair.has(out) }
-      prove if positions.pair.size == 2 { stage.positions() is some(now) and not now.pair.has(out) }
-    }
-  }
-
-  if not is_carried_out(change, @stage, stage) { return false }
+  if not wishes.is_granted(change, innings, @stage) { return false }
+  innings.picked = wishes.picks_after(change, innings, @stage)
+  stage = wishes.stage_after(change, innings, @stage)
   @notes.push(Note { side: innings.side, after_balls: innings.balls.size, event: :change(change) })
   (@innings, @stage) = (innings, stage)
   true
-}
-
-fn positions_wanted(now: Positions, change: Change) -> Positions {
-  match change {
-    :give_ball(name) => Positions { ..now, bowler: name }
-    :swap_ends => Positions { ..now, pair: now.pair.reversed() }
-    :send_in(name, out) => Positions { ..now, pair: wishes.replaced(now.pair, name, out) }
-    else => now
-  }
-}
-
-// The rotation overrules a wish that would have a batter bowl, or take a child's balls away.
-fn is_carried_out(change: Change, before: Stage, after: Stage) -> Bool {
-  match change {
-    :give_ball(name) => after != before and after.positions()?.bowler == name
-    :swap_ends => after != before
-    else => true
-  }
 }
 
 // Changes the call of an earlier ball. Returns false if it can't be, or if that's its call already.

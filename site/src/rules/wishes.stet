@@ -1,10 +1,68 @@
-// Whether the scorer may change a batter.
+// The scorer's wishes for the middle: another bowler, a swap of ends, or a change of batter. Each
+// is vetted by `is_granted` before anyone moves.
 import ./balls { Crease }
+import ./bowling
+import ./changes { Change }
 import ./innings { Innings }
 import ./pairs { is_next_to_join }
+import ./rotation
 import ./specs/equal_turns
 import ./specs/next_in { has_room_for, is_owed_no_more, would_add_balls }
-import ./specs/places { are_waiting_and_in }
+import ./specs/places { are_waiting_and_in, has_gone_in, is_pair }
+import ./stage { Positions, Stage }
+
+// A change of players asks nothing of the middle, so it's always granted.
+pub fn is_granted(change: Change, innings: Innings, stage: Stage) -> Bool {
+  proved require equal_turns.are_counted(innings) and equal_turns.none_is_skipped(stage, innings)
+
+  match change {
+    :give_ball(name) => may_take_ball(innings, stage, name)
+    :swap_ends => may_swap_ends(innings, stage)
+    :send_in(name, out) =>
+      stage is :playing(turn, crease) and may_send_in(innings, turn, crease, name, out)
+    :leave(_) | :come_back(_) | :join(_) | :amend(_) => true
+  }
+}
+
+// Changing a batter before a turn's first delivery makes the pair the scorer's own.
+pub fn picks_after(change: Change, innings: Innings, stage: Stage) -> List<Text> {
+  if change is :send_in(name, out)
+      and stage is :playing(turn, crease)
+      and not innings.has_begun(turn) {
+    return replaced(crease.pair(), name, out)
+  }
+
+  innings.picked
+}
+
+// The middle after a change that has been granted.
+pub fn stage_after(change: Change, innings: Innings, stage: Stage) -> Stage {
+  now = stage.positions() else return :closed
+  rotation.arrange(innings, positions_wanted(now, change))
+}
+
+fn positions_wanted(now: Positions, change: Change) -> Positions {
+  match change {
+    :give_ball(name) => Positions { ..now, bowler: name }
+    :swap_ends => Positions { ..now, pair: now.pair.reversed() }
+    :send_in(name, out) => Positions { ..now, pair: replaced(now.pair, name, out) }
+    else => now
+  }
+}
+
+// While play is held up, only a turn that has yet to begin has a bowler.
+fn may_take_ball(innings: Innings, stage: Stage, name: Str) -> Bool {
+  now = stage.positions() else return false
+  if stage is :held_up(_) and innings.has_begun(now.turn) { return false }
+  now.bowler != name and bowling.bowlers(innings, now.pair).has(name)
+}
+
+// The strike can't be taken from a child who needs it. Nobody is facing while play is held up.
+fn may_swap_ends(innings: Innings, stage: Stage) -> Bool {
+  now = stage.positions() else return false
+  [striker, partner] = now.pair else return false
+  stage is :held_up(_) or not rotation.must_face(innings, now.turn, striker, partner)
+}
 
 // Those who are here on the batting side, and aren't in.
 pub fn waiting_to_bat(innings: Innings, crease: Crease) -> List<Text> {
@@ -12,7 +70,7 @@ pub fn waiting_to_bat(innings: Innings, crease: Crease) -> List<Text> {
 }
 
 // Whether the scorer may send `name` in for `out`.
-pub fn may_send_in(innings: Innings, turn: Int, crease: Crease, name: Str, out: Str) -> Bool {
+fn may_send_in(innings: Innings, turn: Int, crease: Crease, name: Str, out: Str) -> Bool {
   proved require equal_turns.are_counted(innings) and equal_turns.has_reached(innings, turn)
   claim if result {
     are_waiting_and_in(name, out, :playing(turn, crease), innings)
@@ -67,7 +125,7 @@ pub fn bar_to_sending_in(innings: Innings, turn: Int, crease: Crease, name: Str,
 }
 
 // The pair, with `name` at the end where `out` was.
-pub fn replaced(pair: [Text], name: Str, out: Str) -> List<Text> {
+fn replaced(pair: [Text], name: Str, out: Str) -> List<Text> {
   claim if pair is [only] {
     result == [if only == out { name } else { only }]
   }
