@@ -27,10 +27,34 @@ pub type Game {
   pub readonly stage: Stage,
   pub readonly notes: List<Note> = [],
 }
+  // THE SIDES
+  // Each side bats once, in the order and by the house rules that were agreed.
   claim @innings.is_chase == (@chased is not none)
+  claim (@innings.side == @setup.bats_first) == (@chased is none) and @innings.rules == @setup.rules
+  claim if @chased is some(first) {
+    (first.side, first.rules) == (@setup.bats_first, @setup.rules)
+  }
   claim if have_own_names(@setup.players) { have_own_names(@innings.players) }
+
+  // THE SCORE
+  claim every method except [correct] { keeps_completed_play(old self, self) }
+  // Corrected or not, a ball goes by the allowances of its time, and free misses by who came first.
+  claim are_all_fair(@innings.balls, @innings.rules)
+  claim if @chased is some(first) { are_all_fair(first.balls, first.rules) }
+
+  // THE MIDDLE
+  // Only people who are here stand in it, and play waits only for want of them.
   claim places.is_in_order(@stage, @innings)
+  claim places.waits_only_for_people(@stage, @innings)
+  // Nobody waits who has a better right to be in.
   claim next_in.nobody_is_passed_over(@stage, @innings)
+  claim next_in.is_alone_only_if_none_fits(@stage, @innings)
+  claim if @chased is some(first) { next_in.first_bats_come_first(@stage, @innings, first) }
+  claim if @chased is some(first) {
+    every name: Text {
+      @innings.batted_for_other_side.has(name) == first.has_batted(name)
+    }
+  }
   // The scorer's pair stands until its turn begins, and only changing a batter picks one.
   claim places.is_pair(@innings.picked) and next_in.has_the_scorers_picks(@stage, @innings)
   claim if @stage.positions() is some(now) and @innings.has_begun(now.turn) {
@@ -39,29 +63,34 @@ pub type Game {
   claim every method except [rearrange] {
     @innings.picked.is_empty() or @innings.picked == old @innings.picked
   }
-  claim if @chased is some(first) { next_in.first_bats_come_first(@stage, @innings, first) }
-  claim if @chased is some(first) {
-    every name: Text {
-      @innings.batted_for_other_side.has(name) == first.has_batted(name)
-    }
-  }
-  claim places.waits_only_for_people(@stage, @innings)
-  claim next_in.is_alone_only_if_none_fits(@stage, @innings)
-  // Each side bats once, in the order and by the house rules that were agreed.
-  claim (@innings.side == @setup.bats_first) == (@chased is none) and @innings.rules == @setup.rules
-  claim if @chased is some(first) {
-    (first.side, first.rules) == (@setup.bats_first, @setup.rules)
-  }
-  claim every method except [correct] { keeps_completed_play(old self, self) }
-  // Corrected or not, a ball goes by the allowances of its time, and free misses by who came first.
-  claim are_all_fair(@innings.balls, @innings.rules)
-  claim if @chased is some(first) { are_all_fair(first.balls, first.rules) }
+
+  // THE TURNS
+  // They're played in order and in full, and go beyond their usual balls only for a child.
+  claim equal_turns.are_counted(@innings) and equal_turns.none_is_skipped(@stage, @innings)
+  claim equal_turns.balls_add_up(@innings) and equal_turns.is_short_only_at_the_end(@innings)
+  claim equal_turns.adds_only_to_full_turns(@innings)
+  claim equal_turns.runs_on_only_for_a_child(@stage, @innings)
   // An innings opens with a usual turn, so a side that has used a ball has used a usual one.
   claim @innings.usual_turns >= 1 and not @innings.catch_up_turns.has(0)
   claim if @innings.balls_used() > 0 { equal_turns.usual_balls(@innings) > 0 }
   claim if @chased is some(first) and first.balls_used() > 0 { equal_turns.usual_balls(first) > 0 }
   // No change leaves the first side with fewer turns than the game started with.
   claim if @chased is none { @innings.usual_turns >= equal_turns.at_the_start(@setup) }
+
+  // THE END OF AN INNINGS
+  // Only the scorer can end an innings before it's had its turns, and all their balls.
+  claim if @innings.was_ended_early { @stage is :closed }
+  claim if @stage is :closed and not @innings.was_ended_early {
+    equal_turns.usual_balls(@innings) == equal_turns.balls_due(@innings)
+  }
+  claim every method except [close_innings] {
+    if @innings.was_ended_early { old @innings.was_ended_early }
+  }
+  claim every method except [close_innings] {
+    if @stage is :closed and old @stage is not :closed { equal_turns.has_had_its_turns(@innings) }
+  }
+
+  // THE CHASE
   // The chase is due the usual balls that the first side used, or one turn if there were none.
   // Unless the scorer ended the first innings, that's the same number of whole turns.
   claim if @chased is some(first) {
@@ -75,21 +104,6 @@ pub type Game {
   // Balls for a child apart, the chase never has more than the first side, if that had any.
   claim if @chased is some(first) and first.balls_used() > 0 {
     equal_turns.usual_balls(@innings) <= first.balls_used()
-  }
-  claim equal_turns.balls_add_up(@innings) and equal_turns.is_short_only_at_the_end(@innings)
-  claim equal_turns.adds_only_to_full_turns(@innings)
-  // Only the scorer can end an innings before it's had its turns, and all their balls.
-  claim if @innings.was_ended_early { @stage is :closed }
-  claim if @stage is :closed and not @innings.was_ended_early {
-    equal_turns.usual_balls(@innings) == equal_turns.balls_due(@innings)
-  }
-  claim every method except [close_innings] {
-    if @innings.was_ended_early { old @innings.was_ended_early }
-  }
-  claim equal_turns.are_counted(@innings) and equal_turns.none_is_skipped(@stage, @innings)
-  claim equal_turns.runs_on_only_for_a_child(@stage, @innings)
-  claim every method except [close_innings] {
-    if @stage is :closed and old @stage is not :closed { equal_turns.has_had_its_turns(@innings) }
   }
 
 // Every ball is still there, in its own side's innings, and none is added once that has closed.
@@ -154,9 +168,8 @@ pub fn Game.score(edit self, call: Call) -> ignorable Bool {
     == (old @stage is :playing(_, crease)
       and (call is not :partner_run_out or crease.partner is not none))
 
-  // One ball is added, and those before it stay as they were.
+  // One ball is added. That those before it stay as they were is `keeps_completed_play`.
   claim if result { @innings.balls.size == old @innings.balls.size + 1 }
-  claim @innings.balls[..old @innings.balls.size] == old @innings.balls
   claim identical(@chased, old @chased)
 
   // It's recorded against the turn, batters and bowler that were shown, for what it's worth.
@@ -170,8 +183,7 @@ pub fn Game.score(edit self, call: Call) -> ignorable Bool {
   }
 
   // No ball changes anyone's side, allowances or presence.
-  claim identical(@innings.players, old @innings.players) and @innings.side == old @innings.side
-  claim identical(@notes, old @notes)
+  claim identical(@innings.players, old @innings.players) and identical(@notes, old @notes)
 
   // The page picks the next turn's pair, whoever picked this one's.
   claim if result { @innings.picked.is_empty() }
@@ -277,7 +289,6 @@ pub fn Game.rearrange(edit self, change: Change) -> ignorable Bool {
 
   // Completed play is untouched, so nobody's total moves.
   claim identical(@innings.balls, old @innings.balls) and identical(@chased, old @chased)
-  claim @innings.side == old @innings.side and @innings.total() == (old @innings).total()
   claim identical(@innings.catch_up_turns, old @innings.catch_up_turns)
 
   // It changes just the player that it names. Whoever leaves is gone from the middle too.
