@@ -1,19 +1,26 @@
 // Scoring from a keyboard.
 import widgets/shortcuts { Command }
 import ./evening
+import ./rules/balls { Call, all_calls }
 import ./rules/scorebook { Entry }
+import ./words
 
 pub type Action = write(Entry) | undo
 
 pub fn commands() -> List<Command<Action>> {
-  var all =
-    List.filled_by(7, runs => key("{runs}", runs.with_noun("run", "runs"), :ball(:runs(runs))))
-  all.push(key("w", "Wide", :ball(:wide)))
-  all.push(key("x", "Out", :ball(:out)))
-  all.push(key("r", "Partner run out", :ball(:partner_run_out)))
+  var all = all_calls.map(call => key(key_for(call), words.call_in_full(call), :ball(call)))
   all.push(key("s", "Swap ends", :change(:swap_ends)))
   all.push(Command { id: Action.undo, label: "Undo", keys: "u" })
   all
+}
+
+fn key_for(call: Call) -> Text {
+  match call {
+    :runs(runs) => "{runs}"
+    :wide => "w"
+    :out => "x"
+    :partner_run_out => "r"
+  }
 }
 
 fn key(keys: Text, label: Text, entry: Entry) -> Command<Action> {

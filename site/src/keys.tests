@@ -1,5 +1,5 @@
 import test_tabs
-import ./test_helpers/scorer { board, start_game }
+import ./test_helpers/scorer { board, start_game, text_of }
 
 with test_tabs
 
@@ -28,6 +28,10 @@ test "the menu lists the keys" {
   tab.click("Game menu")
   tab.click("Keyboard shortcuts")
   expect tab.count(test_tabs.css("dl.shortcuts dt")) == 12
+  expect text_of(tab, "dl.shortcuts dt")
+    == "0 runs | 1 run | 2 runs | 3 runs | 4 runs | 5 runs | 6 runs | "
+      + "Wide | Out | Partner run out | Swap ends | Undo"
+  expect text_of(tab, "dl.shortcuts dd") == "0 | 1 | 2 | 3 | 4 | 5 | 6 | W | X | R | S | U"
 }
 
 test "keys still score after Undo has been pressed until there's nothing to take back" {

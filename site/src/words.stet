@@ -109,6 +109,11 @@ pub fn call(tapped: Call) -> Text {
   }
 }
 
+// A call, as a screen reader or the list of keys gives it.
+pub fn call_in_full(tapped: Call) -> Text {
+  if tapped is :runs(ran) { runs(ran) } else { call(tapped) }
+}
+
 pub fn delivery(setup: Setup, which: Delivery) -> Text {
   "delivery {which.at + 1} to {setup.name_of(which.side)}"
 }

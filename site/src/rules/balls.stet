@@ -40,6 +40,10 @@ pub type Runs = Int where 0 <= it <= 6
 pub type Call = runs(Runs) | wide | out | partner_run_out
 pub Call is Json
 
+// The page offers them in this order: on the keypad, on the keyboard and for a correction.
+pub const all_calls: List<Call> =
+  List.filled_by(7, runs => Call.runs(runs)) + [Call.wide, :out, :partner_run_out]
+
 // What a call comes to, once the house rules and the batter's allowance have been applied.
 pub type Outcome =
   | hit(runs: Runs, is_doubled: Bool)

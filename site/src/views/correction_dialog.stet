@@ -1,7 +1,7 @@
 // Asks what an earlier ball should have been. Nothing changes until the scorer says yes.
 import widgets/dialog
 import ../evening
-import ../rules/balls { Ball, Call }
+import ../rules/balls { Ball, Call, all_calls }
 import ../rules/corrections { Correction, Delivery }
 import ../rules/game { Game }
 import ../rules/scorebook
@@ -10,7 +10,7 @@ import ../words
 pub view CorrectionDialog(game: Game, delivery: Delivery) {
   var chosen = game.ball(delivery).call()
   live ball = game.ball(delivery)
-  live calls = keypad_calls().filter(call => @ball.crease.allows(call))
+  live calls = all_calls.filter(call => @ball.crease.allows(call))
   live barred = @calls.filter(call => call != @ball.call() and not can_be(call, game, delivery))
   live effects = words.about_correction(game, Correction { delivery, call: @chosen })
 
@@ -26,7 +26,7 @@ pub view CorrectionDialog(game: Game, delivery: Delivery) {
         <button
           type="button"
           class.long={call is :partner_run_out}
-          aria-label={if call is :runs(runs) { words.runs(runs) } else { words.call(call) }}
+          aria-label={words.call_in_full(call)}
           aria-pressed={call == @chosen}
           autofocus={call == @ball.call()}
           disabled={@barred.has(call)}
@@ -54,10 +54,6 @@ pub view CorrectionDialog(game: Game, delivery: Delivery) {
       </button>
     </footer>
   </dialog.Dialog>
-}
-
-fn keypad_calls() -> List<Call> {
-  List.filled_by(7, runs => Call.runs(runs)) + [Call.wide, :out, :partner_run_out]
 }
 
 fn can_be(call: Call, game: Game, delivery: Delivery) -> Bool {

@@ -1,30 +1,30 @@
 import icons { Icon }
 import ../evening
-import ../rules/balls { Crease, Outcome }
+import ../rules/balls { Crease, Outcome, all_calls }
 import ../rules/game { Game }
 import ../rules/scorebook
+import ../words
 
 pub view Keypad(game: Game, crease: Crease) {
   live can_swap = scorebook.is_allowed(game, :change(:swap_ends))
 
   <div class="keypad" role="group" aria-label="Score this ball">
-    for runs in 0..=6 {
+    for call in all_calls key words.call(call) {
+      // That one is seldom needed, so it's in the row below.
+      if call is :partner_run_out { continue }
       <button
-        class.boundary={runs is 4 | 6}
-        aria-label={runs.with_noun("run", "runs")}
-        on.click={evening.write(:ball(:runs(runs)))}
+        class.boundary={call is :runs(4 | 6)}
+        class.wide-key={call is :wide}
+        class.out-key={call is :out}
+        aria-label={words.call_in_full(call)}
+        on.click={evening.write(:ball(call))}
       >
-        "{runs}"
+        {words.call(call)}
+        if call is :wide | :out {
+          <small>{hint(game.innings.judge(call, crease.striker))}</small>
+        }
       </button>
     }
-    <button class="wide-key" aria-label="Wide" on.click={evening.write(:ball(:wide))}>
-      "Wide"
-      <small>{hint(game.innings.judge(:wide, crease.striker))}</small>
-    </button>
-    <button class="out-key" aria-label="Out" on.click={evening.write(:ball(:out))}>
-      "Out"
-      <small>{hint(game.innings.judge(:out, crease.striker))}</small>
-    </button>
   </div>
   <div class="more-keys">
     <button disabled={not @can_swap} on.click={evening.write(:change(:swap_ends))}>
@@ -32,7 +32,7 @@ pub view Keypad(game: Game, crease: Crease) {
       "Swap ends"
     </button>
     <button disabled={crease.partner is none} on.click={evening.write(:ball(:partner_run_out))}>
-      "Partner run out"
+      {words.call(:partner_run_out)}
     </button>
   </div>
 }
