@@ -1,11 +1,13 @@
-// What the page says about a game, in the umpire's words.
+// What the page says about a game, in the umpire's words. The rules give the reason for a refusal
+// as a plain case, and it's put into words here.
 import ./rules/balls { Ball, Call }
 import ./rules/changes { Change }
 import ./rules/corrections { Correction, Delivery, Obstacle }
 import ./rules/forecast { Forecast }
 import ./rules/game { Game, Note }
 import ./rules/innings { Innings }
-import ./rules/players { Player, Team }
+import ./rules/players { Objection, Player, Team }
+import ./rules/preview { Snag }
 import ./rules/rotation
 import ./rules/setup { Setup }
 import ./rules/wishes { Bar }
@@ -44,6 +46,25 @@ pub fn about_player(player: Player) -> Text {
   if allowance.out_cost == :double { parts.push("Outs cost double") }
   if not player.bowls { parts.push("Doesn't bowl") }
   parts.join(" · ")
+}
+
+pub fn about_objection(objection: Objection) -> Text {
+  match objection {
+    :blank => "Give this player a name."
+    :too_long => "That's too long for the scoreboard. Try a nickname."
+    :taken => "Someone already has that name. Add an initial."
+    :full => "Eleven a side is all that the yard will hold."
+  }
+}
+
+pub fn about_snag(snag: Snag, setup: Setup) -> Text {
+  match snag {
+    :no_batter(side) => "{setup.name_of(side)} need at least one player."
+    :no_bowler_to(side) => "{setup.name_of(side)} need someone to bowl to every pair."
+    :unequal_balls => "One side gets more balls, since its children's don't fit in their turns."
+    :takes_whole_turn(name) =>
+      "{name}'s guaranteed balls fill a whole turn, so a partner won't face."
+  }
 }
 
 pub fn about_ball(ball: Ball) -> Text {
@@ -177,7 +198,14 @@ pub fn about_obstacle(ball: Ball, obstacle: Obstacle) -> Text {
     "This wide was bowled again, so any other call alters the count of balls."
   }
 
-  "{change} It's too late for that, since {obstacle.reason}. Undo can still go back there."
+  reason = match obstacle {
+    :innings_ended => "its innings has ended"
+    :turn_ended => "its turn has ended"
+    :over_ended => "its over has ended"
+    :turn_ran_on => "its turn has no usual balls left"
+  }
+
+  "{change} It's too late for that, since {reason}. Undo can still go back there."
 }
 
 // What sending `name` in will do to Balls left, if that's known and it will move.

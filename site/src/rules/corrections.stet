@@ -70,12 +70,7 @@ fn judged_again(ball: Ball, call: Call, rules: HouseRules, earlier: [Ball]) -> B
 }
 
 // Why it's too late to change whether a ball is bowled again, which alters the count of balls.
-pub table Obstacle | reason: Str {
-  innings_ended    | "its innings has ended"
-  turn_ended       | "its turn has ended"
-  over_ended       | "its over has ended"
-  turn_ran_on      | "its turn has no usual balls left"
-}
+pub type Obstacle = innings_ended | turn_ended | over_ended | turn_ran_on
 
 // `stage` is where the ball's own innings has got to.
 pub fn obstacle_to_recount(ball: Ball, innings: Innings, stage: Stage) -> Obstacle? {

@@ -72,12 +72,7 @@ pub spec fn have_own_names(everyone: [Player]) -> Bool {
   }
 }
 
-pub table Objection | message: Str {
-  blank             | "Give this player a name."
-  too_long          | "That's too long for the scoreboard. Try a nickname."
-  taken             | "Someone already has that name. Add an initial."
-  full              | "Eleven a side is all that the yard will hold."
-}
+pub type Objection = blank | too_long | taken | full
 
 // Why someone who has this name can't join the others, if they can't.
 pub fn objection_to(name: Str, others: [Player]) -> Objection? {

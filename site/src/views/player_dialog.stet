@@ -2,6 +2,7 @@ import widgets/dialog
 import ../example { Preset }
 import ../rules/players { Allowance, Player }
 import ../rules/setup { Setup }
+import ../words
 
 // Edits a copy of the player, so nothing changes until it's saved. `others` are those whose names
 // can't be used, or none if the name is fixed.
@@ -32,7 +33,9 @@ pub view PlayerDialog(
           <input value={edit @draft.name} autocomplete="off" on.input={@objection = none}/>
         </label>
       }
-      if @objection is some(objection) { <p class="danger" role="alert">{objection.message}</p> }
+      if @objection is some(objection) {
+        <p class="danger" role="alert">{words.about_objection(objection)}</p>
+      }
       <label>
         "Side"
         <select value={edit @draft.team}>

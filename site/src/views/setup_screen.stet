@@ -1,5 +1,5 @@
 import ../evening
-import ../rules/preview { Preview, Snag }
+import ../rules/preview { Preview }
 import ../rules/setup { Setup }
 import ../words
 import ./honours { Honours }
@@ -64,19 +64,9 @@ view Start(setup: Setup, planned: Preview, label: Str) {
   }
 
   if planned.snag is some(snag) {
-    <div class="alert warning snag">{explain(snag, setup)}</div>
+    <div class="alert warning snag">{words.about_snag(snag, setup)}</div>
   }
   <button class="primary start" disabled={not planned.can_start()} on.click={start()}>
     {label}
   </button>
-}
-
-fn explain(snag: Snag, setup: Setup) -> Text {
-  match snag {
-    :no_batter(side) => "{setup.name_of(side)} need at least one player."
-    :no_bowler_to(side) => "{setup.name_of(side)} need someone to bowl to every pair."
-    :unequal_balls => "One side gets more balls, since its children's don't fit in their turns."
-    :takes_whole_turn(name) =>
-      "{name}'s guaranteed balls fill a whole turn, so a partner won't face."
-  }
 }
