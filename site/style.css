@@ -80,5 +80,16 @@ html:has(.pinned) { scroll-padding-top: var(--masthead) }
 .sections { display: grid; grid-template-columns: minmax(0, 1fr); gap: 1.5rem }
 .fields { display: grid; grid-template-columns: repeat(2, minmax(0, 1fr)); gap: 0.9rem; align-items: start }
 
+/* A dialog of choices hangs from the top, so that they stay still under the thumb as it grows. */
+dialog.chooser {
+  max-height: calc(100dvh - 2rem);
+  margin-top: 1rem;
+
+  .choices { display: grid; gap: 0.4rem }
+  .choices button { min-height: 2.75rem; font-weight: 700; touch-action: manipulation }
+  .choices [aria-pressed="true"] { border-color: #0000; background: var(--primary); color: var(--primary-foreground) }
+  .why { font-size: 0.85rem }
+}
+
 /* The look cuts a list's long lines short, but a name or an allowance has to be read in full. */
 .list :is(div, small) { white-space: normal }

@@ -22,11 +22,11 @@ pub view BatterDialog(game: Game, crease: Crease, on.close) {
     on.close()
   }
 
-  <dialog.Dialog class="batters" aria-label="Change a batter" on.close={on.close()}>
+  <dialog.Dialog class="chooser" aria-label="Change a batter" on.close={on.close()}>
     <h2>"Change a batter"</h2>
     <fieldset class="coming-out">
       <legend>"Who comes out?"</legend>
-      <div class="names">
+      <div class="choices names">
         for name in crease.pair() {
           <button
             type="button"
@@ -41,7 +41,7 @@ pub view BatterDialog(game: Game, crease: Crease, on.close) {
     </fieldset>
     <fieldset class="going-in">
       <legend>"Who goes in?"</legend>
-      <div class="names">
+      <div class="choices names">
         for name in @waiting {
           <button
             type="button"

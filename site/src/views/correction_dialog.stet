@@ -16,12 +16,12 @@ pub view CorrectionDialog(game: Game, delivery: Delivery) {
 
   title = "Correct {words.delivery(game.setup, delivery)}"
 
-  <dialog.Dialog class="correction" aria-label={title} on.close={evening.drop_dispute()}>
+  <dialog.Dialog class="chooser" aria-label={title} on.close={evening.drop_dispute()}>
     <hgroup>
       <h2>{title}</h2>
       <p class="named">"{words.where_bowled(@ball)}. {words.about_ball(@ball)}"</p>
     </hgroup>
-    <div class="calls" role="group" aria-label="What it should have been">
+    <div class="choices calls" role="group" aria-label="What it should have been">
       for call in @calls key words.call(call) {
         <button
           type="button"
