@@ -370,7 +370,11 @@ pub fn Game.rearrange(edit self, change: Change) -> ignorable Bool {
 
   if @is_over() { return false }
   players = change.applied_to(@innings.players) else return false
-  var innings = Innings { ..@innings, players }
+  var innings = Innings {
+    ..@innings,
+    players,
+    picked: wishes.picks_after(change, @innings, @stage),
+  }
 
   // Once the first side has finished, it's too late to change either side's turns.
   if @chased is none and @stage is not :closed {
@@ -378,11 +382,16 @@ pub fn Game.rearrange(edit self, change: Change) -> ignorable Bool {
     prove innings.usual_turns == max(kept, equal_turns.for_larger_side(innings))
   }
 
+  prove if change is :send_in(_, _) { identical(innings.players, @innings.players) }
   if not wishes.is_granted(change, innings, @stage) { return false }
-  innings.picked = wishes.picks_after(change, innings, @stage)
-  stage = wishes.stage_after(change, innings, @stage)
+  if @stage.positions() is some(now) {
+    @stage = rotation.arrange(innings, wishes.positions_wanted(now, change))
+    proof if change is :send_in(_, _) { wishes.is_carried_out(change, innings, old @stage, @stage) }
+    proof if @chased is some(first) { next_in.puts_first_bats_first(@stage, innings, first) }
+  }
+
   @notes.push(Note { side: innings.side, after_balls: innings.balls.size, event: :change(change) })
-  (@innings, @stage) = (innings, stage)
+  @innings = innings
   true
 }
 

@@ -7,8 +7,12 @@ import ./innings { Innings }
 import ./pairs { is_next_to_join }
 import ./rotation
 import ./specs/equal_turns
-import ./specs/next_in { has_room_for, is_owed_no_more, would_add_balls }
-import ./specs/places { are_waiting_and_in, has_gone_in, is_pair }
+import ./specs/next_in {
+  fills_gap_without_extra_balls, has_room_for, is_owed_no_more, would_add_balls,
+}
+import ./specs/places {
+  are_waiting_and_in, has_gone_in, is_free_to_bat, is_in_order, leaves_in_place,
+}
 import ./stage { Positions, Stage }
 
 // A change of players asks nothing of the middle, so it's always granted.
@@ -35,13 +39,8 @@ pub fn picks_after(change: Change, innings: Innings, stage: Stage) -> List<Text>
   innings.picked
 }
 
-// The middle after a change that has been granted.
-pub fn stage_after(change: Change, innings: Innings, stage: Stage) -> Stage {
-  now = stage.positions() else return :closed
-  rotation.arrange(innings, positions_wanted(now, change))
-}
-
-fn positions_wanted(now: Positions, change: Change) -> Positions {
+// Where the scorer wants people, for the rotation to start from.
+pub fn positions_wanted(now: Positions, change: Change) -> Positions {
   match change {
     :give_ball(name) => Positions { ..now, bowler: name }
     :swap_ends => Positions { ..now, pair: now.pair.reversed() }
@@ -135,4 +134,31 @@ fn replaced(pair: [Text], name: Str, out: Str) -> List<Text> {
   }
 
   pair.map(it => if it == out { Text(name) } else { it })
+}
+
+// The rotation never overrules a change of batter that has been granted.
+pub proof fn is_carried_out(change: Change, innings: Innings, before: Stage, after: Stage) {
+  require equal_turns.are_counted(innings) and equal_turns.none_is_skipped(before, innings)
+  require is_in_order(before, innings) and next_in.is_alone_only_if_none_fits(before, innings)
+  require is_granted(change, innings, before)
+  require innings.picked == picks_after(change, innings, before)
+  require before.positions() is some(now)
+    and after == rotation.arrange(innings, positions_wanted(now, change))
+  claim if change is :send_in(name, out) {
+    are_waiting_and_in(name, out, before, innings)
+      and has_gone_in(name, out, before, after, innings)
+  }
+
+  claim if change is :send_in(name, out) and before.positions() is some(was) {
+    fills_gap_without_extra_balls(after, was, innings) or is_owed_no_more(name, out, innings)
+  }
+
+  :send_in(name, out) = change else return
+  was = before.positions() else return
+  wanted = positions_wanted(was, change)
+  prove if was.pair.size == 1 { innings.has_begun(was.turn) }
+  prove wanted.pair.has(name) and not wanted.pair.has(out)
+  prove innings.balls_left_in(was.turn, wanted.pair) > 0
+  prove after.positions() is some(now) and now.turn == was.turn and now.pair.has(name)
+  prove after.positions() is some(now) and not now.pair.has(out) by { cases was.pair.size == 1 }
 }

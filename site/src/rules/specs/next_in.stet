@@ -60,6 +60,16 @@ pub spec fn first_bats_come_first(stage: Stage, chase: Innings, first: Innings) 
   }
 }
 
+// Someone who's waiting for their first bat has been in for no balls, so they can't be passed over.
+pub proof fn puts_first_bats_first(stage: Stage, chase: Innings, first: Innings) {
+  require nobody_is_passed_over(stage, chase)
+  require every name: Text {
+    chase.batted_for_other_side.has(name) == first.has_batted(name)
+  }
+
+  claim first_bats_come_first(stage, chase, first)
+}
+
 pub spec fn is_any_owed(innings: Innings, names: [Text]) -> Bool {
   names.any(name => innings.balls_owed_to(name) > 0)
 }
