@@ -105,6 +105,12 @@ pub fn bar_to_sending_in(innings: Innings, turn: Int, crease: Crease, name: Str,
       == (would_add_balls(name, stays, innings, turn) and not is_owed_no_more(name, out, innings))
   }
 
+  claim if result is some(:only_for_a_child) and crease.has_batter(out) {
+    innings.balls_owed_to(name) == 0 and innings.usual_balls_left_in(turn) == 0
+  }
+
+  claim if result is some(:called_back) { crease.partner is none }
+
   left = innings.balls_left_in(turn, crease.pair())
   staying = crease.pair().filter(it => it != out)
   prove if crease.partner is some(partner) and crease.has_batter(out) {
