@@ -110,8 +110,9 @@ pub fn next_batter(innings: Innings, turn: Int, pair: [Text]) -> Text? {
     result is some(name) and innings.balls_owed_to(name) > 0
   }
 
-  // With nobody in the middle, someone has to go in, whether they fit or not.
   left = innings.balls_left_in(turn, pair)
+
+  // With nobody in the middle, someone has to go in, whether they fit or not.
   waiting = innings.batters().filter(
     name => not pair.has(name)
       and (pair.size != 1 or not must_wait(innings, turn, pair, name, left))

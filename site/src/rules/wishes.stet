@@ -8,11 +8,9 @@ import ./pairs { is_next_to_join }
 import ./rotation
 import ./specs/equal_turns
 import ./specs/next_in {
-  fills_gap_without_extra_balls, has_room_for, is_owed_no_more, would_add_balls,
+  fills_gap_without_extra_balls, has_room_for, is_alone_only_if_none_fits, is_owed_no_more, would_add_balls,
 }
-import ./specs/places {
-  are_waiting_and_in, has_gone_in, is_free_to_bat, is_in_order, leaves_in_place,
-}
+import ./specs/places { are_waiting_and_in, has_gone_in, is_in_order }
 import ./stage { Positions, Stage }
 
 // A change of players asks nothing of the middle, so it's always granted.
@@ -145,7 +143,7 @@ fn replaced(pair: [Text], name: Str, out: Str) -> List<Text> {
 // The rotation never overrules a change of batter that has been granted.
 pub proof fn is_carried_out(change: Change, innings: Innings, before: Stage, after: Stage) {
   require equal_turns.are_counted(innings) and equal_turns.none_is_skipped(before, innings)
-  require is_in_order(before, innings) and next_in.is_alone_only_if_none_fits(before, innings)
+  require is_in_order(before, innings) and is_alone_only_if_none_fits(before, innings)
   require is_granted(change, innings, before)
   require innings.picked == picks_after(change, innings, before)
   require before.positions() is some(now)

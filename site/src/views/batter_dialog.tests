@@ -1,4 +1,4 @@
-import test_tabs { BrowserTab, css, open_tab }
+import test_tabs { css, open_tab }
 import ../test_helpers/scorer {
   board, dots, next_ball, overwrite_save, saved, send_in, start_game, tap, text_of, under_players,
 }

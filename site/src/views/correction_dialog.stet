@@ -1,7 +1,7 @@
 // Asks what an earlier ball should have been. Nothing changes until the scorer says yes.
 import widgets/dialog
 import ../evening
-import ../rules/balls { Ball, Call, all_calls }
+import ../rules/balls { Call, all_calls }
 import ../rules/corrections { Correction, Delivery }
 import ../rules/game { Game }
 import ../rules/scorebook

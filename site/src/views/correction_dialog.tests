@@ -1,4 +1,4 @@
-import test_tabs { BrowserTab, css, open_tab }
+import test_tabs { css, open_tab }
 import ../test_helpers/scorer {
   board, correct, dots, overwrite_save, press_correct, propose, saved, start_game, tap, text_of,
 }
